@@ -25,6 +25,18 @@ pub fn Point.squared_distance(self, other: Point) -> Int {
   (other.x - @x) * (other.x - @x) + (other.y - @y) * (other.y - @y)
 }
 
+// The straight distance, in millionths of a quarter step. It's less than 0.002 inches short.
+//
+// It's a whole number of the shortest hop in that direction, so that moves along one line add up
+// exactly, and rounding can't decide between two ways of marching the same stretch.
+pub fn Point.distance(self, other: Point) -> Int {
+  right = (other.x - @x).abs()
+  back = (other.y - @y).abs()
+  hops = right.gcd(back)
+  if hops == 0 { return 0 }
+  hops * (((right / hops).pow(2) + (back / hops).pow(2)) * 1_000_000_000_000).isqrt()
+}
+
 pub table Hashes | from_sideline: Y | title: Str {
   high_school    | 28 * step        | "high school"
   college        | 32 * step        | "college"

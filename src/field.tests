@@ -47,3 +47,15 @@ test "following the words leads to the spot, everywhere on the field" {
     expect follow_back(back(y, :college), 32.0) == F64(y) / 4.0
   }
 }
+
+test "a distance is less than 0.002 inches short, between any two spots" {
+  corner = Point { x: -end_line, y: 0 }
+  for x in -end_line..=end_line {
+    for y in 0..=depth {
+      exact = F64(x + end_line).hypot(F64(y))
+      measured = corner.distance(Point { x, y })
+      expect -1e-9 < (exact - F64(measured) / 1e6) * 22.5 / 4.0 < 0.002
+      expect measured == Point { x, y }.distance(corner)
+    }
+  }
+}
