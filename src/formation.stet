@@ -1,0 +1,232 @@
+// One set of the show: its shapes, which sections stand in them, and who is pinned where.
+//
+// A formation always has exactly one spot for each marcher, and its spots depend on nothing outside
+// it.
+import json { Json }
+import ./band { Headcount, Label, Letter, Refusal, Section }
+import ./field { Point }
+import ./outline { Outline }
+import ./trouble { Counts }
+
+// `counts` is the length of the move into this set. The opening set doesn't use it.
+pub data Formation is Json { counts: Counts = 16, shapes: List<Shape> = [] }
+
+// The parts follow one another along the outline.
+pub data Shape { outline: Outline, parts: List<Part> = [] }
+
+pub data Part { section: Letter, count: Headcount, pins: List<Pin> = [] }
+
+// `spot` counts from 0 within the part, so a pin follows its shape when that's moved.
+pub data Pin { marcher: Headcount, spot: Size }
+
+// A spot, with where it comes from. `spot` is as in a Pin.
+pub data Seat { shape: Size, section: Letter, spot: Size, at: Point, pinned: Label? }
+
+pub type Change =
+  | add_shape(Outline)
+  | reshape(shape: Size, Outline)
+  | remove_shape(shape: Size)
+  | spread(shape: Size, sections: List<Letter>)  // All of their marchers come to this shape.
+  | share(shape: Size, section: Letter)  // It's split evenly between its shapes and this one.
+  | pull(shape: Size, section: Letter)  // One marcher comes from another of its shapes.
+  | push(shape: Size, section: Letter)  // One marcher goes to another of its shapes.
+  | pin(Seat, marcher: Label)
+  | unpin(marcher: Label)
+  | set_counts(Counts)
+
+pub fn Shape.size(self) -> Size { @parts.sum(part => part.count) }
+
+pub fn Shape.count_for(self, section: Letter) -> Size {
+  @parts.sum(part => if part.section == section { part.count } else { 0 })
+}
+
+pub fn Formation.seats(self) -> List<Seat> {
+  var seats = List<Seat>()
+  for index, shape in @shapes {
+    spots = shape.outline.spots(shape.size())
+    first = seats.size
+    for part in shape.parts {
+      section = part.section
+      for spot in 0..part.count {
+        pinned = part.pins
+          .first_where(pin => pin.spot == spot)
+          .map(pin => Label { section, number: pin.marcher })
+        seats.push(Seat { shape: index, section, spot, at: spots[seats.size - first], pinned })
+      }
+    }
+  }
+
+  seats
+}
+
+pub fn Formation.pinned(self) -> List<Label> {
+  @shapes.flat_map(shape => shape.parts).flat_map(part => {
+    part.pins.map(pin => Label { section: part.section, number: pin.marcher })
+  })
+}
+
+// Fails unless the band can be matched to this formation.
+pub fn Formation.check(self, sections: [Section]) {
+  for shape in @shapes {
+    if not shape.outline.fits() {
+      fail Refusal { reason: "the {shape.outline.title()} runs off the field" }
+    }
+
+    if has_repeats(shape.parts.map(part => part.section)) {
+      fail Refusal { reason: "a shape lists a section twice" }
+    }
+
+    for part in shape.parts { part.check(sections) }
+  }
+
+  for section in sections {
+    spots = @allocation(section.letter).sum()
+    if spots != section.size {
+      fail Refusal { reason: "{section.name} has {spots} spots for {section.size} marchers" }
+    }
+  }
+
+  if has_repeats(@pinned()) { fail Refusal { reason: "a marcher is pinned to two spots" } }
+}
+
+fn Part.check(self, sections: [Section]) {
+  section = sections.first_where(each => each.letter == @section)
+    else fail Refusal { reason: "there's no section {@section}" }
+  if @pins.any(pin => pin.marcher > section.size or pin.spot >= @count) {
+    fail Refusal { reason: "a pin names a marcher or a spot that doesn't exist" }
+  }
+
+  if has_repeats(@pins.map(pin => pin.spot)) {
+    fail Refusal { reason: "someone else is pinned to that spot" }
+  }
+}
+
+pub fn has_repeats<T: Key + Copy + Owned>(items: [T]) -> Bool { Set.of(items).size < items.size }
+
+// This may leave the formation half changed or invalid, so Show runs it on a copy, and checks that.
+pub fn Formation.apply(edit self, change: Change) {
+  match change {
+    :add_shape(drawn) => @shapes.push(Shape { outline: drawn })
+    :reshape(shape, drawn) => @shapes[shape].outline = drawn
+    :remove_shape(shape) => @remove_shape(shape)
+    :spread(shape, sections) => @rearrange(
+      draft => for section in sections {
+        total = draft.allocation(section).sum()
+        draft.allocate(section, List.filled_by(draft.shapes.size, i => if i == shape {
+          total
+        } else {
+          0
+        }))
+      }
+    )
+    :share(shape, section) => @rearrange(draft => draft.share(shape, section))
+    :pull(shape, section) =>
+      @rearrange(draft => draft.transfer(section, draft.other_home(shape, section), shape, 1))
+    :push(shape, section) =>
+      @rearrange(draft => draft.transfer(section, shape, draft.other_home(shape, section), 1))
+    :pin(seat, marcher) => @pin(seat, marcher)
+    :unpin(marcher) => @unpin(marcher)
+    :set_counts(counts) => @counts = counts
+  }
+}
+
+// Makes a change to who stands where, and then removes the shapes that everyone has left.
+fn Formation.rearrange<E>(edit self, change: fn(edit Formation) fails E) {
+  were_used = @shapes.map(shape => shape.size() > 0)
+  change(edit self)
+  for index, was_used in reverse were_used {
+    if was_used and @shapes[index].size() == 0 { _ = @shapes.remove(index) }
+  }
+}
+
+// How many of the section's marchers stand in each shape.
+fn Formation.allocation(self, section: Letter) -> List<Size> {
+  @shapes.map(shape => shape.count_for(section))
+}
+
+// A pin is released if its spot is no longer there.
+fn Formation.allocate(edit self, section: Letter, counts: [Size]) {
+  for index, edit shape in @shapes {
+    count = counts[index]
+    if count == 0 {
+      shape.parts.retain(part => part.section != section)
+    } else if edit shape.parts.first_where(part => part.section == section) is some(kept) {
+      kept.count = count
+      kept.pins.retain(pin => pin.spot < count)
+    } else {
+      shape.parts.push(Part { section, count })
+    }
+  }
+}
+
+fn Formation.share(edit self, shape: Size, section: Letter) {
+  var counts = @allocation(section)
+  counts_before = copy counts
+  homes = List.filled_by(counts.size, i => i).filter(i => i == shape or counts_before[i] > 0)
+  total = counts.sum()
+  if total < homes.size {
+    fail Refusal { reason: "the section is too small to split again" }
+  }
+
+  for nth, home in homes { counts[home] = (total + homes.size - 1 - nth) / homes.size }
+  @allocate(section, counts)
+}
+
+// The shape, apart from this one, that has the most of the section.
+fn Formation.other_home(self, shape: Size, section: Letter) -> Size {
+  var counts = @allocation(section)
+  counts[shape] = 0
+  if counts.find_max_by(count => count) is some(largest) and counts[largest] > 0 { return largest }
+  fail Refusal { reason: "section {section} has no other shape in this set" }
+}
+
+fn Formation.transfer(edit self, section: Letter, from: Size, to: Size, marchers: Size) {
+  var counts = @allocation(section)
+  if counts[from] < marchers {
+    fail Refusal { reason: "nobody from section {section} is in this shape" }
+  }
+
+  counts[from] -= marchers
+  counts[to] += marchers
+  @allocate(section, counts)
+}
+
+fn Formation.remove_shape(edit self, shape: Size) {
+  for part in copy @shapes[shape].parts {
+    @transfer(part.section, shape, @other_home(shape, part.section), part.count)
+  }
+
+  _ = @shapes.remove(shape)
+}
+
+fn Formation.pin(edit self, seat: Seat, marcher: Label) {
+  if seat.section != marcher.section { fail Refusal { reason: "that spot is another section's" } }
+  @unpin(marcher)
+  edit part = @shapes[seat.shape].parts.first_where(each => each.section == seat.section)
+    else panic("the seat is from this formation")
+  part.pins.push(Pin { marcher: marcher.number, spot: seat.spot })
+}
+
+fn Formation.unpin(edit self, marcher: Label) {
+  for edit shape in @shapes {
+    for edit part in shape.parts {
+      if part.section == marcher.section { part.pins.retain(pin => pin.marcher != marcher.number) }
+    }
+  }
+}
+
+// Adds spots to the section's largest part, or takes them from its largest ones, until there are
+// `size`. The marchers who leave are those with the highest numbers.
+pub fn Formation.resize_section(edit self, section: Letter, size: Size) {
+  for marcher in @pinned() {
+    if marcher.section == section and marcher.number > size { @unpin(marcher) }
+  }
+
+  var counts = @allocation(section)
+  while counts.sum() != size {
+    largest = counts.find_max_by(count => count) else panic("every section has a shape")
+    counts[largest] += (size - counts.sum()).sign()
+  }
+
+  @rearrange(draft => draft.allocate(section, counts))
+}
