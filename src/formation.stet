@@ -65,6 +65,12 @@ pub fn Formation.pinned(self) -> List<Label> {
   })
 }
 
+pub fn Formation.without_pins(self) -> Formation {
+  var plain = copy self
+  for marcher in @pinned() { plain.unpin(marcher) }
+  plain
+}
+
 // Fails unless the band can be matched to this formation.
 pub fn Formation.check(self, sections: [Section]) {
   for shape in @shapes {

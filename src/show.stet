@@ -1,0 +1,131 @@
+// A whole show, as it's saved, and every edit that can be made to it.
+import json { Json }
+import ./band { Headcount, Letter, Name, Refusal, Section }
+import ./field { Hashes, Point }
+import ./formation { Change, Formation, Part, Shape }
+import ./outline { Outline }
+import ./trouble { Limits }
+
+// Counts a minute.
+pub type Tempo = Int where 1 <= it <= 999
+
+pub data Settings { tempo: Tempo = 120, hashes: Hashes = :high_school, limits: Limits = Limits {} }
+
+pub data Show { sections: List<Section>, settings: Settings = Settings {}, sets: List<Formation> }
+
+pub Show is Json { is_saved = true }
+
+pub type Edit =
+  | in_set(set: Size, Change)
+  | copy_set(set: Size)
+  | remove_set(set: Size)
+  | add_section(Name)
+  | rename_section(section: Size, Name)
+  | resize_section(section: Size, Headcount)
+  | remove_section(section: Size)
+  | configure(Settings)
+
+const new_section_size = 8
+
+const usual_sections = [
+  Section { letter: 'F', name: "Flutes", size: 8 },
+  Section { letter: 'C', name: "Clarinets", size: 8 },
+  Section { letter: 'S', name: "Saxes", size: 8 },
+  Section { letter: 'T', name: "Trumpets", size: 16 },
+  Section { letter: 'L', name: "Low brass", size: 16 },
+  Section { letter: 'D', name: "Drums", size: 8 },
+]
+
+// A band of 64, in a block between the 40s.
+pub fn Show.starter() -> Show {
+  block = Outline {
+    kind: :block(none),
+    start: Point { x: -56, y: 112 },
+    end: Point { x: 56, y: 224 },
+  }
+
+  parts = usual_sections.map(section => Part { section: section.letter, count: section.size })
+  Show {
+    sections: copy usual_sections[..],
+    sets: [Formation { shapes: [Shape { outline: block, parts }] }],
+  }
+}
+
+// Fails unless the show can be charted.
+pub fn Show.check(self) {
+  if @sets.is_empty() { fail Refusal { reason: "a show needs at least one set" } }
+  if @sections.is_empty() { fail Refusal { reason: "a band needs at least one section" } }
+  if formation.has_repeats(@sections.map(section => section.letter)) {
+    fail Refusal { reason: "two sections have the same letter" }
+  }
+
+  for index, set in @sets {
+    set.check(@sections) catch e { fail Refusal { reason: "in set {index + 1}, {e.reason}" } }
+  }
+}
+
+// Returns the show with this edit made. The positions in the edit must be ones that the show has.
+pub fn Show.after(self, change: Edit) -> Show {
+  claim if succeeds and change is :in_set(changed, _) {
+    result.sets.size == @sets.size
+      and every i in 0..@sets.size { i == changed or identical(result.sets[i], @sets[i]) }
+  }
+
+  claim if succeeds and change is :copy_set(copied) {
+    identical(result.sets.without(copied + 1), @sets)
+  }
+
+  claim if succeeds and change is :remove_set(removed) {
+    identical(result.sets, @sets.without(removed))
+  }
+
+  claim if succeeds and change is :configure(_) | :rename_section(_, _) {
+    identical(result.sets, @sets)
+  }
+
+  var next = copy self
+  match change {
+    :in_set(set, step) => next.sets[set].apply(step)
+    :copy_set(set) => next.sets.insert(set + 1, @sets[set].without_pins())
+    :remove_set(set) => _ = next.sets.remove(set)
+    :add_section(name) => next.add_section(name)
+    :rename_section(section, name) => next.sections[section].name = name
+    :resize_section(section, size) => next.resize_section(section, size)
+    :remove_section(section) => {
+      for edit set in next.sets { set.resize_section(@sections[section].letter, 0) }
+      _ = next.sections.remove(section)
+    }
+    :configure(settings) => next.settings = settings
+  }
+
+  next.check()
+  next
+}
+
+fn Show.resize_section(edit self, section: Size, size: Headcount) {
+  @sections[section].size = size
+  for edit set in @sets { set.resize_section(@sections[section].letter, size) }
+}
+
+// The new section gets a line of its own in every set, so nobody else moves.
+fn Show.add_section(edit self, name: Name) {
+  letter = band.free_letter(@sections, name)
+    else fail Refusal { reason: "every letter from A to Z already names a section" }
+  @sections.push(Section { letter, name, size: new_section_size })
+  parts: List<Part> = [Part { section: letter, count: new_section_size }]
+  for edit set in @sets {
+    set.shapes.push(Shape { outline: waiting_line(letter), parts })
+  }
+}
+
+// Each letter has its own place to wait, in one of the end zones.
+fn waiting_line(letter: Letter) -> Outline {
+  place = Int(letter) - Int('A')
+  out = field.goal_line + (2 + place / 2) * field.step
+  x = if place % 2 == 0 { -out } else { out }
+  Outline {
+    kind: :line,
+    start: Point { x, y: 28 * field.step },
+    end: Point { x, y: 56 * field.step },
+  }
+}
