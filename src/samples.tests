@@ -1,0 +1,79 @@
+// Shows and edits for tests.
+import random
+import ./band { Section }
+import ./field { Point }
+import ./formation { Change, Formation, Part, Shape }
+import ./outline { Kind, Outline }
+import ./show { Edit, Settings, Show }
+import ./trouble { Limits }
+
+pub fn line(x: field.X, y: field.Y, to_x: field.X, to_y: field.Y) -> Outline {
+  Outline { kind: :line, start: Point { x, y }, end: Point { x: to_x, y: to_y } }
+}
+
+// Two trumpets, who have a set of 8 counts on each of these lines.
+pub fn duet(lines: [Outline]) -> Show {
+  parts: List<Part> = [Part { section: 'T', count: 2 }]
+  Show {
+    sections: [Section { letter: 'T', name: "Trumpets", size: 2 }],
+    sets: lines.map(drawn => Formation { counts: 8, shapes: [Shape { outline: drawn, parts }] }),
+  }
+}
+
+fn any_point(edit rng: random.Rng) -> Point { Point { x: rng.below(120) - 60, y: rng.below(120) } }
+
+fn any_outline(edit rng: random.Rng) -> Outline {
+  kinds: List<Kind> = [:line, :circle, :block(none), :block(3), :arc(any_point(edit rng))]
+  Outline {
+    kind: kinds[rng.below(kinds.size)],
+    start: any_point(edit rng),
+    end: any_point(edit rng),
+  }
+}
+
+fn any_change(edit rng: random.Rng, show: Show, set: Formation) -> Change {
+  shape = rng.below(set.shapes.size)
+  seats = set.seats()
+  seat = seats[rng.below(seats.size)]
+  members = band.roster(show.sections).filter(label => label.section == seat.section)
+  marcher = members[rng.below(members.size)]
+  match rng.below(13) {
+    0 | 1 => :add_shape(any_outline(edit rng))
+    2 | 3 => :reshape(shape, any_outline(edit rng))
+    4 => :remove_shape(shape)
+    5 => :spread(shape, [seat.section])
+    6 => :share(shape, seat.section)
+    7 => :pull(shape, seat.section)
+    8 => :push(shape, seat.section)
+    9 | 10 => :pin(seat, marcher)
+    11 => :unpin(marcher)
+    else => :set_counts(1 + rng.below(16))
+  }
+}
+
+// An edit that the interface could ask for, though it may be refused.
+pub fn any_edit(edit rng: random.Rng, show: Show) -> Edit {
+  set = rng.below(show.sets.size)
+  section = rng.below(show.sections.size)
+  limits = Limits { clearance: 1 + rng.below(8), longest_stride: 20 + rng.below(20) }
+  match rng.below(30) {
+    0..=2 => :copy_set(set)
+    3 => :remove_set(set)
+    4 => :add_section("Guard")
+    5 | 6 => :resize_section(section, 1 + rng.below(9))
+    7 => :remove_section(section)
+    8 => :configure(Settings { limits })
+    else => :in_set(set, any_change(edit rng, show, show.sets[set]))
+  }
+}
+
+// Makes random edits, and calls `check` with the show before and after each one that's accepted.
+pub fn edit_at_random<E>(seed: u32, check: fn(Show, Edit, Show) fails E) {
+  var rng = random.new(seed), current = duet([line(0, 0, 40, 0)])
+  for _ in 0..60 {
+    change = any_edit(edit rng, current)
+    next = current.after(change) catch _ { continue }
+    check(current, change, next)
+    current = next
+  }
+}
