@@ -1,14 +1,13 @@
-// What the screen shows, and what each key does.
+// What the screen shows.
 import extra/term_ui as ui
 import ./app { App }
-import ./field
+import ./field_view
+import ./keys
 
+// This runs again after every key or timer, so it changes the state only inside handlers.
 pub fn show(edit app: App) {
+  ui.on_event(event => event is :key(key, mods) and keys.press(edit app, key, mods))
+  ui.canvas((edit frame) => field_view.draw(edit frame, app))
   ui.label("{app.cursor.side_to_side()} · {app.cursor.front_to_back(:high_school)}")
-  if ui.is_pressed(:left) { app.move_cursor(-field.step, 0) }
-  if ui.is_pressed(:right) { app.move_cursor(field.step, 0) }
-  if ui.is_pressed(:up) { app.move_cursor(0, field.step) }
-  if ui.is_pressed(:down) { app.move_cursor(0, -field.step) }
-  if ui.is_pressed(:char('q'), help: "quit") { ui.quit() }
-  ui.key_help()
+  if app.has_quit { ui.quit() }
 }

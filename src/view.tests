@@ -1,15 +1,38 @@
 // A Session runs the view with no terminal.
 
-// Returns the text on the screen after these keys are typed.
-fn screen_after(keys: Str) -> Text {
-  var app = App {}, session = ui.Session.new((80, 24))
-  session.send_keys(keys)
-  frame = session.render((edit provider) => with ui.View = edit provider { show(edit app) })
-  frame.text()
+const up = "\x1b[A"
+const down = "\x1b[B"
+const right = "\x1b[C"
+const left = "\x1b[D"
+const far_right = "\x1b[1;2C"
+
+type Director { app: App, session: ui.Session, screen: Text = "" }
+
+fn Director.new() -> Director { Director { app: App {}, session: ui.Session.new((80, 24)) } }
+
+fn Director.press(edit self, typed: Str) {
+  @session.send_keys(typed, uses_alt: false)
+  frame = @session.render((edit provider) => with ui.View = edit provider { show(edit @app) })
+  @screen = frame.text()
 }
 
-test "the arrows move the cursor" {
+fn screen_after(typed: Str) -> Text {
+  var director = Director()
+  director.press(typed)
+  director.screen
+}
+
+test "the arrows move the cursor at the chosen pace, or five yards with Shift" {
   expect screen_after("").contains("On the 50 · On the front hash")
-  expect screen_after("\x1b[C\x1b[A")
-    .contains("1 step outside the 50 · 1 step behind the front hash")
+  expect screen_after(right + up).contains("2 steps outside the 50 · 2 steps behind the front hash")
+  expect screen_after("g" + left + "g" + down)
+    .contains("1 step outside the 50 · 0.25 steps in front")
+  expect screen_after(far_right).contains("Side 2: on the 45")
+  expect screen_after(far_right.repeat(20)).contains("16 steps outside the goal line")
+}
+
+test "the whole field is shown, until the director zooms in" {
+  expect screen_after("").count("G") == 2 and screen_after("").count("┼") == 2 * 21
+  expect screen_after("zz").count("G") == 0 and screen_after("zz").contains("45")
+  expect screen_after("zzzzzZZZ") == screen_after("")
 }
