@@ -7,6 +7,9 @@ pub table Command | key: Key   | help: Str {
   pace            | :char('g') | "cursor pace: 2, 1 or ¼ step"
   zoom_in         | :char('z') | "zoom in"
   zoom_out        | :char('Z') | "zoom out"
+  look            | :char('v') | "blocks, letters or labels"
+  previous_set    | :char('<') | "previous set"
+  next_set        | :char('>') | "next set"
   quit            | :char('q') | "quit"
 }
 
@@ -36,6 +39,9 @@ fn run(edit app: App, command: Command) {
     :pace => app.next_pace()
     :zoom_in => app.zoom_by(1)
     :zoom_out => app.zoom_by(-1)
+    :look => app.next_look()
+    :previous_set => app.step_set(-1)
+    :next_set => app.step_set(1)
     :quit => app.has_quit = true
   }
 }

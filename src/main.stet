@@ -7,10 +7,14 @@ import screen_io { ScreenIo }
 import terminal
 import extra/term_ui as ui
 import ./app { App }
+import ./demo
+import ./show { Show }
 import ./view
 
 // Designs marching band drill.
-data Options is cli.Cli {}
+data Options is cli.Cli {
+  demo: Bool,  // start from a sample show
+}
 
 // How long the program has to finish after a signal such as SIGTERM.
 const time_to_stop = 5s
@@ -21,7 +25,7 @@ fn run_on_screen(edit app: App) -> ui.Ending {
     ui.run(
       edit app,
       ui.Options { uses_mouse: false, uses_alt: false },
-      (edit draft, edit provider) => with ui.View = edit provider { view.show(edit draft) },
+      (edit draft, edit provider) => with ui.View = edit provider { view.screen(edit draft) },
     )
   })
 
@@ -31,8 +35,8 @@ fn run_on_screen(edit app: App) -> ui.Ending {
 }
 
 fn main() -> u8 {
-  _ = cli.read<Options>("drill") catch e { return cli.report(e) }
-  var app = App {}
+  options = cli.read<Options>("drill") catch e { return cli.report(e) }
+  var app = App.new(if options.demo { demo.demo_show() } else { Show.starter() })
   ending = run_on_screen(edit app) catch e {
     return io.report(1, "drill: can't use the terminal: {e}")
   }

@@ -41,7 +41,9 @@ pub fn draw(edit frame: Frame, view: Viewport, hashes: Hashes) {
     line = line_columns.find(column)
     color = if line is 0 | 10 | 20 { bright_chalk } else { chalk }
     for row in max(back, 0)..=min(front, view.rows) {
-      mark = marking(line is not none, row == back, row == front, hash_rows.has(row))
+      is_tick = row == back or row == front or hash_rows.has(row)
+      is_drawn = line is some(nth) and (nth % 2 == 0 or is_tick or has_room_for_fives(view))
+      mark = marking(is_drawn, row == back, row == front, hash_rows.has(row))
       paint(edit frame, view, (column, row), mark, Style { color })
     }
   }
@@ -49,6 +51,9 @@ pub fn draw(edit frame: Frame, view: Viewport, hashes: Hashes) {
   if view.scale <= 2.0 { draw_grid(edit frame, view, hash_rows) }
   draw_numbers(edit frame, view, lines, min(front + 1, view.rows))
 }
+
+// On a small field, a line every five yards would drown the band.
+fn has_room_for_fives(view: Viewport) -> Bool { F64(field.five_yards) / view.scale >= 5.0 }
 
 table marking(is_yard_line: Bool, is_back: Bool, is_front: Bool, is_hash: Bool) -> Str {
   true  | true | _    | _    => "┬"
@@ -74,11 +79,16 @@ fn draw_grid(edit frame: Frame, view: Viewport, hash_rows: [Int]) {
 }
 
 fn draw_numbers(edit frame: Frame, view: Viewport, lines: [Int], row: Int) {
-  has_room_for_fives = F64(field.five_yards) / view.scale >= 5.0
   for x in lines {
     yards = 50 - 5 * x.abs() / field.five_yards
-    if yards % 10 != 0 and not has_room_for_fives { continue }
+    if (yards % 10 != 0 and not has_room_for_fives(view)) or view.column(x) >= view.columns {
+      continue
+    }
+
     number = if yards == 0 { "G" } else { "{yards}" }
-    frame.put(view.column(x) + 1 - number.size, row, number, Style { dim: true })
+    last = view.column(x)
+    if number.size - 1 <= last {
+      frame.put(last + 1 - number.size, row, number, Style { dim: true })
+    }
   }
 }

@@ -1,4 +1,6 @@
 // A Session runs the view with no terminal.
+import ./demo
+import ./show { Show }
 
 const up = "\x1b[A"
 const down = "\x1b[B"
@@ -8,11 +10,13 @@ const far_right = "\x1b[1;2C"
 
 type Director { app: App, session: ui.Session, screen: Text = "" }
 
-fn Director.new() -> Director { Director { app: App {}, session: ui.Session.new((80, 24)) } }
+fn Director.new(take start: Show = Show.starter()) -> Director {
+  Director { app: App.new(start), session: ui.Session.new((80, 24)) }
+}
 
 fn Director.press(edit self, typed: Str) {
   @session.send_keys(typed, uses_alt: false)
-  frame = @session.render((edit provider) => with ui.View = edit provider { show(edit @app) })
+  frame = @session.render((edit provider) => with ui.View = edit provider { screen(edit @app) })
   @screen = frame.text()
 }
 
@@ -32,7 +36,16 @@ test "the arrows move the cursor at the chosen pace, or five yards with Shift" {
 }
 
 test "the whole field is shown, until the director zooms in" {
-  expect screen_after("").count("G") == 2 and screen_after("").count("┼") == 2 * 21
+  // The band's block covers two of the hash marks.
+  expect screen_after("").count("G") == 2 and screen_after("").count("┼") == 2 * 21 - 2
   expect screen_after("zz").count("G") == 0 and screen_after("zz").contains("45")
   expect screen_after("zzzzzZZZ") == screen_after("")
+}
+
+test "the director can look at each set, and see who is who" {
+  var director = Director(demo.demo_show())
+  director.press("zz")
+  expect director.screen.contains("Set 1/4") and director.screen.contains("F4  ┼   F5")
+  director.press(">>>>><")
+  expect director.screen.contains("Set 3/4")
 }
