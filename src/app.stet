@@ -3,15 +3,16 @@ import ./chart { Move }
 import ./crowd { Look }
 import ./document { Document }
 import ./field { Point }
+import ./playhead { Playhead }
 import ./show { Show }
 import ./viewport { Zoom }
 
-// `pace` is how far an arrow key moves the cursor.
 pub data App {
   document: Document,
-  set: Size = 0,
+  playhead: Playhead = Playhead {},
+  played_to: Int? = none,  // While playing, the clock's milliseconds at the last frame.
   cursor: Point = Point { x: 0, y: 28 * field.step },
-  pace: Int = 2 * field.step,
+  pace: Int = 2 * field.step,  // How far an arrow key moves the cursor.
   zoom: Zoom = 0,
   look: Look = :automatic,
   has_quit: Bool = false,
@@ -22,9 +23,11 @@ pub fn App.new(take show: Show) -> App { App { document: Document.new(show) } }
 pub fn App.show(self) -> read Show { @document.show() }
 
 // The move into the current set.
-pub fn App.move(self) -> read Move { @document.chart.moves[@set].value }
+pub fn App.move(self) -> read Move { @document.chart.moves[@playhead.set].value }
 
-pub fn App.place_of(self, marcher: Size) -> (F64, F64) { @move().legs[marcher].at(1.0) }
+pub fn App.place_of(self, marcher: Size) -> (F64, F64) {
+  @move().legs[marcher].at(@playhead.progress(@show()))
+}
 
 pub fn App.distance_to_cursor(self, place: (F64, F64)) -> F64 {
   (place.0 - F64(@cursor.x)).hypot(place.1 - F64(@cursor.y))
@@ -53,4 +56,24 @@ pub fn App.zoom_by(edit self, levels: Int) {
 
 pub fn App.next_look(edit self) { @look = Look.all[(Int(@look) + 1) % Look.all.size] }
 
-pub fn App.step_set(edit self, sets: Int) { @set = (@set + sets).clamp(0, @show().sets.size - 1) }
+pub fn App.is_playing(self) -> Bool { @played_to is not none }
+
+// Stops playing, and shows this moment.
+pub fn App.seek(edit self, head: Playhead) {
+  @playhead = head
+  @played_to = none
+}
+
+// At the end of the show, it plays from the top.
+pub fn App.toggle_playback(edit self, now: Duration) {
+  if @is_playing() { return @seek(@playhead) }
+  @seek(if @playhead.is_at_end(@show()) { Playhead {} } else { @playhead })
+  @played_to = now.ms()
+}
+
+// Goes by the clock and not by frames, so a slow terminal doesn't drag the tempo.
+pub fn App.play_until(edit self, now: Duration) {
+  since = @played_to else return
+  @playhead = @playhead.played_for(@show(), now.ms() - since)
+  @played_to = if @playhead.is_at_end(@show()) { none } else { now.ms() }
+}

@@ -2,19 +2,25 @@
 import extra/tui { Key, Mods }
 import ./app { App }
 import ./field
+import ./playhead { Playhead }
 
 pub table Command | key: Key   | help: Str {
   pace            | :char('g') | "cursor pace: 2, 1 or ¼ step"
   zoom_in         | :char('z') | "zoom in"
   zoom_out        | :char('Z') | "zoom out"
   look            | :char('v') | "blocks, letters or labels"
+  play            | :char(' ') | "play or pause"
+  previous_count  | :char(',') | "back a count"
+  next_count      | :char('.') | "forward a count"
+  first_set       | :home      | "first set"
+  last_set        | :end       | "last set"
   previous_set    | :char('<') | "previous set"
   next_set        | :char('>') | "next set"
   quit            | :char('q') | "quit"
 }
 
 // Returns false if the key means nothing here.
-pub fn press(edit app: App, key: Key, mods: Mods) -> Bool {
+pub fn press(edit app: App, key: Key, mods: Mods, now: Duration) -> Bool {
   if direction(key) is some((right, back)) {
     length = if mods.has_shift { field.five_yards } else { app.pace }
     app.move_cursor(right * length, back * length)
@@ -22,7 +28,7 @@ pub fn press(edit app: App, key: Key, mods: Mods) -> Bool {
   }
 
   if mods != :plain { return false }
-  run(edit app, Command.all.first_where(command => command.key == key) else return false)
+  run(edit app, Command.all.first_where(command => command.key == key) else return false, now)
   true
 }
 
@@ -34,14 +40,19 @@ table direction(key: Key) -> (Int, Int)? {
   else   => none
 }
 
-fn run(edit app: App, command: Command) {
+fn run(edit app: App, command: Command, now: Duration) {
   match command {
     :pace => app.next_pace()
     :zoom_in => app.zoom_by(1)
     :zoom_out => app.zoom_by(-1)
     :look => app.next_look()
-    :previous_set => app.step_set(-1)
-    :next_set => app.step_set(1)
+    :previous_set => app.seek(app.playhead.previous_set(app.show()))
+    :next_set => app.seek(app.playhead.next_set(app.show()))
+    :play => app.toggle_playback(now)
+    :previous_count => app.seek(app.playhead.previous_count(app.show()))
+    :next_count => app.seek(app.playhead.next_count(app.show()))
+    :first_set => app.seek(Playhead {})
+    :last_set => app.seek(Playhead.on_set(app.show(), app.show().sets.size - 1))
     :quit => app.has_quit = true
   }
 }

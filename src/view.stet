@@ -1,16 +1,21 @@
 // What the screen shows.
 import extra/term_ui as ui
 import ./app { App }
+import ./bars
 import ./field_view
 import ./keys
 
+const frame_time = 33ms
+
 // This runs again after every key or timer, so it changes the state only inside handlers.
 pub fn screen(edit app: App) {
-  ui.on_event(event => event is :key(key, mods) and keys.press(edit app, key, mods))
-  ui.label("Set {app.set + 1}/{app.show().sets.size}")
+  now = ui.elapsed()
+  ui.on_event(event => event is :key(key, mods) and keys.press(edit app, key, mods, now))
+  if app.is_playing() and ui.every("playback", frame_time) { app.play_until(now) }
+
+  ui.styled_text(bars.header(app), wraps: false)
   ui.canvas((edit frame) => field_view.draw(edit frame, app))
-  ui.label(
-    "{app.cursor.side_to_side()} · {app.cursor.front_to_back(app.show().settings.hashes)} · near {app.document.chart.roster[app.nearest_marcher()]}"
-  )
+  ui.canvas(height: :fixed(1), (edit frame) => bars.timeline(edit frame, app))
+  ui.styled_text(bars.whereabouts(app), wraps: false)
   if app.has_quit { ui.quit() }
 }

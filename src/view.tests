@@ -20,6 +20,11 @@ fn Director.press(edit self, typed: Str) {
   @screen = frame.text()
 }
 
+fn Director.wait(edit self, time: Duration) {
+  @session.advance(time)
+  @press("")
+}
+
 fn screen_after(typed: Str) -> Text {
   var director = Director()
   director.press(typed)
@@ -48,4 +53,22 @@ test "the director can look at each set, and see who is who" {
   expect director.screen.contains("Set 1/4") and director.screen.contains("F4  ┼   F5")
   director.press(">>>>><")
   expect director.screen.contains("Set 3/4")
+}
+
+test "playback keeps the tempo, pauses, and stops at the end" {
+  var director = Director(demo.demo_show())
+  director.press(" ")
+  director.wait(9s)
+  expect director.screen.contains("▶ Set 3/4 · count 2/20")
+  director.wait(250ms)
+  director.press(" ")
+  director.wait(5s)
+  expect director.screen.contains("■ Set 3/4 · count 2.50/20")
+  director.press("..,")
+  expect director.screen.contains("■ Set 3/4 · count 3/20")
+  director.press(" ")
+  director.wait(10m)
+  expect director.screen.contains("■ Set 4/4 · count 48/48")
+  director.press(" ")
+  expect director.screen.contains("▶ Set 1/4")
 }

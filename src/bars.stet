@@ -1,0 +1,61 @@
+// The rows of text above and below the field.
+import extra/tui { Frame, Run, Style }
+import ./app { App }
+import ./playhead { Playhead, ticks_per_count }
+
+const faint = Style { dim: true }
+const strong = Style { bold: true }
+
+pub fn header(app: App) -> List<Run> {
+  show = app.show()
+  set = app.playhead.set
+  [
+    Run {
+      text: "{if app.is_playing() { "▶" } else { "■" }} Set {set + 1}/{show.sets.size}",
+      style: strong,
+    },
+    Run { text: " · {count_text(app)} · {show.settings.tempo} bpm" },
+  ]
+}
+
+fn count_text(app: App) -> Text {
+  if app.playhead.set == 0 { return "opening" }
+  counts = F64(app.playhead.ticks) / F64(ticks_per_count)
+  is_whole = app.is_playing() or app.playhead.ticks % ticks_per_count == 0
+  count = if is_whole { counts.floor().to_fixed(0) } else { counts.to_fixed(2) }
+  "count {count}/{app.move().counts} · travel {app.move().total_travel().to_fixed(1)} steps"
+}
+
+// The whole show from left to right, with each set's number where the band reaches it.
+pub fn timeline(edit frame: Frame, app: App) {
+  show = app.show()
+  now = timeline_column(app, frame.columns, app.playhead)
+  frame.put(0, 0, "─".repeat(frame.columns), faint)
+  frame.put(0, 0, "━".repeat(now), Style {})
+
+  var free_from = 0
+  for set in 0..show.sets.size {
+    number = "{set + 1}"
+    arrival = timeline_column(app, frame.columns, Playhead.on_set(show, set))
+    column = min(arrival, frame.columns - number.size)
+    if column < free_from { continue }
+    frame.put(column, 0, number, strong)
+    free_from = column + number.size + 1
+  }
+
+  frame.put(now, 0, "●", Style { color: :cyan })
+}
+
+fn timeline_column(app: App, columns: Size, head: Playhead) -> Size {
+  length = playhead.total_counts(app.show()) * ticks_per_count
+  if length == 0 or columns == 0 { 0 } else { head.time(app.show()) * (columns - 1) / length }
+}
+
+pub fn whereabouts(app: App) -> List<Run> {
+  [
+    Run {
+      text: "{app.cursor.side_to_side()} · {app.cursor.front_to_back(app.show().settings.hashes)}",
+    },
+    Run { text: " · near {app.document.chart.roster[app.nearest_marcher()]}", style: faint },
+  ]
+}
