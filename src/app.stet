@@ -1,11 +1,14 @@
 // The state of the interface, and what the director can do to it. There are no ports here.
-import ./chart { Move }
+import ./chart { Chart, Move }
 import ./crowd { Look }
 import ./document { Document }
 import ./field { Point }
 import ./playhead { Playhead }
 import ./show { Show }
+import ./trouble_spots { TroubleSpot }
 import ./viewport { Zoom }
+
+pub data Notice { text: Text, is_warning: Bool }
 
 pub data App {
   document: Document,
@@ -15,12 +18,21 @@ pub data App {
   pace: Int = 2 * field.step,  // How far an arrow key moves the cursor.
   zoom: Zoom = 0,
   look: Look = :automatic,
+  shows_paths: Bool = false,
+  visiting: TroubleSpot? = none,
+  notice: Notice? = none,  // This lasts until the next key.
   has_quit: Bool = false,
 }
 
 pub fn App.new(take show: Show) -> App { App { document: Document.new(show) } }
 
 pub fn App.show(self) -> read Show { @document.show() }
+
+pub fn App.chart(self) -> read Chart { @document.chart.value }
+
+pub fn App.tell(edit self, text: Str) { @notice = Notice { text, is_warning: false } }
+
+pub fn App.warn(edit self, text: Str) { @notice = Notice { text, is_warning: true } }
 
 // The move into the current set.
 pub fn App.move(self) -> read Move { @document.chart.moves[@playhead.set].value }
@@ -62,6 +74,7 @@ pub fn App.is_playing(self) -> Bool { @played_to is not none }
 pub fn App.seek(edit self, head: Playhead) {
   @playhead = head
   @played_to = none
+  @visiting = none
 }
 
 // At the end of the show, it plays from the top.
@@ -76,4 +89,32 @@ pub fn App.play_until(edit self, now: Duration) {
   since = @played_to else return
   @playhead = @playhead.played_for(@show(), now.ms() - since)
   @played_to = if @playhead.is_at_end(@show()) { none } else { now.ms() }
+}
+
+// Jumps to the next trouble spot, or the one before if `direction` is -1, and wraps at the ends.
+pub fn App.visit_trouble(edit self, direction: Int) {
+  spots = trouble_spots.all(@chart())
+  if spots.is_empty() {
+    return @tell("No collisions, and no strides that are too long.")
+  }
+
+  wanted = if @visiting is some(current) {
+    (spots.find(current) else panic("an edit ends the visit")) + direction
+  } else {
+    spots.count(spot => @has_passed(spot)) + min(direction, 0)
+  }
+
+  nth = wanted.floor_mod(spots.size)
+  spot = spots[nth]
+  @seek(spot.playhead(@show(), @chart()))
+  @visiting = spot
+  (x, y) = trouble_spots.site(@move(), spot.trouble(@chart()))
+  @cursor = field.nearest_point(x, y)
+  @warn("Trouble {nth + 1} of {spots.size}: {spot.describe(@chart())}")
+}
+
+// Someone who rests on a set is working on the move into it, so its troubles are still to come.
+fn App.has_passed(self, spot: TroubleSpot) -> Bool {
+  if spot.set != @playhead.set { return spot.set < @playhead.set }
+  not @playhead.is_on_set(@show()) and spot.playhead(@show(), @chart()).ticks < @playhead.ticks
 }

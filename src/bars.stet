@@ -1,7 +1,10 @@
 // The rows of text above and below the field.
 import extra/tui { Frame, Run, Style }
 import ./app { App }
+import ./crowd
+import ./field_view
 import ./playhead { Playhead, ticks_per_count }
+import ./trouble_spots
 
 const faint = Style { dim: true }
 const strong = Style { bold: true }
@@ -14,8 +17,28 @@ pub fn header(app: App) -> List<Run> {
       text: "{if app.is_playing() { "▶" } else { "■" }} Set {set + 1}/{show.sets.size}",
       style: strong,
     },
-    Run { text: " · {count_text(app)} · {show.settings.tempo} bpm" },
+    Run { text: " " },
   ]
+    + trouble_tally(app)
+    + [Run { text: " {count_text(app)} · {show.settings.tempo} bpm" }]
+}
+
+// For the whole show.
+fn trouble_tally(app: App) -> List<Run> {
+  moves = app.chart().moves
+  collisions = moves.sum(move => move.troubles.count(found => found is :collision(_)))
+  strides = moves.sum(move => move.troubles.size) - collisions
+  var runs = List<Run>()
+  if collisions > 0 {
+    runs.push(Run { text: " ✕ {collisions} ", style: crowd.collision_style })
+  }
+
+  if strides > 0 {
+    runs.push(Run { text: " ! {strides} ", style: crowd.stride_style })
+  }
+
+  if runs.is_empty() { runs.push(Run { text: "✓", style: Style { color: :green } }) }
+  runs
 }
 
 fn count_text(app: App) -> Text {
@@ -43,6 +66,12 @@ pub fn timeline(edit frame: Frame, app: App) {
     free_from = column + number.size + 1
   }
 
+  for spot in trouble_spots.all(app.chart())
+      .sorted_by(each => each.trouble(app.chart()) is :collision(_)) {
+    (mark, style) = field_view.mark_for(spot.trouble(app.chart()))
+    frame.put(timeline_column(app, frame.columns, spot.playhead(show, app.chart())), 0, mark, style)
+  }
+
   frame.put(now, 0, "●", Style { color: :cyan })
 }
 
@@ -57,5 +86,16 @@ pub fn whereabouts(app: App) -> List<Run> {
       text: "{app.cursor.side_to_side()} · {app.cursor.front_to_back(app.show().settings.hashes)}",
     },
     Run { text: " · near {app.document.chart.roster[app.nearest_marcher()]}", style: faint },
+  ]
+}
+
+pub fn message(app: App) -> List<Run> {
+  notice =
+    app.notice else return [Run { text: "space play · t next trouble · q quit", style: faint }]
+  [
+    Run {
+      text: notice.text,
+      style: Style { color: if notice.is_warning { :yellow } else { :usual }, bold: true },
+    },
   ]
 }

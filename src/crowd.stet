@@ -8,9 +8,12 @@ import ./viewport { Viewport }
 pub type Look = automatic | blocks | letters | labels
 
 // Where marchers share a cell, it takes the style of the one whose emphasis comes last here.
-pub type Emphasis = plain | chosen
+pub type Emphasis = plain | chosen | overstriding | colliding
 
 pub data Figure { x: F64, y: F64, label: Label, color: Color, emphasis: Emphasis = :plain }
+
+pub const collision_style = Style { color: :numbered(231), background: :numbered(160), bold: true }
+pub const stride_style = Style { color: :numbered(16), background: :numbered(220), bold: true }
 
 const section_colors: [u8] = [219, 123, 215, 229, 111, 255, 156, 183, 45, 180]
 
@@ -27,7 +30,9 @@ fn look_at_scale(look: Look, scale: F64) -> Look {
 fn Figure.style(self) -> Style {
   match @emphasis {
     :plain => Style { color: @color, bold: true }
-    :chosen => Style { color: @color, background: :numbered(16), bold: true, reverse: true }
+    :chosen => Style { color: @color, background: :numbered(16), bold: true, underline: true }
+    :overstriding => stride_style
+    :colliding => collision_style
   }
 }
 

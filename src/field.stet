@@ -21,6 +21,13 @@ pub data Point is Json { x: X, y: Y }
 // Returns none for a place that's off the field.
 pub fn point_at(x: Int, y: Int) -> Point? { Point { x: try X.of(x), y: try Y.of(y) } }
 
+// The place must be on the field, once it's rounded.
+pub fn nearest_point(x: F64, y: F64) -> Point { Point { x: rounded(x), y: rounded(y) } }
+
+fn rounded(length: F64) -> Int {
+  length.round().to_int() else panic("a place is a finite number")
+}
+
 pub fn Point.squared_distance(self, other: Point) -> Int {
   (other.x - @x) * (other.x - @x) + (other.y - @y) * (other.y - @y)
 }

@@ -1,15 +1,24 @@
 // Draws the field, and everything on it.
-import extra/tui { Frame }
+import extra/tui { Frame, Style }
 import ./app { App }
+import ./chart { Move, Trouble }
 import ./crowd { Figure }
+import ./sketch
+import ./trouble_spots
 import ./turf
 import ./viewport { Viewport }
 
 pub fn draw(edit frame: Frame, app: App) {
-  if frame.rows < 3 { return }
+  if frame.rows < 3 or frame.columns < 2 { return }
   view = Viewport.new(frame.columns, frame.rows - 1, app.zoom, app.cursor)
   turf.draw(edit frame, view, app.show().settings.hashes)
+  draw_paths(edit frame, view, app)
+
+  // A long stride's mark would hide the label of its marcher, who is colored anyway.
+  move = app.move()
+  draw_marks(edit frame, view, move, move.troubles.filter(found => found is :long_stride(_)))
   crowd.draw(edit frame, view, figures(app), app.look)
+  draw_marks(edit frame, view, move, move.troubles.filter(found => found is :collision(_)))
   frame.cursor = view.cell_of(app.cursor)
 }
 
@@ -20,11 +29,69 @@ fn figures(app: App) -> List<Figure> {
     Figure { x, y, label: roster[m], color: color_of(app, roster[m].section) }
   })
 
-  all[app.nearest_marcher()].emphasis = :chosen
+  for m in followed(app) { all[m].emphasis = :chosen }
+  for found in app.move().troubles {
+    for m in found.marchers() {
+      if found is :collision(_) {
+        all[m].emphasis = :colliding
+      } else if all[m].emphasis != :colliding {
+        all[m].emphasis = :overstriding
+      }
+    }
+  }
+
   all
 }
 
 fn color_of(app: App, letter: Char) -> tui.Color {
   index = app.show().sections.find_where(section => section.letter == letter)
   crowd.section_color(index else panic("every marcher has a section"))
+}
+
+// The marchers whom the director is looking at.
+fn followed(app: App) -> List<Size> {
+  if app.visiting is some(spot) { return spot.trouble(app.chart()).marchers() }
+  if app.is_playing() { [] } else { [app.nearest_marcher()] }
+}
+
+fn draw_paths(edit frame: Frame, view: Viewport, app: App) {
+  legs = app.move().legs
+  if app.shows_paths {
+    sketch.draw(edit frame, view, legs.map(leg => leg.ends()), Style { color: :numbered(108) })
+  }
+
+  sketch.draw(edit frame, view, followed(app).map(m => legs[m].ends()), Style {
+    color: :numbered(231),
+  })
+}
+
+// Marks stay for the whole move, so no frame can miss one. A trouble
+// that's out of view gets an arrow at the edge.
+fn draw_marks(edit frame: Frame, view: Viewport, move: Move, troubles: [Trouble]) {
+  for found in troubles {
+    (x, y) = trouble_spots.site(move, found)
+    (column, row) = view.cell(x, y)
+    edge = (column.clamp(0, view.columns - 1), row.clamp(0, view.rows - 1))
+    (mark, style) = mark_for(found)
+    turf.paint(
+      edit frame,
+      view,
+      edge,
+      arrow((column - edge.0).sign(), (row - edge.1).sign()) else mark,
+      style,
+    )
+  }
+}
+
+pub table mark_for(found: Trouble) -> (Str, Style) {
+  :collision(_)   => ("✕", crowd.collision_style)
+  :long_stride(_) => ("!", crowd.stride_style)
+}
+
+table arrow(right: Int, down: Int) -> Str? {
+  -1 | _  => "←"
+  1  | _  => "→"
+  _  | -1 => "↑"
+  _  | 1  => "↓"
+  _  | _  => none
 }

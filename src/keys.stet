@@ -4,23 +4,27 @@ import ./app { App }
 import ./field
 import ./playhead { Playhead }
 
-pub table Command | key: Key   | help: Str {
-  pace            | :char('g') | "cursor pace: 2, 1 or ¼ step"
-  zoom_in         | :char('z') | "zoom in"
-  zoom_out        | :char('Z') | "zoom out"
-  look            | :char('v') | "blocks, letters or labels"
-  play            | :char(' ') | "play or pause"
-  previous_count  | :char(',') | "back a count"
-  next_count      | :char('.') | "forward a count"
-  first_set       | :home      | "first set"
-  last_set        | :end       | "last set"
-  previous_set    | :char('<') | "previous set"
-  next_set        | :char('>') | "next set"
-  quit            | :char('q') | "quit"
+pub table Command  | key: Key   | help: Str {
+  pace             | :char('g') | "cursor pace: 2, 1 or ¼ step"
+  zoom_in          | :char('z') | "zoom in"
+  zoom_out         | :char('Z') | "zoom out"
+  look             | :char('v') | "blocks, letters or labels"
+  play             | :char(' ') | "play or pause"
+  previous_count   | :char(',') | "back a count"
+  next_count       | :char('.') | "forward a count"
+  first_set        | :home      | "first set"
+  last_set         | :end       | "last set"
+  previous_set     | :char('<') | "previous set"
+  next_set         | :char('>') | "next set"
+  next_trouble     | :char('t') | "next trouble spot"
+  previous_trouble | :char('T') | "previous trouble spot"
+  paths            | :char('o') | "show everyone's path"
+  quit             | :char('q') | "quit"
 }
 
 // Returns false if the key means nothing here.
 pub fn press(edit app: App, key: Key, mods: Mods, now: Duration) -> Bool {
+  app.notice = none
   if direction(key) is some((right, back)) {
     length = if mods.has_shift { field.five_yards } else { app.pace }
     app.move_cursor(right * length, back * length)
@@ -53,6 +57,9 @@ fn run(edit app: App, command: Command, now: Duration) {
     :next_count => app.seek(app.playhead.next_count(app.show()))
     :first_set => app.seek(Playhead {})
     :last_set => app.seek(Playhead.on_set(app.show(), app.show().sets.size - 1))
+    :next_trouble => app.visit_trouble(1)
+    :previous_trouble => app.visit_trouble(-1)
+    :paths => app.shows_paths = not app.shows_paths
     :quit => app.has_quit = true
   }
 }

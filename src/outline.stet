@@ -71,11 +71,7 @@ const slack = 0.01
 pub fn Outline.spots(self, count: Size) -> List<Point> {
   claim result.size == count
 
-  @places(count).map(((x, y)) => Point { x: nearest(x), y: nearest(y) })
-}
-
-fn nearest(length: F64) -> Int {
-  length.round().to_int() else panic("a place is a finite number")
+  @places(count).map(((x, y)) => field.nearest_point(x, y))
 }
 
 // The same places, before they're rounded. These may be off the field.

@@ -223,6 +223,8 @@ pub fn Leg.at(self, progress: F64) -> (F64, F64) {
   (F64(@from.x) + F64(@to.x - @from.x) * progress, F64(@from.y) + F64(@to.y - @from.y) * progress)
 }
 
+pub fn Leg.ends(self) -> List<(F64, F64)> { [@at(0.0), @at(1.0)] }
+
 pub fn Leg.stride_inches(self, counts: Counts) -> F64 {
   F64(@from.squared_distance(@to)).sqrt() * 22.5 / F64(field.step * counts)
 }

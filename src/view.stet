@@ -17,5 +17,6 @@ pub fn screen(edit app: App) {
   ui.canvas((edit frame) => field_view.draw(edit frame, app))
   ui.canvas(height: :fixed(1), (edit frame) => bars.timeline(edit frame, app))
   ui.styled_text(bars.whereabouts(app), wraps: false)
+  ui.styled_text(bars.message(app))
   if app.has_quit { ui.quit() }
 }

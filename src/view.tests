@@ -1,6 +1,9 @@
 // A Session runs the view with no terminal.
 import ./demo
-import ./show { Show }
+import ./band { Label }
+import ./samples { duet, line }
+import ./show { Settings, Show }
+import ./trouble { Limits }
 
 const up = "\x1b[A"
 const down = "\x1b[B"
@@ -23,6 +26,10 @@ fn Director.press(edit self, typed: Str) {
 fn Director.wait(edit self, time: Duration) {
   @session.advance(time)
   @press("")
+}
+
+fn Director.shows(self, first: Str, second: Str) -> Bool {
+  @screen.contains(first) and @screen.contains(second)
 }
 
 fn screen_after(typed: Str) -> Text {
@@ -59,16 +66,57 @@ test "playback keeps the tempo, pauses, and stops at the end" {
   var director = Director(demo.demo_show())
   director.press(" ")
   director.wait(9s)
-  expect director.screen.contains("▶ Set 3/4 · count 2/20")
+  expect director.shows("▶ Set 3/4", "count 2/28")
   director.wait(250ms)
   director.press(" ")
   director.wait(5s)
-  expect director.screen.contains("■ Set 3/4 · count 2.50/20")
+  expect director.shows("■ Set 3/4", "count 2.50/28")
   director.press("..,")
-  expect director.screen.contains("■ Set 3/4 · count 3/20")
+  expect director.shows("■ Set 3/4", "count 3/28")
   director.press(" ")
   director.wait(10m)
-  expect director.screen.contains("■ Set 4/4 · count 48/48")
+  expect director.shows("■ Set 4/4", "count 32/32")
   director.press(" ")
   expect director.screen.contains("▶ Set 1/4")
+}
+
+// Two trumpets swap places in 7 counts. They're 2 steps apart or more on every count, and meet
+// between two of them. Then they have too far to go.
+fn troubled_show() -> Show {
+  plain = duet([line(100, 40, 156, 40), line(100, 40, 156, 40), line(100, 200, 156, 200)])
+  plain
+    .after(:in_set(1, :pin(plain.sets[1].seats()[1], Label { section: 'T', number: 1 })))
+    .after(:in_set(1, :set_counts(7)))
+    .after(:configure(Settings { limits: Limits { longest_stride: 50 } }))
+}
+
+test "t visits each trouble in turn, even one between counts" {
+  var director = Director(troubled_show())
+  director.press("t")
+  expect director.shows(
+    "count 3.50/7",
+    "1 of 3: T1 and T2 are 0.00 steps apart between counts 3 and 4",
+  )
+  director.press("t")
+  expect director.shows("Set 3/3", "2 of 3: T1 needs 112.5-inch strides, and the limit is 50")
+  director.press("tt")
+  expect director.screen.contains("1 of 3")
+  director.press("T")
+  expect director.screen.contains("3 of 3")
+  director.press("<t")
+  expect director.screen.contains("1 of 3")
+  expect screen_after("t").contains("No collisions")
+}
+
+test "a collision is marked on the field on every count, at every zoom, in view or not" {
+  var director = Director(troubled_show())
+  director.press("z".repeat(each(0..=3)) + "v".repeat(each(0..=3)))
+  for _ in 1..=7 {
+    director.press(".")
+    field_rows = director.screen.lines()[1..21].join("")
+    expect field_rows.contains("✕") or field_rows.contains("→")
+  }
+
+  director.press("t")
+  expect director.screen.lines()[1..21].join("").contains("✕")
 }
