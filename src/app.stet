@@ -1,10 +1,14 @@
 // The state of the interface, and what the director can do to it. There are no ports here.
+part editing
+
 import ./chart { Chart, Move }
 import ./crowd { Look }
 import ./document { Document }
 import ./field { Point }
+import ./formation { Change }
 import ./playhead { Playhead }
-import ./show { Show }
+import ./show { Edit, Show }
+import ./trouble { Counts }
 import ./trouble_spots { TroubleSpot }
 import ./viewport { Zoom }
 

@@ -4,22 +4,30 @@ import ./app { App }
 import ./field
 import ./playhead { Playhead }
 
-pub table Command  | key: Key   | help: Str {
-  pace             | :char('g') | "cursor pace: 2, 1 or ¼ step"
-  zoom_in          | :char('z') | "zoom in"
-  zoom_out         | :char('Z') | "zoom out"
-  look             | :char('v') | "blocks, letters or labels"
-  play             | :char(' ') | "play or pause"
-  previous_count   | :char(',') | "back a count"
-  next_count       | :char('.') | "forward a count"
-  first_set        | :home      | "first set"
-  last_set         | :end       | "last set"
-  previous_set     | :char('<') | "previous set"
-  next_set         | :char('>') | "next set"
-  next_trouble     | :char('t') | "next trouble spot"
-  previous_trouble | :char('T') | "previous trouble spot"
-  paths            | :char('o') | "show everyone's path"
-  quit             | :char('q') | "quit"
+pub table Command   | key: Key   | help: Str {
+  pace              | :char('g') | "cursor pace: 2, 1 or ¼ step"
+  zoom_in           | :char('z') | "zoom in"
+  zoom_out          | :char('Z') | "zoom out"
+  look              | :char('v') | "blocks, letters or labels"
+  play              | :char(' ') | "play or pause"
+  previous_count    | :char(',') | "back a count"
+  next_count        | :char('.') | "forward a count"
+  first_set         | :home      | "first set"
+  last_set          | :end       | "last set"
+  previous_set      | :char('<') | "previous set"
+  next_set          | :char('>') | "next set"
+  next_trouble      | :char('t') | "next trouble spot"
+  previous_trouble  | :char('T') | "previous trouble spot"
+  paths             | :char('o') | "show everyone's path"
+  add_set           | :char('n') | "add a set after this one"
+  remove_set        | :char('D') | "delete this set"
+  more_counts       | :char('+') | "one more count"
+  fewer_counts      | :char('-') | "one count fewer"
+  four_more_counts  | :char('}') | "four more counts"
+  four_fewer_counts | :char('{') | "four counts fewer"
+  undo              | :char('u') | "undo"
+  redo              | :char('U') | "redo"
+  quit              | :char('q') | "quit"
 }
 
 // Returns false if the key means nothing here.
@@ -60,6 +68,14 @@ fn run(edit app: App, command: Command, now: Duration) {
     :next_trouble => app.visit_trouble(1)
     :previous_trouble => app.visit_trouble(-1)
     :paths => app.shows_paths = not app.shows_paths
+    :add_set => app.add_set()
+    :remove_set => app.remove_set()
+    :more_counts => app.add_counts(1)
+    :fewer_counts => app.add_counts(-1)
+    :four_more_counts => app.add_counts(4)
+    :four_fewer_counts => app.add_counts(-4)
+    :undo => app.undo()
+    :redo => app.redo()
     :quit => app.has_quit = true
   }
 }

@@ -120,3 +120,25 @@ test "a collision is marked on the field on every count, at every zoom, in view 
   director.press("t")
   expect director.screen.lines()[1..21].join("").contains("✕")
 }
+
+test "sets are added, timed and removed, and each step can be undone" {
+  var director = Director()
+  director.press("n}-")
+  expect director.shows("Set 2/2", "count 19/19")
+  director.press("D")
+  expect director.shows("Set 1/1", "Removed set 2.")
+  director.press("D")
+  expect director.screen.contains("Can't do that: a show needs at least one set.")
+  director.press("uu")
+  expect director.shows("count 20/20", "Undone: Set 2 takes 19 counts.")
+  director.press("uuuU")
+  expect director.shows("Set 2/2", "count 16/16")
+  director.press("\{\{\{\{")
+  expect director.shows("count 4/4", "A move can't take 0 counts.")
+}
+
+test "the director is told when an edit changes who stands where in a later set" {
+  var director = Director(troubled_show())
+  director.press(">D")
+  expect director.screen.contains("Removed set 2. Rematched set 2 (same spots, other marchers).")
+}

@@ -1,0 +1,105 @@
+// Makes the director's edits, and reports whatever else they changed.
+part of app
+
+// `set` is the one to look at afterward. Returns false if the edit was refused.
+pub fn App.commit(edit self, change: Edit, title: Str, set: Size) -> Bool {
+  (show_before, chart_before) = (@document.history.current().show, @document.chart)
+  has_changed = @document.apply(change, title, set) catch refusal {
+    @warn("Can't do that: {refusal.reason}.")
+    return false
+  }
+
+  @rest_on(set)
+  var report = if has_changed { "{title}." } else { "Nothing changed." }
+  rematched = @chart().rematched_sets(chart_before.value, first_untouched_set(change, @show()))
+  if not rematched.is_empty() {
+    report.add(" Rematched {sets_text(rematched)} (same spots, other marchers).")
+  }
+
+  released = released_pins(change, show_before.value, @show())
+  if released > 0 { report.add(" Released {released.with_noun("pin", "pins")}.") }
+  if rematched.is_empty() and released == 0 { @tell(report) } else { @warn(report) }
+  true
+}
+
+pub fn App.change_set(edit self, change: Change, title: Str) -> Bool {
+  @commit(:in_set(@playhead.set, change), title, @playhead.set)
+}
+
+pub fn App.rest_on(edit self, set: Size) {
+  @seek(Playhead.on_set(@show(), min(set, @show().sets.size - 1)))
+}
+
+// A change to the band touches every set, and its title says so.
+fn first_untouched_set(change: Edit, after: Show) -> Size {
+  match change {
+    :in_set(set, _) => set + 1
+    :copy_set(set) => set + 2
+    :remove_set(set) => set
+    :configure(_) | :rename_section(_, _) => 0
+    :add_section(_) | :resize_section(_, _) | :remove_section(_) => after.sets.size
+  }
+}
+
+// Counts the pins that went with their spots, and not those that the director asked to remove.
+fn released_pins(change: Edit, before: Show, after: Show) -> Int {
+  if change is :remove_set(_) | :in_set(_, :unpin(_) | :pin(_, _)) { return 0 }
+  before.sets.sum(set => set.pinned().size) - after.sets.sum(set => set.pinned().size)
+}
+
+// As in "set 3" or "sets 2, 4-7".
+fn sets_text(sets: [Size]) -> Text {
+  var runs = List<(Size, Size)>()
+  for set in sets {
+    if edit runs.last() is some(run) and run.1 + 1 == set {
+      run.1 = set
+    } else {
+      runs.push((set, set))
+    }
+  }
+
+  numbers = runs.map(((first, last)) => if first == last {
+    "{first + 1}"
+  } else {
+    "{first + 1}-{last + 1}"
+  })
+
+  "{if sets.size == 1 { "set" } else { "sets" }} {numbers.join(", ")}"
+}
+
+expect sets_text([2]) == "set 3" and sets_text([1, 3, 4, 5]) == "sets 2, 4-6"
+
+pub fn App.undo(edit self) {
+  undone = @document.undo() else return @warn("There's nothing to undo.")
+  @rest_on(undone.set)
+  @tell("Undone: {undone.title}.")
+}
+
+pub fn App.redo(edit self) {
+  redone = @document.redo() else return @warn("There's nothing to redo.")
+  @rest_on(redone.set)
+  @tell("Redone: {redone.title}.")
+}
+
+pub fn App.add_set(edit self) {
+  set = @playhead.set
+  _ = @commit(:copy_set(set), "Added set {set + 2}, as a copy of set {set + 1}", set + 1)
+}
+
+pub fn App.remove_set(edit self) {
+  set = @playhead.set
+  _ = @commit(:remove_set(set), "Removed set {set + 1}", set)
+}
+
+pub fn App.add_counts(edit self, more: Int) {
+  if @playhead.set == 0 {
+    return @warn("Nobody marches into the opening set. Press n to add a set.")
+  }
+
+  wanted = @move().counts + more
+  counts = Counts.of(wanted) else return @warn("A move can't take {wanted} counts.")
+  _ = @change_set(
+    :set_counts(counts),
+    "Set {@playhead.set + 1} takes {counts.with_noun("count", "counts")}",
+  )
+}
