@@ -1,11 +1,13 @@
 // The state of the interface, and what the director can do to it. There are no ports here.
-part editing
+part drawing, editing
 
+import ./band { Letter, Section }
 import ./chart { Chart, Move }
 import ./crowd { Look }
 import ./document { Document }
 import ./field { Point }
-import ./formation { Change }
+import ./formation { Change, Shape }
+import ./outline { Files, Kind, Outline }
 import ./playhead { Playhead }
 import ./show { Edit, Show }
 import ./trouble { Counts }
@@ -14,8 +16,13 @@ import ./viewport { Zoom }
 
 pub data Notice { text: Text, is_warning: Bool }
 
+pub type Mode = browsing | drawing(Draft)
+
 pub data App {
   document: Document,
+  mode: Mode = :browsing,
+  section: Letter? = none,  // With none, keys act on the whole band.
+  picked_shape: Size? = none,
   playhead: Playhead = Playhead {},
   played_to: Int? = none,  // While playing, the clock's milliseconds at the last frame.
   cursor: Point = Point { x: 0, y: 28 * field.step },
@@ -56,10 +63,14 @@ pub fn App.nearest_marcher(self) -> Size {
 
 // The cursor stops at the edge of the field.
 pub fn App.move_cursor(edit self, right: Int, back: Int) {
-  @cursor = Point {
+  to = Point {
     x: (@cursor.x + right).clamp(-field.end_line, field.end_line),
     y: (@cursor.y + back).clamp(0, field.depth),
   }
+
+  if edit @mode is :drawing(draft) and not draft.drag(@cursor, to) { return }
+  @cursor = to
+  @picked_shape = none
 }
 
 pub fn App.next_pace(edit self) {
@@ -79,6 +90,7 @@ pub fn App.seek(edit self, head: Playhead) {
   @playhead = head
   @played_to = none
   @visiting = none
+  @picked_shape = none
 }
 
 // At the end of the show, it plays from the top.

@@ -2,7 +2,9 @@
 import extra/tui { Frame, Run, Style }
 import ./app { App }
 import ./crowd
+import ./field
 import ./field_view
+import ./outline { Outline }
 import ./playhead { Playhead, ticks_per_count }
 import ./trouble_spots
 
@@ -90,12 +92,48 @@ pub fn whereabouts(app: App) -> List<Run> {
 }
 
 pub fn message(app: App) -> List<Run> {
-  notice =
-    app.notice else return [Run { text: "space play · t next trouble · q quit", style: faint }]
+  notice = app.notice else return [Run { text: hint(app), style: faint }]
   [
     Run {
       text: notice.text,
       style: Style { color: if notice.is_warning { :yellow } else { :usual }, bold: true },
     },
   ]
+}
+
+fn hint(app: App) -> Text {
+  match app.mode {
+    :browsing => "l a c b shapes · s spread · n new set · space play · t trouble · q quit"
+    :drawing(draft) =>
+      "{spacing(draft.outline, app.draft_size(draft))} · Enter done · Tab other handle · Esc cancel"
+  }
+}
+
+// As in "line of 8, 2.00 steps apart".
+fn spacing(drawn: Outline, count: Size) -> Text {
+  [first, second, ..] = drawn.places(count) else return "{drawn.title()} of {count}"
+  interval = (first.0 - second.0).hypot(first.1 - second.1) / F64(field.step)
+  "{drawn.title()} of {count}, {interval.to_fixed(2)} steps apart"
+}
+
+// Each section, with its key and its color. If the names don't fit, only the chosen one is given.
+pub fn legend(app: App, columns: Size) -> List<Run> {
+  full = legend_runs(app, is_brief: false)
+  if tui.row_width(full) <= columns { full } else { legend_runs(app, is_brief: true) }
+}
+
+fn legend_runs(app: App, is_brief: Bool) -> List<Run> {
+  var runs: List<Run> = [Run { text: "0 All", style: Style { reverse: app.section is none } }]
+  for index, section in app.show().sections {
+    is_chosen = app.section == section.letter
+    key = if index < 9 { "{index + 1} " } else { "" }
+    name = if is_brief and not is_chosen { "{section.letter}" } else { section.name }
+    runs.push(Run { text: "  " })
+    runs.push(Run {
+      text: "{key}{name}",
+      style: Style { color: crowd.section_color(index), reverse: is_chosen },
+    })
+  }
+
+  runs
 }

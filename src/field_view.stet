@@ -1,6 +1,6 @@
 // Draws the field, and everything on it.
 import extra/tui { Frame, Style }
-import ./app { App }
+import ./app { App, Draft }
 import ./chart { Move, Trouble }
 import ./crowd { Figure }
 import ./sketch
@@ -12,6 +12,7 @@ pub fn draw(edit frame: Frame, app: App) {
   if frame.rows < 3 or frame.columns < 2 { return }
   view = Viewport.new(frame.columns, frame.rows - 1, app.zoom, app.cursor)
   turf.draw(edit frame, view, app.show().settings.hashes)
+  if app.playhead.is_on_set(app.show()) { draw_guides(edit frame, view, app) }
   draw_paths(edit frame, view, app)
 
   // A long stride's mark would hide the label of its marcher, who is colored anyway.
@@ -19,6 +20,7 @@ pub fn draw(edit frame: Frame, app: App) {
   draw_marks(edit frame, view, move, move.troubles.filter(found => found is :long_stride(_)))
   crowd.draw(edit frame, view, figures(app), app.look)
   draw_marks(edit frame, view, move, move.troubles.filter(found => found is :collision(_)))
+  if app.mode is :drawing(draft) { draw_draft(edit frame, view, app, draft) }
   frame.cursor = view.cell_of(app.cursor)
 }
 
@@ -48,10 +50,37 @@ fn color_of(app: App, letter: Char) -> tui.Color {
   crowd.section_color(index else panic("every marcher has a section"))
 }
 
+// Outlines the shape that keys act on, and the empty ones, which couldn't be seen otherwise.
+fn draw_guides(edit frame: Frame, view: Viewport, app: App) {
+  empty = app.shapes().filter(shape => shape.size() == 0)
+  sketch.draw(edit frame, view, empty.map(shape => shape.outline.trace()), Style {
+    color: :numbered(250),
+  })
+
+  if app.mode is :browsing {
+    sketch.draw(edit frame, view, [app.shapes()[app.shape()].outline.trace()], Style {
+      color: :numbered(44),
+    })
+  }
+}
+
+// Shows where its marchers would stand.
+fn draw_draft(edit frame: Frame, view: Viewport, app: App, draft: Draft) {
+  style = Style { color: :numbered(if draft.outline.fits() { 51 } else { 203 }), bold: true }
+  sketch.draw(edit frame, view, [draft.outline.trace()], style)
+  for (x, y) in draft.outline.places(app.draft_size(draft)) {
+    turf.paint(edit frame, view, view.cell(x, y), "○", style)
+  }
+
+  for handle in draft.outline.handles() {
+    turf.paint(edit frame, view, view.cell_of(handle), "◆", style)
+  }
+}
+
 // The marchers whom the director is looking at.
 fn followed(app: App) -> List<Size> {
   if app.visiting is some(spot) { return spot.trouble(app.chart()).marchers() }
-  if app.is_playing() { [] } else { [app.nearest_marcher()] }
+  if app.is_playing() or app.mode is :drawing(_) { [] } else { [app.nearest_marcher()] }
 }
 
 fn draw_paths(edit frame: Frame, view: Viewport, app: App) {

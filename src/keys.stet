@@ -19,6 +19,21 @@ pub table Command   | key: Key   | help: Str {
   next_trouble      | :char('t') | "next trouble spot"
   previous_trouble  | :char('T') | "previous trouble spot"
   paths             | :char('o') | "show everyone's path"
+  line              | :char('l') | "place a line"
+  arc               | :char('a') | "place an arc"
+  circle            | :char('c') | "place a circle"
+  block             | :char('b') | "place a block"
+  next_shape        | :tab       | "pick the next shape"
+  move_shape        | :char('m') | "move the shape"
+  reshape           | :char('e') | "drag its nearest handle"
+  remove_shape      | :char('x') | "remove the shape"
+  more_files        | :char('f') | "a block: one more file"
+  fewer_files       | :char('F') | "a block: one file fewer"
+  next_section      | :char('k') | "choose the next section"
+  spread            | :char('s') | "spread it along the shape"
+  share             | :char('S') | "share it with the shape"
+  pull              | :char(']') | "one more of it here"
+  push              | :char('[') | "one fewer of it here"
   add_set           | :char('n') | "add a set after this one"
   remove_set        | :char('D') | "delete this set"
   more_counts       | :char('+') | "one more count"
@@ -40,8 +55,33 @@ pub fn press(edit app: App, key: Key, mods: Mods, now: Duration) -> Bool {
   }
 
   if mods != :plain { return false }
-  run(edit app, Command.all.first_where(command => command.key == key) else return false, now)
+  if key is :char(char) and char.to_digit(10) is some(number) {
+    app.choose_section(number)
+    return true
+  }
+
+  command = Command.all.first_where(each => each.key == key)
+  match copy app.mode {
+    :browsing => run(edit app, command else return false, now)
+    :drawing(draft) => match key {
+      :enter => app.confirm_draft(draft)
+      :tab => app.next_handle(draft)
+      :escape => app.mode = :browsing
+      else => run_if_harmless(edit app, command, now)
+    }
+  }
+
   true
+}
+
+// In the middle of an edit, only the way that the field is shown may change.
+fn run_if_harmless(edit app: App, command: Command?, now: Duration) {
+  if command is some(known)
+      and known is :pace | :zoom_in | :zoom_out | :look | :paths | :next_section {
+    run(edit app, known, now)
+  } else {
+    app.warn("First press Enter to finish, or Esc to cancel.")
+  }
 }
 
 table direction(key: Key) -> (Int, Int)? {
@@ -68,6 +108,21 @@ fn run(edit app: App, command: Command, now: Duration) {
     :next_trouble => app.visit_trouble(1)
     :previous_trouble => app.visit_trouble(-1)
     :paths => app.shows_paths = not app.shows_paths
+    :line => app.start_shape(:line)
+    :arc => app.start_shape(:arc(app.cursor))
+    :circle => app.start_shape(:circle)
+    :block => app.start_shape(:block(none))
+    :next_shape => app.pick_next_shape()
+    :move_shape => app.start_reshaping(is_whole: true)
+    :reshape => app.start_reshaping(is_whole: false)
+    :remove_shape => app.remove_shape()
+    :more_files => app.add_files(1)
+    :fewer_files => app.add_files(-1)
+    :next_section => app.next_section()
+    :spread => app.spread()
+    :share => app.split(:share)
+    :pull => app.split(:pull)
+    :push => app.split(:push)
     :add_set => app.add_set()
     :remove_set => app.remove_set()
     :more_counts => app.add_counts(1)

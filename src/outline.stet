@@ -92,6 +92,18 @@ pub fn Outline.places(self, count: Size) -> List<(F64, F64)> {
   List.filled_by(count, i => sweep.at(sweep.first + sweep.turn * share(i, stops)))
 }
 
+// Places that outline the shape when they're joined by straight lines.
+pub fn Outline.trace(self) -> List<(F64, F64)> {
+  pieces = 96
+  if @kind is :circle { return @places(pieces) + @places(1) }
+  if @kind is not :block(_) { return @places(pieces) }
+
+  corners = [@start, Point { x: @end.x, y: @start.y }, @end, Point { x: @start.x, y: @end.y }]
+  List
+    .filled_by(4, i => Outline { kind: :line, start: corners[i], end: corners[(i + 1) % 4] })
+    .flat_map(side => side.places(pieces / 4))
+}
+
 // How far along the stop at `index` is, from 0 to 1. A lone stop is in the middle.
 fn share(index: Int, stops: Int) -> F64 {
   if stops == 1 { 0.5 } else { F64(index) / F64(stops - 1) }

@@ -48,8 +48,8 @@ test "the arrows move the cursor at the chosen pace, or five yards with Shift" {
 }
 
 test "the whole field is shown, until the director zooms in" {
-  // The band's block covers two of the hash marks.
-  expect screen_after("").count("G") == 2 and screen_after("").count("┼") == 2 * 21 - 2
+  // The band's block and its outline cover eight of the hash marks.
+  expect screen_after("").count("G") == 2 and screen_after("").count("┼") == 2 * 21 - 8
   expect screen_after("zz").count("G") == 0 and screen_after("zz").contains("45")
   expect screen_after("zzzzzZZZ") == screen_after("")
 }
@@ -57,7 +57,7 @@ test "the whole field is shown, until the director zooms in" {
 test "the director can look at each set, and see who is who" {
   var director = Director(demo.demo_show())
   director.press("zz")
-  expect director.screen.contains("Set 1/4") and director.screen.contains("F4  ┼   F5")
+  expect director.screen.contains("Set 1/4") and director.screen.contains("F4⠤⠤⠤⠤⠤⠤F5")
   director.press(">>>>><")
   expect director.screen.contains("Set 3/4")
 }
@@ -110,15 +110,16 @@ test "t visits each trouble in turn, even one between counts" {
 
 test "a collision is marked on the field on every count, at every zoom, in view or not" {
   var director = Director(troubled_show())
-  director.press("z".repeat(each(0..=3)) + "v".repeat(each(0..=3)))
+  (zoom, mark) = each((0, "✕"), (1, "↓"), (2, "→"), (3, "→"))
+  director.press("z".repeat(zoom) + "v".repeat(each(0..=3)))
   for _ in 1..=7 {
     director.press(".")
-    field_rows = director.screen.lines()[1..21].join("")
-    expect field_rows.contains("✕") or field_rows.contains("→")
+    field_rows = director.screen.lines()[1..20].join("")
+    expect field_rows.contains(mark)
   }
 
   director.press("t")
-  expect director.screen.lines()[1..21].join("").contains("✕")
+  expect director.screen.lines()[1..20].join("").contains("✕")
 }
 
 test "sets are added, timed and removed, and each step can be undone" {
@@ -141,4 +142,58 @@ test "the director is told when an edit changes who stands where in a later set"
   var director = Director(troubled_show())
   director.press(">D")
   expect director.screen.contains("Removed set 2. Rematched set 2 (same spots, other marchers).")
+}
+
+const enter = "\r"
+const escape = "\x1b"
+
+// Where the section stands in the current set, in steps from the 50 and the front hash.
+fn Director.spots(self, section: Char) -> List<(Int, Int)> {
+  seats = @app.move().seats.filter(seat => seat.section == section)
+  seats.map(seat => (seat.at.x / 4, seat.at.y / 4 - 28))
+}
+
+fn director_after(typed: Str) -> Director {
+  var director = Director()
+  director.press(typed)
+  director
+}
+
+test "a line is placed, and a section is spread along it" {
+  var director = director_after("n1" + down.repeat(4) + "l" + left)
+  expect director.screen.contains("line of 8, 2.00 steps apart")
+  director.press(enter + "s")
+  expect director.spots('F') == List.filled_by(8, i => (2 * i, -8))
+  expect director.app.show().sets[0] == Show.starter().sets[0]
+}
+
+test "circles, arcs and blocks are placed too" {
+  expect director_after("1c" + enter + "s").spots('F')[..3] == [(8, 0), (5, -6), (0, -8)]
+  expect director_after("1a" + enter + down.repeat(4) + enter + "s").spots('F')[3] == (6, -4)
+  expect director_after("4b" + enter + "s").spots('T')[3..5] == [(16, 0), (0, 5)]
+  expect director_after("4b" + enter + "sFF").spots('T')[1..3] == [(16, 0), (0, 2)]
+}
+
+test "a shape is moved or reshaped in one edit, unless that's canceled" {
+  placed = "1l" + left + enter + "s"
+  expect director_after(placed + "m" + down + down + enter).spots('F')[0] == (0, -4)
+  expect director_after(placed + "m" + down + down + enter + "u").spots('F')[0] == (0, 0)
+  expect director_after(placed + "e" + up + enter).spots('F')[7] == (14, 2)
+  expect director_after(placed + "e\t" + up + enter).spots('F')[0] == (0, 2)
+
+  var director = director_after(placed + "m" + down + escape)
+  director.press("")
+  expect director.app.mode is :browsing and director.spots('F')[0] == (0, 0)
+}
+
+test "a section is split between two shapes" {
+  director = director_after("4" + down.repeat(4) + "l" + enter + "S]][")
+  expect director.spots('T').count(spot => spot.1 == -8) == 9
+}
+
+test "a shape that runs off the field isn't placed, and can still be mended" {
+  var director = director_after(down.repeat(11) + "c" + enter)
+  expect director.screen.contains("the circle runs off the field")
+  director.press(left + enter)
+  expect director.app.shapes().size == 2
 }
