@@ -1,12 +1,12 @@
 // The state of the interface, and what the director can do to it. There are no ports here.
-part drawing, editing
+part drawing, editing, pinning
 
 import ./band { Letter, Section }
 import ./chart { Chart, Move }
 import ./crowd { Look }
 import ./document { Document }
 import ./field { Point }
-import ./formation { Change, Shape }
+import ./formation { Change, Seat, Shape }
 import ./outline { Files, Kind, Outline }
 import ./playhead { Playhead }
 import ./show { Edit, Show }
@@ -16,7 +16,7 @@ import ./viewport { Zoom }
 
 pub data Notice { text: Text, is_warning: Bool }
 
-pub type Mode = browsing | drawing(Draft)
+pub type Mode = browsing | drawing(Draft) | pinning(marcher: Size)
 
 pub data App {
   document: Document,

@@ -82,13 +82,8 @@ fn timeline_column(app: App, columns: Size, head: Playhead) -> Size {
   if length == 0 or columns == 0 { 0 } else { head.time(app.show()) * (columns - 1) / length }
 }
 
-pub fn whereabouts(app: App) -> List<Run> {
-  [
-    Run {
-      text: "{app.cursor.side_to_side()} · {app.cursor.front_to_back(app.show().settings.hashes)}",
-    },
-    Run { text: " · near {app.document.chart.roster[app.nearest_marcher()]}", style: faint },
-  ]
+pub fn whereabouts(app: App) -> Text {
+  "{app.cursor.side_to_side()} · {app.cursor.front_to_back(app.show().settings.hashes)}"
 }
 
 pub fn message(app: App) -> List<Run> {
@@ -103,7 +98,13 @@ pub fn message(app: App) -> List<Run> {
 
 fn hint(app: App) -> Text {
   match app.mode {
-    :browsing => "l a c b shapes · s spread · n new set · space play · t trouble · q quit"
+    :browsing => {
+      marcher = app.nearest_marcher()
+      who = "{app.chart().roster[marcher]}{if app.is_pinned(marcher) { " (pinned)" } else { "" }}"
+      "{who} · l a c b shapes · s spread · n new set · space play · q quit"
+    }
+    :pinning(marcher) =>
+      "Pin {app.chart().roster[marcher]} to which spot? Enter pin · Tab next spot · Esc cancel"
     :drawing(draft) =>
       "{spacing(draft.outline, app.draft_size(draft))} · Enter done · Tab other handle · Esc cancel"
   }

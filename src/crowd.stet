@@ -10,7 +10,14 @@ pub type Look = automatic | blocks | letters | labels
 // Where marchers share a cell, it takes the style of the one whose emphasis comes last here.
 pub type Emphasis = plain | chosen | overstriding | colliding
 
-pub data Figure { x: F64, y: F64, label: Label, color: Color, emphasis: Emphasis = :plain }
+pub data Figure {
+  x: F64,
+  y: F64,
+  label: Label,
+  color: Color,
+  is_pinned: Bool = false,
+  emphasis: Emphasis = :plain,
+}
 
 pub const collision_style = Style { color: :numbered(231), background: :numbered(160), bold: true }
 pub const stride_style = Style { color: :numbered(16), background: :numbered(220), bold: true }
@@ -30,7 +37,7 @@ fn look_at_scale(look: Look, scale: F64) -> Look {
 fn Figure.style(self) -> Style {
   match @emphasis {
     :plain => Style { color: @color, bold: true }
-    :chosen => Style { color: @color, background: :numbered(16), bold: true, underline: true }
+    :chosen => Style { color: @color, background: :numbered(16), bold: true }
     :overstriding => stride_style
     :colliding => collision_style
   }
@@ -54,7 +61,8 @@ pub fn draw(edit frame: Frame, view: Viewport, figures: [Figure], wanted: Look) 
       "{leader.label.section}"
     }
 
-    turf.paint(edit frame, view, (column, row), text, leader.style())
+    style = Style { ..leader.style(), underline: sharing.any(figure => figure.is_pinned) }
+    turf.paint(edit frame, view, (column, row), text, style)
   }
 }
 

@@ -21,6 +21,11 @@ pub fn draw(edit frame: Frame, app: App) {
   crowd.draw(edit frame, view, figures(app), app.look)
   draw_marks(edit frame, view, move, move.troubles.filter(found => found is :collision(_)))
   if app.mode is :drawing(draft) { draw_draft(edit frame, view, app, draft) }
+  if app.mode is :pinning(marcher) {
+    target = view.cell_of(app.pin_target(marcher).at)
+    turf.paint(edit frame, view, target, "◎", Style { color: :numbered(51), bold: true })
+  }
+
   frame.cursor = view.cell_of(app.cursor)
 }
 
@@ -28,7 +33,13 @@ fn figures(app: App) -> List<Figure> {
   roster = app.document.chart.roster
   var all = List.filled_by(roster.size, m => {
     (x, y) = app.place_of(m)
-    Figure { x, y, label: roster[m], color: color_of(app, roster[m].section) }
+    Figure {
+      x,
+      y,
+      label: roster[m],
+      color: color_of(app, roster[m].section),
+      is_pinned: app.is_pinned(m),
+    }
   })
 
   for m in followed(app) { all[m].emphasis = :chosen }
@@ -79,6 +90,7 @@ fn draw_draft(edit frame: Frame, view: Viewport, app: App, draft: Draft) {
 
 // The marchers whom the director is looking at.
 fn followed(app: App) -> List<Size> {
+  if app.mode is :pinning(marcher) { return [marcher] }
   if app.visiting is some(spot) { return spot.trouble(app.chart()).marchers() }
   if app.is_playing() or app.mode is :drawing(_) { [] } else { [app.nearest_marcher()] }
 }

@@ -34,6 +34,8 @@ pub table Command   | key: Key   | help: Str {
   share             | :char('S') | "share it with the shape"
   pull              | :char(']') | "one more of it here"
   push              | :char('[') | "one fewer of it here"
+  pin               | :char('p') | "pin the nearest marcher"
+  unpin             | :char('P') | "unpin them"
   add_set           | :char('n') | "add a set after this one"
   remove_set        | :char('D') | "delete this set"
   more_counts       | :char('+') | "one more count"
@@ -66,6 +68,12 @@ pub fn press(edit app: App, key: Key, mods: Mods, now: Duration) -> Bool {
     :drawing(draft) => match key {
       :enter => app.confirm_draft(draft)
       :tab => app.next_handle(draft)
+      :escape => app.mode = :browsing
+      else => run_if_harmless(edit app, command, now)
+    }
+    :pinning(marcher) => match key {
+      :enter | :char('p') => app.confirm_pin(marcher)
+      :tab => app.next_pin_target(marcher)
       :escape => app.mode = :browsing
       else => run_if_harmless(edit app, command, now)
     }
@@ -123,6 +131,8 @@ fn run(edit app: App, command: Command, now: Duration) {
     :share => app.split(:share)
     :pull => app.split(:pull)
     :push => app.split(:push)
+    :pin => app.start_pinning()
+    :unpin => app.unpin()
     :add_set => app.add_set()
     :remove_set => app.remove_set()
     :more_counts => app.add_counts(1)

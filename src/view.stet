@@ -17,7 +17,7 @@ pub fn screen(edit app: App) {
   ui.canvas((edit frame) => field_view.draw(edit frame, app))
   ui.canvas(height: :fixed(1), (edit frame) => bars.timeline(edit frame, app))
   ui.canvas(height: :fixed(1), (edit frame) => frame.put_row(0, 0, bars.legend(app, frame.columns)))
-  ui.styled_text(bars.whereabouts(app), wraps: false)
+  ui.label(bars.whereabouts(app))
   ui.styled_text(bars.message(app))
   if app.has_quit { ui.quit() }
 }

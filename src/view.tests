@@ -197,3 +197,20 @@ test "a shape that runs off the field isn't placed, and can still be mended" {
   director.press(left + enter)
   expect director.app.shapes().size == 2
 }
+
+test "a marcher is pinned to the spot that the director picks, until that's lifted" {
+  var director = director_after("np")
+  expect director.screen.contains("Pin F4 to which spot?")
+  director.press("\t\t" + enter)
+  expect director.app.move().legs[3].to == director.app.move().seats[5].at
+  director.press("g")
+  expect director.screen.contains("F4 (pinned)")
+  director.press("P")
+  expect director.app.move().total_travel() == 0.0
+  director.press("P")
+  expect director.screen.contains("isn't pinned")
+}
+
+test "the director is told when a pin's spot is taken away" {
+  expect screen_after("npp1l" + enter + "s").contains("Released 1 pin.")
+}

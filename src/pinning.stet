@@ -1,0 +1,49 @@
+// Pinning a marcher to a spot: the director picks the marcher, and then the spot.
+part of app
+
+pub fn App.start_pinning(edit self) {
+  marcher = @nearest_marcher()
+  @rest_on(@playhead.set)
+  @cursor = @move().seat_of(marcher).at
+  @mode = :pinning(marcher)
+}
+
+fn App.seats_open_to(self, marcher: Size) -> List<Seat> {
+  label = @chart().roster[marcher]
+  @move().seats
+    .filter(seat => seat.section == label.section and (seat.pinned is none or seat.pinned == label))
+}
+
+// The nearest spot to the cursor that the marcher could be pinned to.
+pub fn App.pin_target(self, marcher: Size) -> Seat {
+  seats = @seats_open_to(marcher)
+  seats.min_by(seat => seat.at.squared_distance(@cursor)) else panic("their own spot is open")
+}
+
+pub fn App.next_pin_target(edit self, marcher: Size) {
+  seats = @seats_open_to(marcher)
+
+  // Spots that are on top of one another count as one.
+  here = @pin_target(marcher)
+  nth = seats.find(here) else panic("the target is an open spot")
+  if (seats[nth..] + seats[..nth]).first_where(seat => seat.at != here.at) is some(next) {
+    @cursor = next.at
+  }
+}
+
+pub fn App.confirm_pin(edit self, marcher: Size) {
+  (seat, label) = (@pin_target(marcher), @chart().roster[marcher])
+  @mode = :browsing
+  if @change_set(:pin(seat, label), "Pinned {label} in set {@playhead.set + 1}") {
+    @cursor = seat.at
+  }
+}
+
+pub fn App.unpin(edit self) {
+  marcher = @nearest_marcher()
+  label = @chart().roster[marcher]
+  if not @is_pinned(marcher) { return @warn("{label} isn't pinned in this set.") }
+  _ = @change_set(:unpin(label), "Unpinned {label} in set {@playhead.set + 1}")
+}
+
+pub fn App.is_pinned(self, marcher: Size) -> Bool { @move().seat_of(marcher).pinned is not none }
