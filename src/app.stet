@@ -16,10 +16,16 @@ import ./viewport { Zoom }
 
 pub data Notice { text: Text, is_warning: Bool }
 
-pub type Mode = browsing | drawing(Draft) | pinning(marcher: Size)
+pub type Mode = browsing | drawing(Draft) | pinning(marcher: Size) | quitting
+
+// Work for main to do, since it needs the disk.
+pub type Request = save | overwrite | save_and_quit
 
 pub data App {
+  title: Text,
   document: Document,
+  saved: Frozen<Show>,  // As it was opened or last saved.
+  request: Request? = none,
   mode: Mode = :browsing,
   section: Letter? = none,  // With none, keys act on the whole band.
   picked_shape: Size? = none,
@@ -35,7 +41,21 @@ pub data App {
   has_quit: Bool = false,
 }
 
-pub fn App.new(take show: Show) -> App { App { document: Document.new(show) } }
+pub fn App.new(take show: Show, title: Str = "show") -> App {
+  App { title, saved: Frozen.of(show), document: Document.new(show) }
+}
+
+pub fn App.has_unsaved_edits(self) -> Bool { @saved.value != @show() }
+
+pub fn App.mark_saved(edit self) {
+  @saved = @document.history.current().show
+  @tell("Saved.")
+}
+
+pub fn App.quit(edit self) {
+  @seek(@playhead)
+  if @has_unsaved_edits() { @mode = :quitting } else { @has_quit = true }
+}
 
 pub fn App.show(self) -> read Show { @document.show() }
 

@@ -15,6 +15,7 @@ pub fn header(app: App) -> List<Run> {
   show = app.show()
   set = app.playhead.set
   [
+    Run { text: "{tui.truncate(app.title, 16)}{if app.has_unsaved_edits() { "*" } else { "" }} " },
     Run {
       text: "{if app.is_playing() { "▶" } else { "■" }} Set {set + 1}/{show.sets.size}",
       style: strong,
@@ -103,6 +104,7 @@ fn hint(app: App) -> Text {
       who = "{app.chart().roster[marcher]}{if app.is_pinned(marcher) { " (pinned)" } else { "" }}"
       "{who} · l a c b shapes · s spread · n new set · space play · q quit"
     }
+    :quitting => ""
     :pinning(marcher) =>
       "Pin {app.chart().roster[marcher]} to which spot? Enter pin · Tab next spot · Esc cancel"
     :drawing(draft) =>

@@ -44,6 +44,8 @@ pub table Command   | key: Key   | help: Str {
   four_fewer_counts | :char('{') | "four counts fewer"
   undo              | :char('u') | "undo"
   redo              | :char('U') | "redo"
+  save              | :char('w') | "save"
+  overwrite         | :char('W') | "save over others' changes"
   quit              | :char('q') | "quit"
 }
 
@@ -53,6 +55,12 @@ pub fn press(edit app: App, key: Key, mods: Mods, now: Duration) -> Bool {
   if direction(key) is some((right, back)) {
     length = if mods.has_shift { field.five_yards } else { app.pace }
     app.move_cursor(right * length, back * length)
+    return true
+  }
+
+  // Ctrl-C otherwise ends the program at once.
+  if (key, mods) == (:char('c'), :ctrl) and app.has_unsaved_edits() {
+    app.quit()
     return true
   }
 
@@ -71,6 +79,7 @@ pub fn press(edit app: App, key: Key, mods: Mods, now: Duration) -> Bool {
       :escape => app.mode = :browsing
       else => run_if_harmless(edit app, command, now)
     }
+    :quitting => return false
     :pinning(marcher) => match key {
       :enter | :char('p') => app.confirm_pin(marcher)
       :tab => app.next_pin_target(marcher)
@@ -141,7 +150,9 @@ fn run(edit app: App, command: Command, now: Duration) {
     :four_fewer_counts => app.add_counts(-4)
     :undo => app.undo()
     :redo => app.redo()
-    :quit => app.has_quit = true
+    :save => app.request = :save
+    :overwrite => app.request = :overwrite
+    :quit => app.quit()
   }
 }
 

@@ -1,32 +1,64 @@
-// drill
+// drill [FILE]
 //
 // Designs marching band drill on a field that fills the terminal.
 import cli
 import io
 import screen_io { ScreenIo }
+import system
 import terminal
 import extra/term_ui as ui
 import ./app { App }
+import ./band
 import ./demo
 import ./show { Show }
+import ./storage { ShowFile }
 import ./view
 
-// Designs marching band drill.
-data Options is cli.Cli {
-  demo: Bool,  // start from a sample show
+// Designs marching band drill. The show is kept in FILE, or else in show.json.
+data Options {
+  file: cli.File?,
+  demo: Bool,  // if FILE doesn't exist yet, start from a sample show
 }
+
+Options is cli.Cli { file as "FILE" }
+
+type State { app: App, file: ShowFile }
 
 // How long the program has to finish after a signal such as SIGTERM.
 const time_to_stop = 5s
 
+// Does what a key has asked for, where that needs the disk.
+fn serve_request(edit state: State) {
+  match state.app.request.take() else return {
+    :save => _ = save(edit state, is_forced: false)
+    :overwrite => _ = save(edit state, is_forced: true)
+    :save_and_quit => if save(edit state, is_forced: false) { state.app.has_quit = true }
+  }
+}
+
+fn save(edit state: State, is_forced: Bool) -> Bool {
+  state.file.save(state.app.show(), is_forced) catch e {
+    state.app.warn(match e {
+      storage.ChangedElsewhere(_) =>
+        "Not saved: something else has changed the file. Press W to overwrite it."
+      io.Error(problem) => "Not saved: {problem}"
+    })
+
+    return false
+  }
+
+  state.app.mark_saved()
+  true
+}
+
 // Takes over the terminal, runs the view until it ends, and then puts the terminal back.
-fn run_on_screen(edit app: App) -> ui.Ending {
+fn run_on_screen(edit state: State) -> ui.Ending {
+  options = ui.Options { uses_mouse: false, uses_alt: false }
   (ending, received) = terminal.full_screen(time_to_stop, screen => with ScreenIo = screen.io() {
-    ui.run(
-      edit app,
-      ui.Options { uses_mouse: false, uses_alt: false },
-      (edit draft, edit provider) => with ui.View = edit provider { view.screen(edit draft) },
-    )
+    ui.run(edit state, options, (edit draft, edit provider) => with ui.View = edit provider {
+      view.screen(edit draft.app)
+      serve_request(edit draft)
+    })
   })
 
   // If a signal stopped the program, it exits by that signal once main has returned.
@@ -34,16 +66,36 @@ fn run_on_screen(edit app: App) -> ui.Ending {
   ending
 }
 
+fn rescue_unsaved_work(app: App) {
+  if not app.has_unsaved_edits() { return }
+  path = storage.rescue(app.show(), app.title) catch e {
+    Console.print(storage.encode(app.show()))
+    return Log.line("drill: the unsaved show is printed above, since it couldn't be kept: {e}")
+  }
+
+  Log.line("drill: the unsaved show is in {path}")
+}
+
 fn main() -> u8 {
   options = cli.read<Options>("drill") catch e { return cli.report(e) }
-  var app = App.new(if options.demo { demo.demo_show() } else { Show.starter() })
-  ending = run_on_screen(edit app) catch e {
+  path: Path = if options.file is some(named) { named.path() } else { "show.json" }
+  title = if options.file is some(named) { storage.title_of(named.text()) } else { "show" }
+  (file, saved) = storage.open(path) catch e {
+    return match e {
+      band.Refusal(refusal) =>
+        io.report(1, "drill: {path} isn't a show: {system.unquoted_line(refusal.reason)}")
+      io.Error(problem) => io.report(1, "drill: {problem}")
+    }
+  }
+
+  first = saved else (if options.demo { demo.demo_show() } else { Show.starter() })
+  var state = State { app: App.new(first, title), file }
+  ending = run_on_screen(edit state) catch e {
+    rescue_unsaved_work(state.app)
     return io.report(1, "drill: can't use the terminal: {e}")
   }
 
-  // Save the user's work however it ended, but act on what they chose only after a quit.
-  match ending {
-    :quit => 0
-    :interrupted => 130  // as a shell reports Ctrl-C
-  }
+  if ending is :quit { return 0 }
+  rescue_unsaved_work(state.app)
+  130  // as a shell reports Ctrl-C
 }

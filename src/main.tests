@@ -1,37 +1,114 @@
-// These tests run the real main on a fake terminal. Time is simulated, so waiting takes no time.
-import sockets { FakeSignals }
-import system { FakeEnv, FakeLog, FakeStdin, FakeStdout }
-import unix { FakeTerminal }
-
-with Env = FakeEnv.new(),
-  Log = FakeLog.new(),
-  Signals = FakeSignals.new(),
-  Stdin = FakeStdin { input: [], stays_open: true },
-  Stdout, Console = FakeStdout.new(),
-  Terminal = FakeTerminal.new()
-
-test "q quits, and the terminal is put back" {
-  // If the q were lost, the program would rightly keep running.
-  run_as_written()
-  Stdin.after(2s, "q")
-  expect main() == 0 and Terminal.mode is :normal
-  expect Stdout.out.contains("On the 50")
+// These tests run the real main on a simulated machine. Time is simulated too.
+import extra/tui
+import server/scenarios {
+  HostProcess, becomes_true, read_file, run_command, start_command, write_file,
 }
 
-test "Ctrl-C isn't a success" {
-  run_as_written()
-  Stdin.after(1s, "\x03")
-  expect main() == 130
+fn with_machine(scene: fn()) { scenarios.run(main, autostart: false, scene) }
+
+fn screen(app: HostProcess) -> Text {
+  var pane = tui.Pane.new(80, 24, 0)
+  _ = pane.push(app.terminal_output().bytes)
+  pane.frame(0).text()
 }
 
-test "the terminal is put back after SIGTERM" {
-  run_as_written()  // If the signal were lost, the program would rightly keep running.
-  Signals.after(1s, :term)
-  _ = main()
-  expect Terminal.mode is :normal and Signals.exit_signal == :term
+// Types the keys, and waits for the screen to show the text.
+fn press(app: HostProcess, keys: Str, expected: Str) {
+  app.type_text(keys)
+  expect becomes_true(5s, () => screen(app).contains(expected))
 }
 
-test "it says so if there's no terminal" {
-  Terminal.attached = false
-  expect main() == 1 and Log.lines.any(line => line.contains("can't use the terminal"))
+fn start(arguments: Str) -> HostProcess {
+  app = start_command(arguments, has_terminal: true)
+  press(app, "", "Set 1/")
+  app
+}
+
+fn is_terminal_restored(app: HostProcess) -> Bool { app.terminal_output().contains("\x1b[?1049l") }
+
+fn sets_in(path: Str) -> Int {
+  storage.decode(read_file(path) else panic("it's missing")).sets.size
+}
+
+test "a show is saved, and reopens as it was" with scenarios {
+  with_machine(() => {
+    first = start("fall.json --demo")
+    press(first, ">+", "fall*")
+    press(first, "w", "Saved.")
+    first.type_text("q")
+    expect first.wait_for_exit(5s) == 0 and is_terminal_restored(first)
+
+    press(start("fall.json"), ">", "count 17/17")
+  })
+}
+
+test "quitting asks about unsaved edits" with scenarios {
+  with_machine(() => {
+    app = start("")
+    press(app, each("nq", "n\x03"), "Save before quitting?")
+    answer = each("y", "n")
+    app.type_text(answer)
+    expect app.wait_for_exit(5s) == 0
+    expect (read_file("show.json") is not none) == (answer == "y")
+  })
+}
+
+test "two directors who save one file at once don't overwrite each other unawares" with scenarios {
+  with_machine(() => {
+    (ann, bob) = (start(""), start(""))
+    ann.type_text("nw")
+    bob.type_text("nnw")
+    expect becomes_true(5s, () => [ann, bob].all(app => screen(app).contains("aved")))
+
+    (loser, sets) = if sets_in("show.json") == 2 { (bob, 3) } else { (ann, 2) }
+    expect screen(loser).contains("something else has changed the file")
+    press(loser, "W", "Saved.")
+    expect sets_in("show.json") == sets
+  })
+}
+
+test "a save that fails is reported, and the program stays open" with scenarios {
+  with_machine(() => {
+    app = start("missing/show.json")
+    press(app, "nqy", "Not saved")
+    expect app.exit_code() is none and screen(app).contains("show*")
+  })
+}
+
+test "unsaved work outlives a signal" with scenarios {
+  with_machine(() => {
+    app = start("")
+    press(app, "n", "Set 2/2")
+    app.signal(each(:term, :hup))
+    expect app.wait_for_exit(10s) is not none and is_terminal_restored(app)
+
+    (_, some(rest)) =
+      (app.stderr() + app.terminal_output()).cut_text("recovered/") else panic("it's named")
+    expect sets_in("recovered/{rest.cut_text(".json").0}.json") == 2
+    expect read_file("show.json") is none
+  })
+}
+
+test "a file that isn't a show is left alone" with scenarios {
+  with_machine(() => {
+    write_file("list.txt", "milk")
+    result = run_command("list.txt")
+    expect result.exit_code == 1 and result.stderr.contains("isn't a show")
+    expect read_file("list.txt") == "milk"
+  })
+}
+
+test "Ctrl-C isn't a success" with scenarios {
+  with_machine(() => {
+    app = start("")
+    app.type_text("\x03")
+    expect app.wait_for_exit(5s) == 130
+  })
+}
+
+test "it says so if there's no terminal" with scenarios {
+  with_machine(() => {
+    result = run_command("")
+    expect result.exit_code == 1 and result.stderr.contains("can't use the terminal")
+  })
 }

@@ -2,6 +2,7 @@
 import extra/term_ui as ui
 import ./app { App }
 import ./bars
+import ./dialogs
 import ./field_view
 import ./keys
 
@@ -19,5 +20,6 @@ pub fn screen(edit app: App) {
   ui.canvas(height: :fixed(1), (edit frame) => frame.put_row(0, 0, bars.legend(app, frame.columns)))
   ui.label(bars.whereabouts(app))
   ui.styled_text(bars.message(app))
+  if app.mode is :quitting { dialogs.confirm_quit(edit app) }
   if app.has_quit { ui.quit() }
 }

@@ -1,0 +1,61 @@
+// Reads and writes a show's file.
+import io
+import json
+import ./band { Refusal }
+import ./show { Show }
+
+// `contents` is what the file held when it was last read or written here.
+pub type ShowFile { path: Path, contents: Frozen<Text>? = none }
+
+pub data ChangedElsewhere {}
+
+pub fn encode(show: Show) -> Text { json.pretty(json.encode(show)) + "\n" }
+
+pub fn decode(text: Str) -> Show {
+  saved = json.decode_saved<Show>(text) catch e { fail Refusal { reason: "{e}" } }
+  saved.check()
+  saved
+}
+
+// The show is none if there's no such file yet.
+pub fn open(path: Path) -> (ShowFile, Show?) {
+  text = io.read_text(path) catch io.Error { reason: :missing, .. } {
+    return (ShowFile { path }, none)
+  }
+
+  saved = decode(text)
+  (ShowFile { path, contents: Frozen.of(text) }, saved)
+}
+
+// Unless it's forced, this won't replace what someone else has written in the meantime.
+pub fn ShowFile.save(edit self, show: Show, is_forced: Bool) {
+  text = encode(show)
+  io.update(@path, found => {
+    if found is some(bytes) and not is_forced and not @is_known(bytes) and bytes != text.bytes {
+      fail ChangedElsewhere {}
+    }
+
+    copy text.bytes
+  })
+
+  @contents = Frozen.of(text)
+}
+
+fn ShowFile.is_known(self, bytes: [u8]) -> Bool {
+  @contents is some(known) and known.value.bytes == bytes
+}
+
+// Keeps unsaved work when the program is stopped with no chance to ask. Returns where it went.
+pub fn rescue(show: Show, title: Str) -> Path {
+  path: Path = "recovered/{title}-{Clock.now().ms()}.json"
+  io.make_folders("recovered")
+  io.save_new(path, encode(show))
+  path
+}
+
+// A file's name, without its folder or its extension.
+pub fn title_of(path: Str) -> Text {
+  (whole, last) = path.cut_last('/')
+  stem = (last else whole).cut_last('.').0
+  if stem.trim_chars(".").is_empty() { "show" } else { stem }
+}

@@ -1,0 +1,59 @@
+import sim
+import system { FakeDisk }
+import ./chart { Chart }
+import ./samples { duet, line }
+
+with Fs, Disk, FileInfo, FileControl = FakeDisk.new()
+
+test "a show reads back as it was, after any edits" (seed: u32) {
+  samples.edit_at_random(seed, (_, _, show) => { expect decode(encode(show)) == show })
+}
+
+fn reason_after_replacing(part: Str, replacement: Str) -> Text {
+  text = json.encode(duet([line(0, 0, 20, 0)]))
+  expect text.contains(part)
+  _ = decode(text.replace(part, replacement)) catch refusal { return refusal.reason }
+  "accepted"
+}
+
+test "a file that was edited by hand is refused if it isn't a show" {
+  expect reason_after_replacing(`"size":2`, `"size":3`)
+    == "in set 1, Trumpets has 2 spots for 3 marchers"
+  expect reason_after_replacing(`"section":"T"`, `"section":"Q"`)
+    == "in set 1, there's no section Q"
+  expect reason_after_replacing(`"pins":[]`, `"pins":[{"marcher":3,"spot":0}]`)
+    .contains("doesn't exist")
+  expect reason_after_replacing(
+    `"pins":[]`,
+    `"pins":[{"marcher":1,"spot":0},{"marcher":1,"spot":1}]`,
+  ).contains("two spots")
+  expect reason_after_replacing(`"x":20`, `"x":385`).contains("must be -384 to 384")
+  expect reason_after_replacing(`"counts":8`, `"counts":0`).contains("must be 1 to 9999")
+  expect reason_after_replacing("Trumpets", `\u001b[2J`).contains("printable")
+}
+
+test "a title is the file's name" {
+  expect title_of("fall/week.1.json") == "week.1" and title_of("opener") == "opener"
+  expect title_of("a.b/.json") == "show" and title_of("...json") == "show"
+}
+
+test "a damaged file is refused, or else can be charted" (position: u16, byte: u8) {
+  var bytes = copy json.encode(duet([line(0, 0, 20, 0), line(8, 8, 90, 40)])).bytes
+  bytes[Int(position) % bytes.size] = if byte < 128 { byte } else { '0' + byte % 10 }
+  saved = decode(bytes.utf8() else panic("it's ASCII")) catch _ { return }
+  expect Chart.of(saved).moves.size == saved.sets.size
+}
+
+test "whatever fails during a save, the file holds the old show or the new one" {
+  (before, after) = (duet([line(0, 0, 20, 0)]), duet([line(0, 8, 20, 8)]))
+  io.save("show.json", encode(before))
+  is_saved = simulate(() => sim.with_crashes(() => {
+    var file = ShowFile { path: "show.json", contents: Frozen.of(encode(before)) }
+    file.save(after, is_forced: false) catch _ { return false }
+    true
+  }))
+
+  Disk.restart(Sim.below(9))
+  (_, found) = open("show.json")
+  expect found == after or (found == before and not is_saved)
+}
