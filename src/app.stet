@@ -16,10 +16,15 @@ import ./viewport { Zoom }
 
 pub data Notice { text: Text, is_warning: Bool }
 
-pub type Mode = browsing | drawing(Draft) | pinning(marcher: Size) | quitting
+pub type Mode =
+  | browsing
+  | drawing(Draft)
+  | pinning(marcher: Size)
+  | reading_sheet(marcher: Size)
+  | quitting
 
 // Work for main to do, since it needs the disk.
-pub type Request = save | overwrite | save_and_quit
+pub type Request = save | overwrite | save_and_quit | write_sheets
 
 pub data App {
   title: Text,
@@ -52,9 +57,14 @@ pub fn App.mark_saved(edit self) {
   @tell("Saved.")
 }
 
-pub fn App.quit(edit self) {
+// Playback stops while a dialog is open.
+pub fn App.open_dialog(edit self, mode: Mode) {
   @seek(@playhead)
-  if @has_unsaved_edits() { @mode = :quitting } else { @has_quit = true }
+  @mode = mode
+}
+
+pub fn App.quit(edit self) {
+  if @has_unsaved_edits() { @open_dialog(:quitting) } else { @has_quit = true }
 }
 
 pub fn App.show(self) -> read Show { @document.show() }
@@ -91,6 +101,12 @@ pub fn App.move_cursor(edit self, right: Int, back: Int) {
   if edit @mode is :drawing(draft) and not draft.drag(@cursor, to) { return }
   @cursor = to
   @picked_shape = none
+}
+
+pub fn App.go_to_marcher(edit self, marcher: Size) {
+  (x, y) = @place_of(marcher)
+  @cursor = field.nearest_point(x, y)
+  @mode = :browsing
 }
 
 pub fn App.next_pace(edit self) {

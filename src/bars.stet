@@ -104,7 +104,7 @@ fn hint(app: App) -> Text {
       who = "{app.chart().roster[marcher]}{if app.is_pinned(marcher) { " (pinned)" } else { "" }}"
       "{who} · l a c b shapes · s spread · n new set · space play · q quit"
     }
-    :quitting => ""
+    :reading_sheet(_) | :quitting => ""
     :pinning(marcher) =>
       "Pin {app.chart().roster[marcher]} to which spot? Enter pin · Tab next spot · Esc cancel"
     :drawing(draft) =>

@@ -44,6 +44,8 @@ pub table Command   | key: Key   | help: Str {
   four_fewer_counts | :char('{') | "four counts fewer"
   undo              | :char('u') | "undo"
   redo              | :char('U') | "redo"
+  sheet             | :char('i') | "nearest marcher's sheet"
+  write_sheets      | :char('E') | "write everyone's sheets"
   save              | :char('w') | "save"
   overwrite         | :char('W') | "save over others' changes"
   quit              | :char('q') | "quit"
@@ -79,7 +81,7 @@ pub fn press(edit app: App, key: Key, mods: Mods, now: Duration) -> Bool {
       :escape => app.mode = :browsing
       else => run_if_harmless(edit app, command, now)
     }
-    :quitting => return false
+    :reading_sheet(_) | :quitting => return false
     :pinning(marcher) => match key {
       :enter | :char('p') => app.confirm_pin(marcher)
       :tab => app.next_pin_target(marcher)
@@ -150,6 +152,8 @@ fn run(edit app: App, command: Command, now: Duration) {
     :four_fewer_counts => app.add_counts(-4)
     :undo => app.undo()
     :redo => app.redo()
+    :sheet => app.open_dialog(:reading_sheet(app.nearest_marcher()))
+    :write_sheets => app.request = :write_sheets
     :save => app.request = :save
     :overwrite => app.request = :overwrite
     :quit => app.quit()

@@ -10,6 +10,7 @@ import extra/term_ui as ui
 import ./app { App }
 import ./band
 import ./demo
+import ./sheets
 import ./show { Show }
 import ./storage { ShowFile }
 import ./view
@@ -17,7 +18,8 @@ import ./view
 // Designs marching band drill. The show is kept in FILE, or else in show.json.
 data Options {
   file: cli.File?,
-  demo: Bool,  // if FILE doesn't exist yet, start from a sample show
+  demo: Bool,    // if FILE doesn't exist yet, start from a sample show
+  sheets: Bool,  // write each marcher's sheet under sheets/, and exit
 }
 
 Options is cli.Cli { file as "FILE" }
@@ -33,6 +35,13 @@ fn serve_request(edit state: State) {
     :save => _ = save(edit state, is_forced: false)
     :overwrite => _ = save(edit state, is_forced: true)
     :save_and_quit => if save(edit state, is_forced: false) { state.app.has_quit = true }
+    :write_sheets => {
+      report = sheets.write_all(state.app.title, state.app.show(), state.app.chart()) catch e {
+        return state.app.warn("Can't write the sheets: {e}")
+      }
+
+      state.app.tell(report)
+    }
   }
 }
 
@@ -88,8 +97,21 @@ fn main() -> u8 {
     }
   }
 
+  if options.sheets and saved is none and not options.demo {
+    return io.report(1, "drill: there's no show in {path}")
+  }
+
   first = saved else (if options.demo { demo.demo_show() } else { Show.starter() })
   var state = State { app: App.new(first, title), file }
+  if options.sheets {
+    report = sheets.write_all(title, state.app.show(), state.app.chart()) catch e {
+      return io.report(1, "drill: can't write the sheets: {e}")
+    }
+
+    Console.print(report)
+    return 0
+  }
+
   ending = run_on_screen(edit state) catch e {
     rescue_unsaved_work(state.app)
     return io.report(1, "drill: can't use the terminal: {e}")

@@ -112,3 +112,17 @@ test "it says so if there's no terminal" with scenarios {
     expect result.exit_code == 1 and result.stderr.contains("can't use the terminal")
   })
 }
+
+test "each marcher gets a sheet, and one who has left doesn't" with scenarios {
+  with_machine(() => {
+    expect run_command("fall.json --sheets").exit_code == 1
+    expect run_command("fall.json --sheets --demo").stdout == "Wrote 64 sheets to sheets/fall/.\n"
+    expect (read_file("sheets/fall/T16.txt") else "").contains("Set 4: move 32 counts")
+
+    write_file("sheets/fall/T17.txt", "an old sheet")
+    write_file("sheets/fall/notes.txt", "the director's own")
+    press(start("fall.json"), "E", "Wrote 64 sheets")
+    expect read_file("sheets/fall/T17.txt") is none
+      and read_file("sheets/fall/notes.txt") is not none
+  })
+}

@@ -20,6 +20,6 @@ pub fn screen(edit app: App) {
   ui.canvas(height: :fixed(1), (edit frame) => frame.put_row(0, 0, bars.legend(app, frame.columns)))
   ui.label(bars.whereabouts(app))
   ui.styled_text(bars.message(app))
-  if app.mode is :quitting { dialogs.confirm_quit(edit app) }
+  dialogs.show(edit app)
   if app.has_quit { ui.quit() }
 }

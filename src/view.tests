@@ -214,3 +214,12 @@ test "a marcher is pinned to the spot that the director picks, until that's lift
 test "the director is told when a pin's spot is taken away" {
   expect screen_after("npp1l" + enter + "s").contains("Released 1 pin.")
 }
+
+test "a marcher's sheet can be read, and leads back to them on the field" {
+  var director = director_after("i")
+  expect director.shows("F4 (Flutes)", "Side 1: 2 steps outside the 50")
+  director.press(left.repeat(4))
+  expect director.screen.contains("D8 (Drums)")
+  director.press(enter)
+  expect director.shows("D8 ·", "On the back hash")
+}

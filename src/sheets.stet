@@ -1,0 +1,73 @@
+// Each marcher's sheet: where they stand in every set, measured from yard lines and hash marks.
+import io
+import ./chart { Chart, Move }
+import ./playhead
+import ./show { Show }
+
+pub fn sheet(title: Str, show: Show, chart: Chart, marcher: Size) -> Text {
+  label = chart.roster[marcher]
+  hashes = show.settings.hashes
+  section = show.sections.first_where(each => each.letter == label.section)
+    else panic("every marcher has a section")
+  var text = """
+    {label} ({section.name}), {title}
+    Steps are 8 to 5. Side 1 is on the director's left. Inside is toward the 50.
+    The hashes are {hashes.title}. The tempo is {show.settings.tempo}.
+
+    """
+
+  for set, move in chart.moves {
+    spot = move.legs[marcher].to
+    pace = if set == 0 {
+      "opening"
+    } else {
+      "{move_text(move.value, marcher)}, to count {playhead.arrival_count(show, set)}"
+    }
+
+    text.add("\nSet {set + 1}: {pace}\n  {spot.side_to_side()}\n  {spot.front_to_back(hashes)}\n")
+    for caution in cautions(chart, move.value, marcher) { text.add("  ! {caution}\n") }
+  }
+
+  text
+}
+
+// Marchers give a stride as the steps that it takes to cover five yards, or 180 inches.
+fn move_text(move: Move, marcher: Size) -> Text {
+  leg = move.legs[marcher]
+  counts = move.counts.with_noun("count", "counts")
+  if leg.from == leg.to { return "hold {counts}" }
+  "move {counts} at {(180.0 / leg.stride_inches(move.counts)).to_fixed(1)} to 5"
+}
+
+fn cautions(chart: Chart, move: Move, marcher: Size) -> List<Text> {
+  move.troubles.filter_map(found => match found {
+    :collision(hit) if hit.first == marcher => some("Too close to {chart.roster[hit.second]}")
+    :collision(hit) if hit.second == marcher => some("Too close to {chart.roster[hit.first]}")
+    :long_stride(m) if m == marcher => some("The stride is too long")
+    else => none
+  })
+}
+
+// Writes a file such as T3.txt for each marcher, and removes those of marchers who have left, so
+// that nobody is handed an old one. Returns a sentence that says where they are.
+pub fn write_all(title: Str, show: Show, chart: Chart) -> Text {
+  folder: Path = "sheets/{title}"
+  io.make_folders(folder)
+  names = chart.roster.map(label => "{label}.txt")
+  for marcher, name in names {
+    io.save("{folder}/{name}", sheet(title, show, chart, marcher), durable: false)
+  }
+
+  for name in io.list_names(folder) {
+    if is_sheet_name(name) and not names.has(name) { io.remove("{folder}/{name}") }
+  }
+
+  "Wrote {names.size.with_noun("sheet", "sheets")} to sheets/{title}/."
+}
+
+fn is_sheet_name(name: Str) -> Bool {
+  [letter, ..] = name.bytes else return false
+  letter is 'A'..='Z'
+    and name[1..].strip_suffix(".txt") is some(number)
+    and number.to_u64() is not none
+}
