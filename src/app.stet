@@ -1,7 +1,7 @@
 // The state of the interface, and what the director can do to it. There are no ports here.
-part drawing, editing, pinning
+part drawing, editing, pinning, setup
 
-import ./band { Letter, Section }
+import ./band { Headcount, Letter, Name, Section }
 import ./chart { Chart, Move }
 import ./crowd { Look }
 import ./document { Document }
@@ -9,8 +9,8 @@ import ./field { Point }
 import ./formation { Change, Seat, Shape }
 import ./outline { Files, Kind, Outline }
 import ./playhead { Playhead }
-import ./show { Edit, Show }
-import ./trouble { Counts }
+import ./show { Edit, Show, Tempo }
+import ./trouble { Clearance, Counts, Inches }
 import ./trouble_spots { TroubleSpot }
 import ./viewport { Zoom }
 
@@ -21,6 +21,9 @@ pub type Mode =
   | drawing(Draft)
   | pinning(marcher: Size)
   | reading_sheet(marcher: Size)
+  | setting_up
+  | naming(section: Size?, typed: Text)
+  | reading_help
   | quitting
 
 // Work for main to do, since it needs the disk.
@@ -41,6 +44,7 @@ pub data App {
   zoom: Zoom = 0,
   look: Look = :automatic,
   shows_paths: Bool = false,
+  setup_row: Size = 0,
   visiting: TroubleSpot? = none,
   notice: Notice? = none,  // This lasts until the next key.
   has_quit: Bool = false,

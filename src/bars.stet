@@ -102,9 +102,9 @@ fn hint(app: App) -> Text {
     :browsing => {
       marcher = app.nearest_marcher()
       who = "{app.chart().roster[marcher]}{if app.is_pinned(marcher) { " (pinned)" } else { "" }}"
-      "{who} · l a c b shapes · s spread · n new set · space play · q quit"
+      "{who} · ? help · n new set · l a c b shapes · s spread · space play"
     }
-    :reading_sheet(_) | :quitting => ""
+    :reading_sheet(_) | :setting_up | :naming(_, _) | :reading_help | :quitting => ""
     :pinning(marcher) =>
       "Pin {app.chart().roster[marcher]} to which spot? Enter pin · Tab next spot · Esc cancel"
     :drawing(draft) =>

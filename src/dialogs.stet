@@ -1,11 +1,16 @@
 // The boxes that open over the field. While one is open, it takes every key.
 import extra/term_ui as ui
+import extra/tui { Key, Run, Style }
 import ./app { App }
+import ./keys { Command }
 import ./sheets
 
 pub fn show(edit app: App) {
   match copy app.mode {
     :reading_sheet(marcher) => read_sheet(edit app, marcher)
+    :setting_up => set_up(edit app)
+    :naming(_, _) => name_section(edit app)
+    :reading_help => read_help(edit app)
     :quitting => confirm_quit(edit app)
     :browsing | :drawing(_) | :pinning(_) => {}
   }
@@ -26,6 +31,101 @@ fn read_sheet(edit app: App, marcher: Size) {
     if ui.is_pressed(:escape, help: "close") { app.mode = :browsing }
     ui.key_help()
   })
+}
+
+fn set_up(edit app: App) {
+  rows = app.setup_rows()
+  ui.dialog("setup", "Band, tempo and limits", width: :fixed(72), () => {
+    app.setup_row = ui.list("rows", rows.size, app.setup_row, height: :at_most(14), i => {
+      (name, value) = rows[i].describe(app.show())
+      ui.row(() => {
+        ui.label(name, width: :fixed(28))
+        ui.label(value)
+      })
+    })
+
+    ui.separator()
+    ui.label("←→ change (Shift: by 10) · u undo · Esc close", style: Style { dim: true })
+    ui.label("a add a section · Enter rename it · x remove it", style: Style { dim: true })
+    ui.on_event(event => event is :key(key, mods) and press_in_setup(edit app, key, mods))
+  })
+}
+
+fn press_in_setup(edit app: App, key: Key, mods: tui.Mods) -> Bool {
+  if mods.has_ctrl { return false }
+  row = app.setup_rows()[app.setup_row]
+  amount = if mods.has_shift { 10 } else { 1 }
+  match (key, row) {
+    (:right | :char('+'), _) => app.adjust(row, amount)
+    (:left | :char('-'), _) => app.adjust(row, -amount)
+    (:char('a'), _) => app.mode = :naming(none, "")
+    (:enter, :section(index)) => app.mode = :naming(index, app.show().sections[index].name)
+    (:char('x'), :section(index)) => app.remove_section(index)
+    (:char('u'), _) => app.undo()
+    (:char('U'), _) => app.redo()
+    (:escape | :char('B'), _) => app.mode = :browsing
+    else => return false
+  }
+
+  true
+}
+
+fn name_section(edit app: App) {
+  ui.dialog("name", "The section's name", () => {
+    is_entered = edit app.mode is :naming(_, typed) and ui.text_input("name", edit typed)
+    if is_entered and copy app.mode is :naming(section, name) { app.name_section(section, name) }
+    if ui.is_pressed(:escape, help: "cancel") { app.mode = :setting_up }
+    ui.key_help()
+  })
+}
+
+const help_introduction = """
+  The arrows move the cursor, and go five yards with Shift. 1 to 9 choose a
+  section, and 0 the whole band. To make a move: press n, choose a section,
+  place a shape with l, a, c or b and Enter, and press s. Red ✕ is a
+  collision, yellow ! is a long stride, and a pinned marcher is underlined.
+  """
+
+// Two columns, so that it nearly fits the smallest usual terminal.
+fn read_help(edit app: App) {
+  half = Command.all.size.ceil_div(2)
+  ui.dialog(
+    "help",
+    "Keys (↑↓ scroll, Esc closes)",
+    width: :fixed(80),
+    height: :percent(100),
+    () => {
+      ui.scroll("keys", () => {
+        ui.text(help_introduction)
+        ui.separator()
+        for left in 0..half {
+          ui.row(() => {
+            help_entry(Command.all[left])
+            if Command.all.get(half + left) is some(right) { help_entry(right) }
+          })
+        }
+      })
+
+      if ui.is_pressed(:escape) or ui.is_pressed(:char('?')) or ui.is_pressed(:char('q')) {
+        app.mode = :browsing
+      }
+    },
+  )
+}
+
+fn help_entry(command: Command) {
+  name = if command.key is :char(char) and char != ' ' {
+    "{char}"
+  } else {
+    "{tui.Keystroke { key: command.key }}"
+  }
+
+  key = name.pad_start(5)
+  runs: List<Run> = [
+    Run { text: key, style: Style { bold: true } },
+    Run { text: "  {command.help}" },
+  ]
+  ui.styled_text(runs, wraps: false, width: :fixed(37))
 }
 
 fn confirm_quit(edit app: App) {

@@ -28,6 +28,9 @@ pub fn App.change_set(edit self, change: Change, title: Str) -> Bool {
 
 pub fn App.rest_on(edit self, set: Size) {
   @seek(Playhead.on_set(@show(), min(set, @show().sets.size - 1)))
+
+  // An edit or an undo may have removed the chosen section.
+  if @sections().is_empty() { @section = none }
 }
 
 // A change to the band touches every set, and its title says so.

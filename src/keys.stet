@@ -46,6 +46,8 @@ pub table Command   | key: Key   | help: Str {
   redo              | :char('U') | "redo"
   sheet             | :char('i') | "nearest marcher's sheet"
   write_sheets      | :char('E') | "write everyone's sheets"
+  setup             | :char('B') | "band, tempo and limits"
+  show_help         | :char('?') | "this help"
   save              | :char('w') | "save"
   overwrite         | :char('W') | "save over others' changes"
   quit              | :char('q') | "quit"
@@ -53,7 +55,6 @@ pub table Command   | key: Key   | help: Str {
 
 // Returns false if the key means nothing here.
 pub fn press(edit app: App, key: Key, mods: Mods, now: Duration) -> Bool {
-  app.notice = none
   if direction(key) is some((right, back)) {
     length = if mods.has_shift { field.five_yards } else { app.pace }
     app.move_cursor(right * length, back * length)
@@ -81,7 +82,7 @@ pub fn press(edit app: App, key: Key, mods: Mods, now: Duration) -> Bool {
       :escape => app.mode = :browsing
       else => run_if_harmless(edit app, command, now)
     }
-    :reading_sheet(_) | :quitting => return false
+    :reading_sheet(_) | :setting_up | :naming(_, _) | :reading_help | :quitting => return false
     :pinning(marcher) => match key {
       :enter | :char('p') => app.confirm_pin(marcher)
       :tab => app.next_pin_target(marcher)
@@ -154,6 +155,8 @@ fn run(edit app: App, command: Command, now: Duration) {
     :redo => app.redo()
     :sheet => app.open_dialog(:reading_sheet(app.nearest_marcher()))
     :write_sheets => app.request = :write_sheets
+    :setup => app.open_dialog(:setting_up)
+    :show_help => app.open_dialog(:reading_help)
     :save => app.request = :save
     :overwrite => app.request = :overwrite
     :quit => app.quit()

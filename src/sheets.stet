@@ -11,8 +11,8 @@ pub fn sheet(title: Str, show: Show, chart: Chart, marcher: Size) -> Text {
     else panic("every marcher has a section")
   var text = """
     {label} ({section.name}), {title}
-    Steps are 8 to 5. Side 1 is on the director's left. Inside is toward the 50.
-    The hashes are {hashes.title}. The tempo is {show.settings.tempo}.
+    Side 1 is on the director's left, and inside is toward the 50.
+    Steps are 8 to 5. The hashes are {hashes.title}. The tempo is {show.settings.tempo}.
 
     """
 

@@ -11,8 +11,8 @@ test "a sheet gives each set's spot, the way there, and what to watch for" {
   show = plain.after(:in_set(1, :pin(plain.sets[1].seats()[0], Label { section: 'T', number: 1 })))
   expect sheet("Fall", show, Chart.of(show), 0) == """
     T1 (Trumpets), Fall
-    Steps are 8 to 5. Side 1 is on the director's left. Inside is toward the 50.
-    The hashes are high school. The tempo is 120.
+    Side 1 is on the director's left, and inside is toward the 50.
+    Steps are 8 to 5. The hashes are high school. The tempo is 120.
 
     Set 1: opening
       Side 1: on the 45

@@ -11,6 +11,11 @@ const frame_time = 33ms
 // This runs again after every key or timer, so it changes the state only inside handlers.
 pub fn screen(edit app: App) {
   now = ui.elapsed()
+  ui.intercept_keys(_ => {
+    app.notice = none
+    false
+  })
+
   ui.on_event(event => event is :key(key, mods) and keys.press(edit app, key, mods, now))
   if app.is_playing() and ui.every("playback", frame_time) { app.play_until(now) }
 

@@ -1,4 +1,5 @@
 // A Session runs the view with no terminal.
+import random
 import ./demo
 import ./band { Label }
 import ./samples { duet, line }
@@ -222,4 +223,57 @@ test "a marcher's sheet can be read, and leads back to them on the field" {
   expect director.screen.contains("D8 (Drums)")
   director.press(enter)
   expect director.shows("D8 ·", "On the back hash")
+}
+
+test "the tempo and the limits are changed in the setup, and can be undone" {
+  var director = Director(troubled_show())
+  director.press("B\x1b[1;2C" + left + down + right + down + down + right)
+  expect director.shows("129 counts a minute", "under 1.25 steps")
+    and director.screen.contains("college")
+  director.press("uuuu")
+  expect director.app.show() == troubled_show()
+}
+
+test "a section is added, resized, renamed and removed" {
+  var director = director_after("BaGuard" + enter + right)
+  expect director.shows("G Guard", "Guard: now 9, with their shapes respaced in every set")
+  director.press(enter + " 2" + enter)
+  expect director.app.show().sections[6] == band.Section { letter: 'G', name: "Guard 2", size: 9 }
+  director.press("B7Bx" + "Bl")
+  expect director.app.show() == Show.starter() and director.app.section is none
+}
+
+test "the help has every command" {
+  var director = Director()
+  director.session.resize((80, 40))
+  director.press("?")
+  for command in keys.Command.all { expect director.screen.contains(command.help) }
+}
+
+const all_keys = List.filled(4, [up, down, left, right, enter].map(key => "{key}"))
+    .flat_map(keys => keys)
+  + [far_right, escape, escape, "\t", "\x1b[H", "\x1b[F"].map(key => "{key}")
+  + "0124gzZvotT ,.<>lacbmexfFksssS[]ppPnnD+-}uUiB?".char_list().map(key => "{key}")
+
+test "whatever is typed, on any screen, edits stay in their set and can all be undone" (seed: u32) {
+  var rng = random.new(seed), director = Director(troubled_show())
+  director.session.resize(([80, 200, 30, 1][rng.below(4)], [24, 12, 7, 1][rng.below(4)]))
+  for _ in 0..80 {
+    (before, set, position) =
+      (copy director.app.show(), director.app.playhead.set, director.app.document.history.position)
+    key = all_keys[rng.below(all_keys.size)]
+    director.press(key)
+    director.wait(300ms)
+
+    after = director.app.show()
+    is_edit = director.app.document.history.position > position and key != "U"
+    if is_edit and after.sections == before.sections and after.sets.size == before.sets.size {
+      for other in 0..after.sets.size {
+        expect other == set or after.sets[other] == before.sets[other]
+      }
+    }
+  }
+
+  while director.app.document.undo() is not none {}
+  expect director.app.show() == troubled_show()
 }
