@@ -15,11 +15,11 @@ pub fn draw(edit frame: Frame, app: App) {
   if app.playhead.is_on_set(app.show()) { draw_guides(edit frame, view, app) }
   draw_paths(edit frame, view, app)
 
-  // A long stride's mark would hide the label of its marcher, who is colored anyway.
+  // A mark covers a marcher only while the collision is happening.
   move = app.move()
-  draw_marks(edit frame, view, move, move.troubles.filter(found => found is :long_stride(_)))
+  draw_marks(edit frame, view, move, move.troubles.sorted_by(found => found is :collision(_)))
   crowd.draw(edit frame, view, figures(app), app.look)
-  draw_marks(edit frame, view, move, move.troubles.filter(found => found is :collision(_)))
+  draw_marks(edit frame, view, move, move.troubles.filter(found => is_colliding_now(app, found)))
   if app.mode is :drawing(draft) { draw_draft(edit frame, view, app, draft) }
   if app.mode is :pinning(marcher) {
     target = view.cell_of(app.pin_target(marcher).at)
@@ -59,6 +59,17 @@ fn figures(app: App) -> List<Figure> {
 fn color_of(app: App, letter: Char) -> tui.Color {
   index = app.show().sections.find_where(section => section.letter == letter)
   crowd.section_color(index else panic("every marcher has a section"))
+}
+
+// Within a count either way, so that stepping through the counts can't skip it.
+fn is_colliding_now(app: App, found: Trouble) -> Bool {
+  :collision(hit) = found else return false
+  legs = app.move().legs
+  (a, b) = (legs[hit.first], legs[hit.second])
+  is_gap_constant = (a.from.x - b.from.x, a.from.y - b.from.y) == (a.to.x - b.to.x, a.to.y - b.to.y)
+  counts_away =
+    (found.progress() - app.playhead.progress(app.show())).abs() * F64(app.move().counts)
+  is_gap_constant or counts_away <= 1.0
 }
 
 // Outlines the shape that keys act on, and the empty ones, which couldn't be seen otherwise.

@@ -277,3 +277,23 @@ test "whatever is typed, on any screen, edits stay in their set and can all be u
   while director.app.document.undo() is not none {}
   expect director.app.show() == troubled_show()
 }
+
+test "a mark doesn't hide someone who stands there later" {
+  // They meet half a step from where T1 stops, but well before the last count.
+  apart = duet([line(120, 40, 156, 40), line(60, 40, 124, 40)])
+  var director = Director(apart.after(:in_set(1, :pin(apart.sets[1].seats()[1], Label {
+    section: 'T',
+    number: 1,
+  }))))
+
+  director.press("vvt")
+  expect director.screen.lines()[1..20].join("").count("✕") == 1
+  director.press(">")
+  expect director.screen.lines()[1..20].join("").count("T") == 2
+}
+
+test "marchers who stand too close are marked over the top" {
+  var director = Director(duet([line(0, 40, 1, 40)]))
+  director.press("")
+  expect director.screen.lines()[1..20].join("").contains("✕")
+}
