@@ -11,8 +11,9 @@ const frame_time = 33ms
 // This runs again after every key or timer, so it changes the state only inside handlers.
 pub fn screen(edit app: App) {
   now = ui.elapsed()
-  ui.intercept_keys(_ => {
-    app.notice = none
+  ui.intercept_keys(event => {
+    // Ctrl-L only redraws, so it leaves the message to be read.
+    if event is not :key(:char('l'), :ctrl) { app.notice = none }
     false
   })
 

@@ -1,0 +1,76 @@
+#!/usr/bin/env python3
+# Plays a director's session on a pseudo-terminal, with a band of 300 and a show of 60 sets. The
+# shapes are random, so there are far more troubles than a real show would have.
+import fcntl, json, os, pty, random, re, select, struct, subprocess, termios, time
+
+random.seed(1)
+LETTERS = "ABCDEFGHIJ"
+
+
+def point():
+    return {"x": random.randint(-320, 320), "y": random.randint(0, 336)}
+
+
+def shape(letter):
+    outline = {"kind": random.choice(["line", {"block": None}]), "start": point(), "end": point()}
+    return {"outline": outline, "parts": [{"section": letter, "count": 30}]}
+
+
+def wait_for(text):
+    seen, deadline = b"", time.monotonic() + 60
+    while text.encode() not in re.sub(rb"\x1b\[[0-9;?]*[a-zA-Z]", b"", seen):
+        assert time.monotonic() < deadline, f"it didn't show {text!r}"
+        if select.select([terminal], [], [], 1)[0]:
+            seen += os.read(terminal, 1 << 16)
+
+
+def press(keys, expected):
+    began = time.monotonic()
+    os.write(terminal, keys.encode() + b"\x0c")  # Ctrl-L has the whole screen sent again.
+    wait_for(expected)
+    print(f"{keys!r}: {time.monotonic() - began:.2f} s")
+
+
+def load():
+    with open("fall/big.json") as file:
+        return json.load(file)
+
+
+os.mkdir("fall")
+with open("fall/big.json", "w") as file:
+    sections = [{"letter": letter, "name": letter, "size": 30} for letter in LETTERS]
+    sets = [{"counts": 16, "shapes": [shape(letter) for letter in LETTERS]} for _ in range(60)]
+    json.dump({"sections": sections, "sets": sets}, file)
+
+terminal, far_end = pty.openpty()
+fcntl.ioctl(far_end, termios.TIOCSWINSZ, struct.pack("HHHH", 50, 200, 0, 0))
+program = subprocess.Popen(
+    [os.environ["PROGRAM"], "fall/big.json"],
+    stdin=far_end, stdout=far_end, stderr=far_end,
+    env={**os.environ, "TERM": "xterm-256color"},
+)
+try:
+    wait_for("Set 1/60")
+    press("w", "Saved.")
+    before = load()
+
+    press(">0c\rs", "Spread the whole band along the circle. Rematched sets 3-60")
+    press("t", "Trouble ")
+    press("w", "Saved.")
+    changed = [n for n, (a, b) in enumerate(zip(before["sets"], load()["sets"])) if a != b]
+    assert changed == [1], changed
+
+    press("uuw", "Saved.")
+    assert load() == before
+
+    press(" ", "▶ Set 4/60")
+    press(" E", "Wrote 300 sheets")
+    with open("sheets/big/J30.txt") as file:
+        assert file.read().count("\nSet ") == 60
+
+    press("q", "")
+    while program.poll() is None and select.select([terminal], [], [], 1)[0]:
+        os.read(terminal, 1 << 16)
+    assert program.wait(30) == 0
+finally:
+    program.kill()
