@@ -119,10 +119,12 @@ fn spacing(drawn: Outline, count: Size) -> Text {
   "{drawn.title()} of {count}, {interval.to_fixed(2)} steps apart"
 }
 
-// Each section, with its key and its color. If the names don't fit, only the chosen one is given.
+// Each section, with its key and its color. In less room, the chosen one is what's kept.
 pub fn legend(app: App, columns: Size) -> List<Run> {
   full = legend_runs(app, is_brief: false)
-  if tui.row_width(full) <= columns { full } else { legend_runs(app, is_brief: true) }
+  if tui.row_width(full) <= columns { return full }
+  brief = legend_runs(app, is_brief: true)
+  if tui.row_width(brief) <= columns { brief } else { brief.filter(run => run.style.reverse) }
 }
 
 fn legend_runs(app: App, is_brief: Bool) -> List<Run> {

@@ -297,3 +297,9 @@ test "marchers who stand too close are marked over the top" {
   director.press("")
   expect director.screen.lines()[1..20].join("").contains("✕")
 }
+
+test "the chosen section is named, however many there are" {
+  more = each(0, 4, 19)
+  typed = "B" + "aGuard\r".repeat(more) + "aPit\rB" + "k".repeat(7 + more)
+  expect screen_after(typed).lines()[21].contains("Pit")
+}
