@@ -17,3 +17,16 @@
 ## Other rules
 - The field is the usual 8-to-5 chart: 8 steps to 5 yards, and 84 steps from sideline to sideline. Every spot is on a quarter step, inside the sidelines and end lines.
 - A marcher goes straight to the next spot at an even pace, over all of the move's counts.
+- Among matchings that are equally short, the one with the most even moves is chosen.
+- In the opening set, each section fills its spots in number order. A pin there displaces the others as little as it can.
+- A new set is a copy of the one before it, without its pins.
+- Sections that share a shape follow one another along it, in the order that they joined. A shape that everyone has left is removed. One can't be removed by hand while it's some section's only shape.
+- A pin is to the section's nth spot in a shape, so it follows the shape when that's moved or respaced. If the spot or the marcher goes, the pin is released, and the program says so.
+- Changing the band is the one edit that moves spots in every set, and the program says so. A section that shrinks loses its highest numbers. A new one starts with 8 marchers, who wait in an end zone.
+- A pair who stand too close in a set are flagged in the moves both into and out of it.
+- From a set, `t` begins with the move into that set. It wraps around at the end of the show.
+- There can be 26 sections, one for each letter, of 999 marchers each. A move takes 1 to 9,999 counts, the show's one tempo is 1 to 999, the clearance is ¼ to 8 steps, and the longest stride 1 to 99 inches.
+- Undo goes back to when the file was opened, and its history isn't saved. An edit after an undo ends redo.
+- Quitting asks about unsaved edits. If the program is stopped with no chance to ask, they go to a new file in recovered/, in the working folder.
+- A save is refused if something else has changed the file, until the director presses `W`.
+- Sheets go to sheets/NAME/ in the working folder, where NAME is the show file's. They replace the ones there, and those of marchers who have left are removed.
