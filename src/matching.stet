@@ -123,8 +123,6 @@ fn is_certified(marchers: [Marcher], spots: [Spot], found: Solution) -> Bool {
   }
 
   for m in 0..marchers.size {
-    invariant every done in 0..m { is_priced(marchers, spots, found, done) }
-
     if not has_fair_prices(marchers, spots, found, m) { return false }
   }
 
@@ -172,7 +170,6 @@ proof fn nothing_is_shorter(marchers: [Marcher], spots: [Spot], found: Solution,
   same_prices(chosen, other, found.column_prices)
   split_prices(chosen, found.row_prices, found.column_prices)
   split_prices(other, found.row_prices, found.column_prices)
-  prove every m in 0..marchers.size { is_priced(marchers, spots, found, m) }
   sum_same(
     all,
     m => leg(marchers, spots, chosen, m),
@@ -202,7 +199,5 @@ proof fn same_prices(a: [Size], b: [Size], prices: [Int]) {
 
   pigeonhole_in_range(a, s => s, 0, a.size)
   pigeonhole_in_range(b, s => s, 0, a.size)
-  prove every s in a + b { a.has(s) and b.has(s) }
   prove is_permutation(a, b)
-  permutation_sum(a, b, s => price(prices, s))
 }

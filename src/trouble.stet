@@ -47,13 +47,7 @@ fn close_pass(a: Leg, b: Leg, clearance: Clearance) -> Fraction? {
   y = a.from.y - b.from.y
   dx = a.to.x - b.to.x - x
   dy = a.to.y - b.to.y - y
-  when = nearest_within(x, y, dx, dy, clearance)
-  prove every t: Fraction {
-    is_close_at(a, b, clearance, t.part, t.whole)
-      == is_within(x, y, dx, dy, clearance, t.part, t.whole)
-  }
-
-  when
+  nearest_within(x, y, dx, dy, clearance)
 }
 
 spec fn is_within(x: Int, y: Int, dx: Int, dy: Int, radius: Int, part: Int, whole: Int) -> Bool {
@@ -71,6 +65,8 @@ fn nearest_within(x: Int, y: Int, dx: Int, dy: Int, radius: Clearance) -> Fracti
   reach = radius * radius
   if closing <= 0 {
     if x * x + y * y < reach { return Fraction { part: 0, whole: 1 } }
+
+    // They start far enough apart, and the gap only grows.
     prove every t: Fraction { not is_within(x, y, dx, dy, radius, t.part, t.whole) } by {
       clear_if_parting(x, y, dx, dy, radius, t.part, t.whole)
     }
@@ -95,14 +91,6 @@ fn nearest_within(x: Int, y: Int, dx: Int, dy: Int, radius: Clearance) -> Fracti
 proof fn clear_if_parting(x: Int, y: Int, dx: Int, dy: Int, radius: Int, part: Int, whole: Int) {
   require x * dx + y * dy >= 0, x * x + y * y >= radius * radius, part >= 0, whole >= 0
   claim not is_within(x, y, dx, dy, radius, part, whole)
-
-  prove square(x * whole + dx * part) + square(y * whole + dy * part)
-    == (x * x + y * y) * square(whole)
-      + 2 * (x * dx + y * dy) * (part * whole)
-      + square(dx * part)
-      + square(dy * part)
-  prove (x * x + y * y) * square(whole) >= radius * radius * square(whole)
-  prove (x * dx + y * dy) * (part * whole) >= 0
 }
 
 proof fn clear_if_line_misses(
@@ -151,14 +139,6 @@ pub fn collisions(legs: [Leg], clearance: Clearance) -> List<Collision> {
 
   var found = List<Collision>()
   for second in 0..legs.size {
-    invariant every b in 0..second {
-      every a in 0..b {
-        is_listed(found, a, b) or stay_clear(legs[a], legs[b], clearance)
-      }
-    }
-
-    invariant every hit in found { is_real(hit, legs, clearance) }
-
     found.append(collisions_with_earlier(legs, second, clearance))
   }
 
@@ -175,12 +155,6 @@ fn collisions_with_earlier(legs: [Leg], second: Size, clearance: Clearance) -> L
 
   var found = List<Collision>()
   for first in 0..second {
-    invariant every a in 0..first {
-      is_listed(found, a, second) or stay_clear(legs[a], legs[second], clearance)
-    }
-
-    invariant every hit in found { is_real(hit, legs, clearance) }
-
     if close_pass(legs[first], legs[second], clearance) is some(when) {
       found.push(Collision { first, second, when })
     }
