@@ -20,7 +20,7 @@
 - Among matchings that are equally short, the one with the most even moves is chosen.
 - In the opening set, each section fills its spots in number order. A pin there displaces the others as little as it can.
 - A new set is a copy of the one before it, without its pins.
-- Sections that share a shape follow one another along it, in the order that they joined. A shape that everyone has left is removed. One can't be removed by hand while it's some section's only shape.
+- Sections that share a shape follow one another along it, in the order that they joined. When marchers join or leave a shape, all of it is respaced. A shape that everyone has left is removed. One can't be removed by hand while it's some section's only shape.
 - A pin is to the section's nth spot in a shape, so it follows the shape when that's moved or respaced. If the spot or the marcher goes, the pin is released, and the program says so.
 - Changing the band is the one edit that moves spots in every set, and the program says so. A section that shrinks loses its highest numbers. A new one starts with 8 marchers, who wait in an end zone.
 - A pair who stand too close in a set are flagged in the moves both into and out of it.
