@@ -1,3 +1,5 @@
+import graph
+import ./demo
 import ./samples { duet, line }
 
 fn places(chart: Chart, set: Size) -> List<Int> { chart.moves[set].legs.map(leg => leg.to.x) }
@@ -74,4 +76,128 @@ test "after any edits, the chart keeps the rules, and reusing the last one chang
     expect_rules_hold(show, chart)
     expect_troubles_flagged(chart.moves[chart.moves.size - 1].value)
   })
+}
+
+// The rest is a plain model of rules 1 to 3. It reads the show itself, and not the seats, counts or
+// limits that the chart took from it.
+
+data Place { at: Point, pinned: Int? }
+
+fn places_for(set: Formation, section: Char) -> List<Place> {
+  var found = List<Place>()
+  for shape in set.shapes {
+    var spots = shape.outline.spots(shape.parts.sum(part => part.count))
+    for part in shape.parts {
+      var own = List.filled_by(part.count, _ => Place { at: spots.remove(0), pinned: none })
+      for pin in part.pins { own[pin.spot].pinned = pin.marcher }
+      if part.section == section { found.append(own) }
+    }
+  }
+
+  found
+}
+
+fn length(from: Point, to: Point) -> F64 { F64(to.x - from.x).hypot(F64(to.y - from.y)) }
+
+// By the graph library's solver, on those who aren't pinned. `starts` is in number order.
+fn shortest_travel(starts: [Point], ends: [Place]) -> F64 {
+  var total = 0.0, free = List<Point>()
+  for index, start in starts {
+    match ends.first_where(end => end.pinned == index + 1) {
+      some(end) => total += length(start, end.at)
+      none => free.push(start)
+    }
+  }
+
+  open = ends.filter(end => end.pinned is none)
+  costs = free.flat_map(start => open.map(end => {
+    u32((length(start, end.at) * 1e6).to_int() else panic("a length is finite"))
+  }))
+
+  for row, column in graph.min_cost_assignment(free.size, open.size, costs) {
+    total += length(free[row], open[Int(column else panic("the table is square"))].at)
+  }
+
+  total
+}
+
+fn expect_best_places(starts: [Point], ends: [Point], wanted: [Place]) {
+  expect ends.map(at => (at.x, at.y)).sorted() == wanted.map(end => (end.at.x, end.at.y)).sorted()
+  for place in wanted {
+    if place.pinned is some(number) { expect ends[number - 1] == place.at }
+  }
+
+  // Each distance may be measured 0.002 inches short, which is under 0.0004 quarter steps.
+  var travel = 0.0
+  for index, start in starts { travel += length(start, ends[index]) }
+  expect (travel - shortest_travel(starts, wanted)).abs() < 0.0004 * F64(starts.size)
+}
+
+fn least_gap(a: Leg, b: Leg) -> F64 {
+  (x, y) = (F64(a.from.x - b.from.x), F64(a.from.y - b.from.y))
+  (dx, dy) = (F64(a.to.x - b.to.x) - x, F64(a.to.y - b.to.y) - y)
+  speed = dx * dx + dy * dy
+  when = if speed == 0.0 { 0.0 } else { (-(x * dx + y * dy) / speed).clamp(0.0, 1.0) }
+  (x + dx * when).hypot(y + dy * when)
+}
+
+// Each pair and each stride is flagged once if it's over its limit, and otherwise not at all. The
+// 1e-9 is for rounding: on quarter steps, nothing is that near a limit without being on it.
+fn expect_exact_troubles(move: Move, counts: Counts, limits: Limits) {
+  var wanted = List<List<Size>>()
+  for b, leg in move.legs {
+    inches = length(leg.from, leg.to) / 4.0 * 22.5 / F64(counts)
+    if inches > F64(limits.longest_stride) + 1e-9 { wanted.push([b]) }
+    for a in 0..b {
+      if least_gap(move.legs[a], leg) < F64(limits.clearance) - 1e-9 { wanted.push([a, b]) }
+    }
+  }
+
+  expect move.troubles.map(found => found.marchers()).sorted() == wanted.sorted()
+  expect move.troubles.map(found => found.progress()).is_sorted()
+  for found in move.troubles {
+    :collision(hit) = found else continue
+    (a, b) = (move.legs[hit.first], move.legs[hit.second])
+    ((ax, ay), (bx, by)) = (a.at(found.progress()), b.at(found.progress()))
+    expect ((ax - bx).hypot(ay - by) - least_gap(a, b)).abs() < 1e-9
+  }
+}
+
+fn expect_like_model(show: Show, chart: Chart) {
+  expect chart.moves.size == show.sets.size
+  var first = 0
+  for section in show.sections {
+    // The opening set is matched from the section's spots, in number order.
+    var starts = places_for(show.sets[0], section.letter).map(place => place.at)
+    for index, set in show.sets {
+      legs = chart.moves[index].legs[first..first + section.size]
+      ends = legs.map(leg => leg.to)
+      expect legs.map(leg => leg.from) == if index == 0 { ends } else { starts }
+      expect_best_places(starts, ends, places_for(set, section.letter))
+      starts = ends
+    }
+
+    for number in 1..=section.size {
+      expect chart.roster[first + number - 1] == Label { section: section.letter, number }
+    }
+
+    first += section.size
+  }
+
+  expect chart.roster.size == first
+  for index, set in show.sets {
+    expect_exact_troubles(chart.moves[index].value, set.counts, show.settings.limits)
+  }
+}
+
+test "after any edits, every move is the shortest, and just its troubles are flagged" (seed: u32) {
+  var chart = Chart {}
+  samples.edit_at_random(seed, (_, _, show) => {
+    chart = Chart.of(show, chart)
+    expect_like_model(show, chart)
+  })
+}
+
+test "the demo's moves are the shortest, and just their troubles are flagged" {
+  expect_like_model(demo.demo_show(), Chart.of(demo.demo_show()))
 }

@@ -56,13 +56,14 @@ pub fn any_edit(edit rng: random.Rng, show: Show) -> Edit {
   set = rng.below(show.sets.size)
   section = rng.below(show.sections.size)
   limits = Limits { clearance: 1 + rng.below(8), longest_stride: 20 + rng.below(20) }
-  match rng.below(30) {
+  match rng.below(31) {
     0..=2 => :copy_set(set)
     3 => :remove_set(set)
     4 => :add_section("Guard")
     5 | 6 => :resize_section(section, 1 + rng.below(9))
     7 => :remove_section(section)
-    8 => :configure(Settings { limits })
+    8 => :configure(Settings { limits, hashes: field.Hashes.all[rng.below(2)] })
+    9 => :rename_section(section, "Pit")
     else => :in_set(set, any_change(edit rng, show, show.sets[set]))
   }
 }
