@@ -2,6 +2,8 @@
 //
 // A chart depends only on its show, so undoing an edit or reopening a file brings back the same
 // one.
+part chart_rules
+
 import ./band { Label }
 import ./field { Point }
 import ./formation { Formation, Seat }
@@ -13,15 +15,21 @@ pub data Chart { roster: List<Label> = [], moves: List<Frozen<Move>> = [] }
 
 // The move into a set. In the opening set everyone stands still. `choice` and `legs` have an item
 // for each marcher, and `troubles` are in the order that they happen.
-pub data Move {
-  marchers: List<Marcher>,
-  seats: List<Seat>,
-  counts: Counts,
-  limits: Limits,
-  choice: List<Size>,
-  legs: List<Leg>,
-  troubles: List<Trouble>,
+pub type Move {
+  pub readonly marchers: List<Marcher>,
+  pub readonly spots: List<Spot>,
+  pub readonly seats: List<Seat>,
+  pub readonly counts: Counts,
+  pub readonly limits: Limits,
+  pub readonly choice: List<Size>,
+  pub readonly legs: List<Leg>,
+  pub readonly troubles: List<Trouble>,
 }
+  // These hold of every move, so an earlier one's answers can be reused without another check.
+  claim @choice == matching.best_matching(@marchers, @spots)
+  claim @troubles == troubles_in(@legs, @counts, @limits)
+  claim matching.is_best(@marchers, @spots, @choice)
+  claim lists_just_the_trouble(@troubles, @legs, @counts, @limits)
 
 pub type Trouble = collision(Collision) | long_stride(marcher: Size)
 
@@ -42,6 +50,8 @@ pub fn Trouble.marchers(self) -> List<Size> {
 
 // The show must have passed its check. `earlier` only saves time, where it has the same move.
 pub fn Chart.of(show: Show, earlier: Chart = Chart {}) -> Chart {
+  claim result.is_for(show)
+
   var chart = Chart { roster: band.roster(show.sections) }
   for set in show.sets {
     chart.moves.push(chart.next_move(set, show.settings.limits, earlier))
@@ -51,6 +61,13 @@ pub fn Chart.of(show: Show, earlier: Chart = Chart {}) -> Chart {
 }
 
 fn Chart.next_move(self, set: Formation, limits: Limits, earlier: Chart) -> Frozen<Move> {
+  claim result.value.is_into(set, limits, @roster)
+  claim if @moves.last() is some(last) {
+    result.value.follows(last.value)
+  } else {
+    result.value.is_opening(@roster)
+  }
+
   seats = set.seats()
   is_opening = @moves.is_empty()
   starts = if @moves.last() is some(last) {
@@ -59,14 +76,15 @@ fn Chart.next_move(self, set: Formation, limits: Limits, earlier: Chart) -> Froz
     in_order(@roster, seats)
   }
 
+  spots = seats.map(seat => @spot_for(seat))
   marchers =
     List.filled_by(@roster.size, m => Marcher { section: @roster[m].section, at: starts[m] })
   choice = if earlier.moves.first_where(
-    old_move => old_move.marchers == marchers and old_move.seats == seats
+    old_move => old_move.marchers == marchers and old_move.spots == spots
   ) is some(known) {
     known.choice
   } else {
-    matching.best_matching(marchers, seats.map(seat => @spot_for(seat)))
+    matching.best_matching(marchers, spots)
   }
 
   legs = List.filled_by(choice.size, m => {
@@ -79,7 +97,7 @@ fn Chart.next_move(self, set: Formation, limits: Limits, earlier: Chart) -> Froz
     known => known.legs == legs and known.counts == counts and known.limits == limits
   )
   troubles = if same is some(known) { known.troubles } else { troubles_in(legs, counts, limits) }
-  Frozen.of(Move { marchers, seats, counts, limits, choice, legs, troubles })
+  Frozen.of(Move { marchers, spots, seats, counts, limits, choice, legs, troubles })
 }
 
 // The opening set has no move before it, so it's matched from each section's spots in number order.
@@ -90,12 +108,16 @@ fn in_order(roster: [Label], seats: [Seat]) -> List<Point> {
 }
 
 fn Chart.spot_for(self, seat: Seat) -> Spot {
+  claim stands_for(result, seat, @roster)
+
   pinned =
     seat.pinned.map(label => @roster.find(label) else panic("pins name marchers in the band"))
   Spot { section: seat.section, at: seat.at, pinned }
 }
 
 fn troubles_in(legs: [Leg], counts: Counts, limits: Limits) -> List<Trouble> {
+  claim lists_just_the_trouble(result, legs, counts, limits)
+
   hits = trouble.collisions(legs, limits.clearance).map(hit => Trouble.collision(hit))
   strides =
     trouble.long_strides(legs, counts, limits.longest_stride).map(m => Trouble.long_stride(m))

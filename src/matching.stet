@@ -35,15 +35,18 @@ pub spec fn travel(marchers: [Marcher], spots: [Spot], choice: [Size]) -> Int {
   range_list(0, marchers.size).sum(m => leg(marchers, spots, choice, m))
 }
 
+pub spec fn is_best(marchers: [Marcher], spots: [Spot], choice: [Size]) -> Bool {
+  is_legal(marchers, spots, choice) and every other: List<Size> {
+    if is_legal(marchers, spots, other) {
+      travel(marchers, spots, choice) <= travel(marchers, spots, other)
+    }
+  }
+}
+
 // Returns each marcher's spot. Each section must have as many spots as marchers, and a marcher may
 // only be pinned to one spot, of their own section.
 pub fn best_matching(marchers: [Marcher], spots: [Spot]) -> List<Size> {
-  claim is_legal(marchers, spots, result)
-  claim every other: List<Size> {
-    if is_legal(marchers, spots, other) {
-      travel(marchers, spots, result) <= travel(marchers, spots, other)
-    }
-  }
+  claim is_best(marchers, spots, result)
 
   found = propose(marchers, spots)
   if not is_certified(marchers, spots, found) { panic("the matching failed its check") }

@@ -163,11 +163,14 @@ fn collisions_with_earlier(legs: [Leg], second: Size, clearance: Clearance) -> L
   found
 }
 
+// Five yards are 180 inches, and 32 quarter steps.
+pub spec fn overstrides(leg: Leg, counts: Int, longest_stride: Int) -> Bool {
+  square(180 * (leg.to.x - leg.from.x)) + square(180 * (leg.to.y - leg.from.y))
+    > square(32 * longest_stride * counts)
+}
+
 pub fn Leg.is_too_long(self, counts: Counts, longest_stride: Inches) -> Bool {
-  // Five yards are 180 inches, and 32 quarter steps.
-  claim result
-    == (square(180 * (@to.x - @from.x)) + square(180 * (@to.y - @from.y))
-      > square(32 * longest_stride * counts))
+  claim result == overstrides(self, counts, longest_stride)
 
   // A quarter step is 45 eighths of an inch.
   @from.squared_distance(@to) * 45 * 45 > (8 * longest_stride * counts).pow(2)
@@ -175,12 +178,16 @@ pub fn Leg.is_too_long(self, counts: Counts, longest_stride: Inches) -> Bool {
 
 // Returns the position of each leg that can't be marched in this many counts.
 pub fn long_strides(legs: [Leg], counts: Counts, longest_stride: Inches) -> List<Size> {
-  claim every m in 0..legs.size { result.has(m) == legs[m].is_too_long(counts, longest_stride) }
+  claim every m in 0..legs.size {
+    result.has(m) == overstrides(legs[m], counts, longest_stride)
+  }
+
+  claim every m in result { m < legs.size }
 
   var found = List<Size>()
   for m, leg in legs {
     invariant every done in 0..legs.size {
-      found.has(done) == (done < m and legs[done].is_too_long(counts, longest_stride))
+      found.has(done) == (done < m and overstrides(legs[done], counts, longest_stride))
     }
 
     if leg.is_too_long(counts, longest_stride) { found.push(m) }

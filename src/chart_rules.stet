@@ -1,0 +1,102 @@
+// What it means for a chart to be right. Nothing here runs.
+part of chart
+
+// With the claims on Move, this is rules 1 to 3 of NOTES.md.
+pub spec fn Chart.is_for(self, show: Show) -> Bool {
+  @roster == band.roster(show.sections)
+    and @moves.size == show.sets.size
+    and every set in 0..@moves.size {
+      @moves[set].value.is_into(show.sets[set], show.settings.limits, @roster)
+        and if set == 0 {
+          @moves[0].value.is_opening(@roster)
+        } else {
+          @moves[set].value.follows(@moves[set - 1].value)
+        }
+    }
+}
+
+// It was matched for this band and this set's spots and pins, and ends where the matching says.
+spec fn Move.is_into(self, set: Formation, limits: Limits, roster: [Label]) -> Bool {
+  @counts == set.counts
+    and @limits == limits
+    and @seats == set.seats()
+    and @marchers.size == roster.size
+    and @legs.size == roster.size
+    and @choice.size == roster.size
+    and @spots.size == @seats.size
+    and every s in 0..@seats.size { stands_for(@spots[s], @seats[s], roster) }
+    and every m in 0..roster.size {
+      @marchers[m].section == roster[m].section
+        and @choice[m] < @seats.size
+        and @legs[m].to == @seats[@choice[m]].at
+    }
+}
+
+spec fn stands_for(spot: Spot, seat: Seat, roster: [Label]) -> Bool {
+  spot.section == seat.section and spot.at == seat.at and match seat.pinned {
+    some(label) => spot.pinned is not none and spot.pinned == roster.find(label)
+    none => spot.pinned is none
+  }
+}
+
+spec fn Move.is_opening(self, roster: [Label]) -> Bool {
+  every leg in @legs { leg.from == leg.to }
+    and every m in 0..@marchers.size { in_order(roster, @seats).get(m) == @marchers[m].at }
+}
+
+// Everyone is matched from, and steps off from, where the move before left them.
+spec fn Move.follows(self, before: Move) -> Bool {
+  @legs.size <= before.legs.size and @legs.size == @marchers.size and every m in 0..@legs.size {
+    @marchers[m].at == before.legs[m].to and @legs[m].from == before.legs[m].to
+  }
+}
+
+spec fn lists_just_the_trouble(found: [Trouble], legs: [Leg], counts: Int, limits: Limits) -> Bool {
+  every b in 0..legs.size {
+    every a in 0..b {
+      lists_pair(found, a, b) or trouble.stay_clear(legs[a], legs[b], limits.clearance)
+    }
+  }
+    and every m in 0..legs.size {
+      if trouble.overstrides(legs[m], counts, limits.longest_stride) { found.has(:long_stride(m)) }
+    }
+    and every each_one in found { is_real(each_one, legs, counts, limits) }
+}
+
+spec fn lists_pair(found: [Trouble], first: Int, second: Int) -> Bool {
+  any listed in found {
+    listed is :collision(hit) and hit.first == first and hit.second == second
+  }
+}
+
+spec fn is_real(found: Trouble, legs: [Leg], counts: Int, limits: Limits) -> Bool {
+  match found {
+    :collision(hit) => trouble.is_real(hit, legs, limits.clearance)
+    :long_stride(m) => m < legs.size and trouble.overstrides(legs[m], counts, limits.longest_stride)
+  }
+}
+
+// So which edits led to a show, and which earlier answers were reused, makes no difference.
+pub proof fn a_show_has_one_chart(show: Show, a: Chart, b: Chart) {
+  require a.is_for(show), b.is_for(show)
+  claim a == b
+
+  prove every set in 0..show.sets.size { a.moves[set] == b.moves[set] } by {
+    same_move(show, a, b, set)
+  }
+}
+
+proof fn same_move(show: Show, a: Chart, b: Chart, set: Int) {
+  require a.is_for(show), b.is_for(show), 0 <= set < show.sets.size
+  decreases set
+  claim a.moves[set] == b.moves[set]
+
+  if set > 0 { same_move(show, a, b, set - 1) }
+  spec x = a.moves[set].value
+  spec y = b.moves[set].value
+  prove x.marchers == y.marchers
+  prove x.spots == y.spots
+  prove x.choice == y.choice
+  prove x.legs == y.legs
+  prove x == y
+}
