@@ -24,6 +24,13 @@ pub Label is Shown {
 
 // Lists everyone, section by section. Other lists of marchers are in this order.
 pub fn roster(sections: [Section]) -> List<Label> {
+  claim result.size == sections.sum(section => section.size)
+  claim every label: Label {
+    result.has(label) == any section in sections {
+      section.letter == label.section and label.number <= section.size
+    }
+  }
+
   sections.flat_map(section => {
     List.filled_by(section.size, i => Label { section: section.letter, number: i + 1 })
   })

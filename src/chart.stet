@@ -6,7 +6,7 @@ part chart_rules
 
 import ./band { Label }
 import ./field { Point }
-import ./formation { Formation, Seat }
+import ./formation { Formation, Part, Pin, Seat }
 import ./matching { Marcher, Spot }
 import ./show { Show }
 import ./trouble { Collision, Counts, Leg, Limits }

@@ -20,6 +20,7 @@ spec fn Move.is_into(self, set: Formation, limits: Limits, roster: [Label]) -> B
   @counts == set.counts
     and @limits == limits
     and @seats == set.seats()
+    and set.has_seats(@seats)
     and @marchers.size == roster.size
     and @legs.size == roster.size
     and @choice.size == roster.size
@@ -73,6 +74,51 @@ spec fn is_real(found: Trouble, legs: [Leg], counts: Int, limits: Limits) -> Boo
   match found {
     :collision(hit) => trouble.is_real(hit, legs, limits.clearance)
     :long_stride(m) => m < legs.size and trouble.overstrides(legs[m], counts, limits.longest_stride)
+  }
+}
+
+// Rule 1 again, from the show's shapes to where each marcher stops, with no matching in between.
+pub proof fn everyone_has_their_own_spot(show: Show, chart: Chart, set: Size, marcher: Size) {
+  require chart.is_for(show), set < show.sets.size, marcher < chart.roster.size
+
+  spec move = chart.moves[set].value
+  spec seat = move.seats[move.choice[marcher]]
+  claim move.legs[marcher].to == seat.at and seat.section == chart.roster[marcher].section
+  claim show.sets[set].shapes[seat.shape].is_source_of(seat)
+  claim every other in 0..chart.roster.size {
+    other == marcher or move.choice[other] != move.choice[marcher]
+  }
+}
+
+pub proof fn every_pin_is_honored(
+  show: Show,
+  chart: Chart,
+  set: Size,
+  shape: Size,
+  part: Part,
+  pin: Pin,
+) {
+  require chart.is_for(show),
+    show.is_sound(),
+    set < show.sets.size,
+    shape < show.sets[set].shapes.size
+  require show.sets[set].shapes[shape].parts.has(part), part.pins.has(pin)
+
+  spec move = chart.moves[set].value
+  claim any marcher in 0..chart.roster.size {
+    chart.roster[marcher] == Label { section: part.section, number: pin.marcher }
+      and move.seats[move.choice[marcher]].shape == shape
+      and move.seats[move.choice[marcher]].spot == pin.spot
+  }
+
+  prove part.has_sound_pins()
+  prove part.is_seated(shape, move.seats)
+  if move.seats.find_where(
+    seat => seat.shape == shape and seat.spot == pin.spot and part.has_seat(seat)
+  ) is some(s) {
+    prove move.seats[s].pinned == Label { section: part.section, number: pin.marcher }
+    prove stands_for(move.spots[s], move.seats[s], chart.roster)
+    if move.spots[s].pinned is some(m) { prove move.choice[m] == s }
   }
 }
 

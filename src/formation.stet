@@ -36,27 +36,101 @@ pub type Change =
 
 pub fn Shape.size(self) -> Size { @parts.sum(part => part.count) }
 
+pub fn Shape.spots(self) -> List<Point> { @outline.spots(@size()) }
+
 pub fn Shape.count_for(self, section: Letter) -> Size {
   @parts.sum(part => if part.section == section { part.count } else { 0 })
 }
 
 pub fn Formation.seats(self) -> List<Seat> {
+  claim @has_seats(result)
+
   var seats = List<Seat>()
   for index, shape in @shapes {
-    spots = shape.outline.spots(shape.size())
-    first = seats.size
-    for part in shape.parts {
-      section = part.section
-      for spot in 0..part.count {
-        pinned = part.pins
-          .first_where(pin => pin.spot == spot)
-          .map(pin => Label { section, number: pin.marcher })
-        seats.push(Seat { shape: index, section, spot, at: spots[seats.size - first], pinned })
-      }
+    invariant seats.size == @shapes[..index].sum(done => done.parts.sum(part => part.count))
+    invariant every seat in seats {
+      seat.shape < @shapes.size and @shapes[seat.shape].is_source_of(seat)
     }
+
+    invariant every done in 0..index {
+      every part in @shapes[done].parts { part.is_seated(done, seats) }
+    }
+
+    seats.append(shape.seats(index))
   }
 
   seats
+}
+
+fn Shape.seats(self, index: Size) -> List<Seat> {
+  claim result.size == @parts.sum(part => part.count)
+  claim every seat in result { seat.shape == index and @is_source_of(seat) }
+  claim every part in @parts { part.is_seated(index, result) }
+
+  spots = @spots()
+  var seats = List<Seat>()
+  for nth, part in @parts {
+    invariant seats.size == @parts[..nth].sum(done => done.count)
+    invariant every seat in seats { seat.shape == index and @is_source_of(seat) }
+    invariant every done in 0..nth { @parts[done].is_seated(index, seats) }
+
+    seats.append(part.seats(index, spots[seats.size..]))
+  }
+
+  seats
+}
+
+// `spots` are the shape's, from this part's first one on.
+fn Part.seats(self, shape: Size, spots: [Point]) -> List<Seat> {
+  claim result.size == @count and @count <= spots.size
+  claim every spot, seat in result {
+    seat.shape == shape and seat.spot == spot and seat.at == spots[spot] and @has_seat(seat)
+  }
+
+  claim @is_seated(shape, result)
+
+  List.filled_by(@count, spot => {
+    pinned = @pins
+      .first_where(pin => pin.spot == spot)
+      .map(pin => Label { section: @section, number: pin.marcher })
+    Seat { shape, section: @section, spot, at: spots[spot], pinned }
+  })
+}
+
+// There's one seat for each spot of each part, and there are no others.
+pub spec fn Formation.has_seats(self, seats: [Seat]) -> Bool {
+  seats.size == @shapes.sum(shape => shape.parts.sum(part => part.count))
+    and every seat in seats {
+      seat.shape < @shapes.size and @shapes[seat.shape].is_source_of(seat)
+    }
+    and every index, shape in @shapes {
+      every part in shape.parts { part.is_seated(index, seats) }
+    }
+}
+
+// The parts take the outline's spots in turn.
+pub spec fn Shape.is_source_of(self, seat: Seat) -> Bool {
+  any nth in 0..@parts.size {
+    @parts[nth].has_seat(seat)
+      and @spots().get(@parts[..nth].sum(part => part.count) + seat.spot) == seat.at
+  }
+}
+
+// It's one of this part's, and is pinned just if the part has a pin there.
+pub spec fn Part.has_seat(self, seat: Seat) -> Bool {
+  seat.section == @section and seat.spot < @count and match seat.pinned {
+    some(label) =>
+      label.section == @section and @pins.has(Pin { marcher: label.number, spot: seat.spot })
+    none => every pin in @pins { pin.spot != seat.spot }
+  }
+}
+
+pub spec fn Part.is_seated(self, shape: Int, seats: [Seat]) -> Bool {
+  every spot in 0..@count {
+    any seat in seats {
+      seat.shape == shape and seat.spot == spot and @has_seat(seat)
+    }
+  }
 }
 
 pub fn Formation.pinned(self) -> List<Label> {
@@ -71,8 +145,30 @@ pub fn Formation.without_pins(self) -> Formation {
   plain
 }
 
+// Each section has a spot for each of its marchers, and each pin has a spot to itself.
+pub spec fn Formation.is_sound(self, sections: [Section]) -> Bool {
+  every section in sections { @spots_for(section.letter) == section.size }
+    and every shape in @shapes {
+      every part in shape.parts { part.has_sound_pins() }
+    }
+}
+
+pub spec fn Formation.spots_for(self, section: Letter) -> Int {
+  @shapes.sum(shape => shape.parts.sum(part => if part.section == section {
+    part.count
+  } else {
+    0
+  }))
+}
+
+pub spec fn Part.has_sound_pins(self) -> Bool {
+  @pins.all_distinct(pin => pin.spot) and every pin in @pins { pin.spot < @count }
+}
+
 // Fails unless the band can be matched to this formation.
 pub fn Formation.check(self, sections: [Section]) {
+  claim if succeeds { @is_sound(sections) }
+
   for shape in @shapes {
     if not shape.outline.fits() {
       fail Refusal { reason: "the {shape.outline.title()} runs off the field" }
@@ -96,6 +192,8 @@ pub fn Formation.check(self, sections: [Section]) {
 }
 
 fn Part.check(self, sections: [Section]) {
+  claim if succeeds { @has_sound_pins() }
+
   section = sections.first_where(each => each.letter == @section)
     else fail Refusal { reason: "there's no section {@section}" }
   if @pins.any(pin => pin.marcher > section.size or pin.spot >= @count) {
@@ -107,7 +205,11 @@ fn Part.check(self, sections: [Section]) {
   }
 }
 
-pub fn has_repeats<T: Key + Copy + Owned>(items: [T]) -> Bool { Set.of(items).size < items.size }
+pub fn has_repeats<T: Key + Copy + Owned>(items: [T]) -> Bool {
+  claim result == not items.all_distinct(item => item)
+
+  Set.of(items).size < items.size
+}
 
 // This may leave the formation half changed or invalid, so Show runs it on a copy, and checks that.
 pub fn Formation.apply(edit self, change: Change) {

@@ -51,8 +51,15 @@ pub fn Show.starter() -> Show {
   }
 }
 
+pub spec fn Show.is_sound(self) -> Bool {
+  @sections.all_distinct(section => section.letter)
+    and every set in @sets { set.is_sound(@sections) }
+}
+
 // Fails unless the show can be charted.
 pub fn Show.check(self) {
+  claim if succeeds { @is_sound() }
+
   if @sets.is_empty() { fail Refusal { reason: "a show needs at least one set" } }
   if @sections.is_empty() { fail Refusal { reason: "a band needs at least one section" } }
   if formation.has_repeats(@sections.map(section => section.letter)) {
@@ -66,6 +73,7 @@ pub fn Show.check(self) {
 
 // Returns the show with this edit made. The positions in the edit must be ones that the show has.
 pub fn Show.after(self, change: Edit) -> Show {
+  claim if succeeds { result.is_sound() }
   claim if succeeds and change is :in_set(changed, _) {
     result.sets.size == @sets.size
       and every i in 0..@sets.size { i == changed or identical(result.sets[i], @sets[i]) }

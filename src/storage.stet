@@ -12,6 +12,8 @@ pub data ChangedElsewhere {}
 pub fn encode(show: Show) -> Text { json.pretty(json.encode(show)) + "\n" }
 
 pub fn decode(text: Str) -> Show {
+  claim if succeeds { result.is_sound() }
+
   saved = json.decode_saved<Show>(text) catch e { fail Refusal { reason: "{e}" } }
   saved.check()
   saved

@@ -27,6 +27,12 @@ test "a file that was edited by hand is refused if it isn't a show" {
     `"pins":[]`,
     `"pins":[{"marcher":1,"spot":0},{"marcher":1,"spot":1}]`,
   ).contains("two spots")
+  expect reason_after_replacing(`"pins":[]`, `"pins":[{"marcher":1,"spot":2}]`)
+    .contains("doesn't exist")
+  expect reason_after_replacing(`"count":2`, `"count":1},{"section":"T","count":1`)
+    == "in set 1, a shape lists a section twice"
+  expect reason_after_replacing(`"size":2`, `"size":2},{"letter":"T","name":"Tubas","size":2`)
+    == "two sections have the same letter"
   expect reason_after_replacing(`"x":20`, `"x":385`).contains("must be -384 to 384")
   expect reason_after_replacing(`"counts":8`, `"counts":0`).contains("must be 1 to 9999")
   expect reason_after_replacing("Trumpets", `\u001b[2J`).contains("printable")
