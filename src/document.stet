@@ -7,21 +7,35 @@ import ./show { Edit, Show }
 pub data Version { show: Frozen<Show>, title: Text, set: Size }
 
 pub type Document { pub readonly history: History<Version>, pub readonly chart: Frozen<Chart> }
+  // The chart is never that of another version.
+  claim @chart.value.is_for(@history.versions[@history.position].show.value)
 
 // The show must have passed its check.
 pub fn Document.new(take show: Show) -> Document {
+  claim result.history.versions.size == 1 and result.show() == old show
+
   chart = Frozen.of(Chart.of(show))
   Document { history: History.new(Version { show: Frozen.of(show), title: "", set: 0 }), chart }
 }
 
-pub fn Document.show(self) -> read Show { @history.current().show.value }
+pub fn Document.show(self) -> read Show {
+  claim identical(result, @history.versions[@history.position].show.value)
+
+  @history.current().show.value
+}
 
 // Returns false if the edit changes nothing, and then there's nothing to undo.
 pub fn Document.apply(edit self, change: Edit, title: Str, set: Size) -> Bool {
+  // The show becomes the edited one, unless the edit is refused.
+  claim succeeds == ((old self).show().after(change) returns _)
+  claim if succeeds { @show() == (old self).show().after(change) }
+  claim if succeeds { result == (@show() != (old self).show()) }
+
   // An edit either leaves everything alone, or adds one version after those that led up to it.
   claim if fails or not result { identical(self, old self) }
   claim if succeeds and result {
     @history.position == old @history.position + 1
+      and @history.versions.size == @history.position + 1
       and identical(
         @history.versions[..@history.position],
         (old @history.versions)[..@history.position],
@@ -31,7 +45,7 @@ pub fn Document.apply(edit self, change: Edit, title: Str, set: Size) -> Bool {
   next = @show().after(change)
   if next == @show() { return false }
   @history.record(Version { show: Frozen.of(next), title, set })
-  @rechart()
+  rechart(edit @chart, @history)
   true
 }
 
@@ -39,10 +53,11 @@ pub fn Document.apply(edit self, change: Edit, title: Str, set: Size) -> Bool {
 pub fn Document.undo(edit self) -> Version? {
   claim identical(@history.versions, old @history.versions)
   claim @history.position == max(old @history.position - 1, 0)
+  claim (result is none) == (old @history.position == 0)
 
   undone = copy @history.current()
   if not @history.undo() { return none }
-  @rechart()
+  rechart(edit @chart, @history)
   undone
 }
 
@@ -50,10 +65,28 @@ pub fn Document.undo(edit self) -> Version? {
 pub fn Document.redo(edit self) -> Version? {
   claim identical(@history.versions, old @history.versions)
   claim @history.position == min(old @history.position + 1, @history.versions.size - 1)
+  claim (result is none) == (@history.position == old @history.position)
 
   if not @history.redo() { return none }
-  @rechart()
+  rechart(edit @chart, @history)
   @history.current()
 }
 
-fn Document.rechart(edit self) { @chart = Frozen.of(Chart.of(@show(), @chart.value)) }
+fn rechart(edit chart: Frozen<Chart>, history: History<Version>) {
+  chart = Frozen.of(Chart.of(history.current().show.value, chart.value))
+}
+
+// Rule 5, for the chart as well as the show. This is only here to be proved.
+pub fn undo_reverses(take document: Document, change: Edit) -> Bool {
+  claim result
+
+  before = copy document
+  if not (document.apply(change, "", 0) catch _ { false }) { return document == before }
+  after = copy document
+  _ = document.undo()
+  proof chart.a_show_has_one_chart(before.show(), before.chart.value, document.chart.value)
+  is_undone = document.show() == before.show() and document.chart == before.chart
+  _ = document.redo()
+  proof chart.a_show_has_one_chart(after.show(), after.chart.value, document.chart.value)
+  is_undone and document == after
+}
