@@ -2,6 +2,8 @@
 //
 // A formation always has exactly one spot for each marcher, and its spots depend on nothing outside
 // it.
+part formation_rules
+
 import json { Json }
 import ./band { Headcount, Label, Letter, Refusal, Section }
 import ./field { Point }
@@ -97,42 +99,6 @@ fn Part.seats(self, shape: Size, spots: [Point]) -> List<Seat> {
   })
 }
 
-// There's one seat for each spot of each part, and there are no others.
-pub spec fn Formation.has_seats(self, seats: [Seat]) -> Bool {
-  seats.size == @shapes.sum(shape => shape.parts.sum(part => part.count))
-    and every seat in seats {
-      seat.shape < @shapes.size and @shapes[seat.shape].is_source_of(seat)
-    }
-    and every index, shape in @shapes {
-      every part in shape.parts { part.is_seated(index, seats) }
-    }
-}
-
-// The parts take the outline's spots in turn.
-pub spec fn Shape.is_source_of(self, seat: Seat) -> Bool {
-  any nth in 0..@parts.size {
-    @parts[nth].has_seat(seat)
-      and @spots().get(@parts[..nth].sum(part => part.count) + seat.spot) == seat.at
-  }
-}
-
-// It's one of this part's, and is pinned just if the part has a pin there.
-pub spec fn Part.has_seat(self, seat: Seat) -> Bool {
-  seat.section == @section and seat.spot < @count and match seat.pinned {
-    some(label) =>
-      label.section == @section and @pins.has(Pin { marcher: label.number, spot: seat.spot })
-    none => every pin in @pins { pin.spot != seat.spot }
-  }
-}
-
-pub spec fn Part.is_seated(self, shape: Int, seats: [Seat]) -> Bool {
-  every spot in 0..@count {
-    any seat in seats {
-      seat.shape == shape and seat.spot == spot and @has_seat(seat)
-    }
-  }
-}
-
 pub fn Formation.pinned(self) -> List<Label> {
   @shapes.flat_map(shape => shape.parts).flat_map(part => {
     part.pins.map(pin => Label { section: part.section, number: pin.marcher })
@@ -143,26 +109,6 @@ pub fn Formation.without_pins(self) -> Formation {
   var plain = copy self
   for marcher in @pinned() { plain.unpin(marcher) }
   plain
-}
-
-// Each section has a spot for each of its marchers, and each pin has a spot to itself.
-pub spec fn Formation.is_sound(self, sections: [Section]) -> Bool {
-  every section in sections { @spots_for(section.letter) == section.size }
-    and every shape in @shapes {
-      every part in shape.parts { part.has_sound_pins() }
-    }
-}
-
-pub spec fn Formation.spots_for(self, section: Letter) -> Int {
-  @shapes.sum(shape => shape.parts.sum(part => if part.section == section {
-    part.count
-  } else {
-    0
-  }))
-}
-
-pub spec fn Part.has_sound_pins(self) -> Bool {
-  @pins.all_distinct(pin => pin.spot) and every pin in @pins { pin.spot < @count }
 }
 
 // Fails unless the band can be matched to this formation.
@@ -242,7 +188,30 @@ pub fn Formation.apply(edit self, change: Change) {
 fn Formation.rearrange<E>(edit self, change: fn(edit Formation) fails E) {
   were_used = @shapes.map(shape => shape.size() > 0)
   change(edit self)
+  @remove_deserted(were_used)
+}
+
+fn Formation.remove_deserted(edit self, were_used: [Bool]) {
+  require were_used.size == @shapes.size
+  claim @counts == old @counts
+  claim every section: Letter { @others(section) == (old self).others(section) }
+  claim every index, shape in old @shapes {
+    if not were_used[index] or shape.parts.size > 0 { @shapes.has(shape) }
+  }
+
+  claim every shape in @shapes { (old @shapes).has(shape) }
+
   for index, was_used in reverse were_used {
+    invariant index <= @shapes.size and @shapes[..index] == (old @shapes)[..index]
+    invariant every section: Letter { @others(section) == (old self).others(section) }
+    invariant every i in index..were_used.size {
+      if not were_used[i] or (old @shapes)[i].parts.size > 0 {
+        @shapes[index..].has((old @shapes)[i])
+      }
+    }
+
+    invariant every shape in @shapes { (old @shapes).has(shape) }
+
     if was_used and @shapes[index].size() == 0 { _ = @shapes.remove(index) }
   }
 }
@@ -254,16 +223,33 @@ fn Formation.allocation(self, section: Letter) -> List<Size> {
 
 // A pin is released if its spot is no longer there.
 fn Formation.allocate(edit self, section: Letter, counts: [Size]) {
+  claim if every i, shape in old @shapes { shape.holds(section) or counts.get(i) == 0 } {
+    @differs_only_in(old self, section)
+  }
+
   for index, edit shape in @shapes {
-    count = counts[index]
-    if count == 0 {
-      shape.parts.retain(part => part.section != section)
-    } else if edit shape.parts.first_where(part => part.section == section) is some(kept) {
-      kept.count = count
-      kept.pins.retain(pin => pin.spot < count)
-    } else {
-      shape.parts.push(Part { section, count })
+    invariant @shapes.size == old @shapes.size
+    invariant every i in index..@shapes.size { @shapes[i] == (old @shapes)[i] }
+    invariant every i in 0..index {
+      if (old @shapes)[i].holds(section) or counts.get(i) == 0 {
+        @shapes[i].differs_only_in((old @shapes)[i], section)
+      }
     }
+
+    shape.allocate(section, counts[index])
+  }
+}
+
+fn Shape.allocate(edit self, section: Letter, count: Size) {
+  claim if (old self).holds(section) or count == 0 { @differs_only_in(old self, section) }
+
+  if count == 0 {
+    @parts.retain(part => part.section != section)
+  } else if edit @parts.first_where(part => part.section == section) is some(kept) {
+    kept.count = count
+    kept.pins.retain(pin => pin.spot < count)
+  } else {
+    @parts.push(Part { section, count })
   }
 }
 
@@ -316,25 +302,74 @@ fn Formation.pin(edit self, seat: Seat, marcher: Label) {
 }
 
 fn Formation.unpin(edit self, marcher: Label) {
-  for edit shape in @shapes {
-    for edit part in shape.parts {
-      if part.section == marcher.section { part.pins.retain(pin => pin.marcher != marcher.number) }
+  claim @differs_only_in(old self, marcher.section)
+  claim every i in 0..@shapes.size {
+    @shapes[i].holds(marcher.section) == (old @shapes)[i].holds(marcher.section)
+  }
+
+  for index, edit shape in @shapes {
+    invariant @shapes.size == old @shapes.size
+    invariant every i in index..@shapes.size { @shapes[i] == (old @shapes)[i] }
+    invariant every i in 0..index {
+      @shapes[i].differs_only_in((old @shapes)[i], marcher.section)
+        and @shapes[i].holds(marcher.section) == (old @shapes)[i].holds(marcher.section)
     }
+
+    shape.unpin(marcher)
+  }
+}
+
+fn Shape.unpin(edit self, marcher: Label) {
+  claim @differs_only_in(old self, marcher.section)
+  claim @holds(marcher.section) == (old self).holds(marcher.section)
+
+  for edit part in @parts {
+    if part.section == marcher.section { part.pins.retain(pin => pin.marcher != marcher.number) }
   }
 }
 
 // Adds spots to the section's largest part, or takes them from its largest ones, until there are
 // `size`. The marchers who leave are those with the highest numbers.
 pub fn Formation.resize_section(edit self, section: Letter, size: Size) {
+  claim if (old self).spots_for(section) > 0 { @has_respaced_only(old self, section) }
+
   for marcher in @pinned() {
+    invariant @differs_only_in(old self, section)
+    invariant every i in 0..@shapes.size {
+      @shapes[i].holds(section) == (old @shapes)[i].holds(section)
+    }
+
     if marcher.section == section and marcher.number > size { @unpin(marcher) }
   }
 
   var counts = @allocation(section)
+  prove counts.size == @shapes.size
+  prove every i, shape in @shapes { shape.holds(section) == (counts[i] > 0) }
+  prove if (old self).spots_for(section) > 0 {
+    any shape in old @shapes { shape.holds(section) }
+  }
+
   while counts.sum() != size {
+    invariant counts.size == @shapes.size
+    invariant if (old self).spots_for(section) > 0 {
+      (size == 0 or counts.sum() > 0)
+        and every i, shape in @shapes { shape.holds(section) or counts[i] == 0 }
+    }
+
     largest = counts.find_max_by(count => count) else panic("every section has a shape")
     counts[largest] += (size - counts.sum()).sign()
   }
 
-  @rearrange(draft => draft.allocate(section, counts))
+  were_used = @shapes.map(shape => shape.size() > 0)
+  prove every i, shape in old @shapes {
+    if shape.parts.size == 0 { not were_used[i] }
+  }
+
+  @allocate(section, counts)
+  prove if (old self).spots_for(section) > 0 { @differs_only_in(old self, section) }
+  prove if (old self).spots_for(section) > 0 { @others(section) == (old self).others(section) } by {
+    same_others(self, old self, section)
+  }
+
+  @remove_deserted(were_used)
 }

@@ -91,6 +91,29 @@ pub fn Show.after(self, change: Edit) -> Show {
     identical(result.sets, @sets)
   }
 
+  claim if succeeds and change is :add_section(name) { result.has_added(self, name) }
+  claim if succeeds and change is :resize_section(index, size) {
+    result.sections == @sections.with_item_at(index, Section { ..@sections[index], size })
+      and if @is_sound() { result.has_respaced_only(self, @sections[index].letter) }
+  }
+
+  claim if succeeds and change is :remove_section(index) {
+    result.sections == @sections.without(index)
+      and if @is_sound() { result.has_respaced_only(self, @sections[index].letter) }
+  }
+
+  claim if succeeds and change is :rename_section(index, name) {
+    result.sections == @sections.with_item_at(index, Section { ..@sections[index], name })
+  }
+
+  claim if succeeds and change is :in_set(_, _) | :copy_set(_) | :remove_set(_) | :configure(_) {
+    result.sections == @sections
+  }
+
+  claim if succeeds {
+    result.settings == if change is :configure(settings) { settings } else { @settings }
+  }
+
   var next = copy self
   match change {
     :in_set(set, step) => next.sets[set].apply(step)
@@ -100,7 +123,7 @@ pub fn Show.after(self, change: Edit) -> Show {
     :rename_section(section, name) => next.sections[section].name = name
     :resize_section(section, size) => next.resize_section(section, size)
     :remove_section(section) => {
-      for edit set in next.sets { set.resize_section(@sections[section].letter, 0) }
+      next.respace(@sections[section].letter, 0)
       _ = next.sections.remove(section)
     }
     :configure(settings) => next.settings = settings
@@ -112,16 +135,63 @@ pub fn Show.after(self, change: Edit) -> Show {
 
 fn Show.resize_section(edit self, section: Size, size: Headcount) {
   @sections[section].size = size
-  for edit set in @sets { set.resize_section(@sections[section].letter, size) }
+  @respace(@sections[section].letter, size)
+}
+
+fn Show.respace(edit self, section: Letter, size: Size) {
+  claim @sections == old @sections and @settings == old @settings
+  claim if every set in old @sets { set.spots_for(section) > 0 } {
+    @has_respaced_only(old self, section)
+  }
+
+  for index, edit set in @sets {
+    invariant @sets.size == old @sets.size
+    invariant every later in index..@sets.size { @sets[later] == (old @sets)[later] }
+    invariant every done in 0..index {
+      if (old @sets)[done].spots_for(section) > 0 {
+        @sets[done].has_respaced_only((old @sets)[done], section)
+      }
+    }
+
+    set.resize_section(section, size)
+  }
+}
+
+spec fn Show.has_respaced_only(self, before: Show, section: Letter) -> Bool {
+  @sets.size == before.sets.size
+    and every i in 0..@sets.size { @sets[i].has_respaced_only(before.sets[i], section) }
+}
+
+// The band has one more section, and each set has one more shape, which only they stand in.
+spec fn Show.has_added(self, before: Show, name: Str) -> Bool {
+  @sections.last() is some(added)
+    and added.name == name
+    and @sections == before.sections + [added]
+    and @sets.size == before.sets.size
+    and every i in 0..@sets.size { has_new_shape(@sets[i], before.sets[i], added.letter) }
+}
+
+spec fn has_new_shape(set: Formation, before: Formation, section: Letter) -> Bool {
+  set.counts == before.counts
+    and set.shapes.last() is some(added)
+    and set.shapes == before.shapes + [added]
+    and every part in added.parts { part.section == section }
 }
 
 // The new section gets a line of its own in every set, so nobody else moves.
 fn Show.add_section(edit self, name: Name) {
+  claim @settings == old @settings
+  claim if succeeds { @has_added(old self, name) }
+
   letter = band.free_letter(@sections, name)
     else fail Refusal { reason: "every letter from A to Z already names a section" }
   @sections.push(Section { letter, name, size: new_section_size })
   parts: List<Part> = [Part { section: letter, count: new_section_size }]
-  for edit set in @sets {
+  for index, edit set in @sets {
+    invariant @sets.size == old @sets.size
+    invariant every later in index..@sets.size { @sets[later] == (old @sets)[later] }
+    invariant every done in 0..index { has_new_shape(@sets[done], (old @sets)[done], letter) }
+
     set.shapes.push(Shape { outline: waiting_line(letter), parts })
   }
 }
