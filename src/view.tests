@@ -243,6 +243,17 @@ test "a section is added, resized, renamed and removed" {
   expect director.app.show() == Show.starter() and director.app.section is none
 }
 
+test "the director can read that a change to the band reached every set, however long the list is" {
+  var director = director_after("nB" + "aGuard\r".repeat(each(0, 19)) + "aPit" + enter)
+  expect director.screen.contains("Added Pit, who wait in an end zone in every set.")
+  director.press(left)
+  expect director.screen.contains("Pit: now 7, with their shapes respaced in every set.")
+  director.press("x")
+  expect director.screen.contains("Removed Pit, and respaced their shapes in every set.")
+  director.press("u")
+  expect director.screen.contains("Undone: Removed Pit, and respaced their shapes in every set.")
+}
+
 test "the help has every command" {
   var director = Director()
   director.session.resize((80, 40))

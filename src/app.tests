@@ -1,0 +1,99 @@
+import ./band { Label }
+import ./formation { Formation }
+import ./samples { duet, line }
+
+// A band edit goes the way that the setup dialog sends it, since its title is what warns of it.
+fn App.make(edit self, change: Edit) {
+  match change {
+    :add_section(name) => @name_section(none, name)
+    :resize_section(index, size) => @adjust(:section(index), size - @show().sections[index].size)
+    :remove_section(index) => @remove_section(index)
+    else => _ = @commit(change, "Edited", 0)
+  }
+}
+
+// Where the set at this position was before the edit. It's none for the set that was worked on.
+fn earlier_position(change: Edit, set: Size) -> Size? {
+  match change {
+    :in_set(edited, _) if set == edited => none
+    :copy_set(copied) if set == copied + 1 => none
+    :copy_set(copied) if set > copied => set - 1
+    :remove_set(removed) if set >= removed => set + 1
+    else => set
+  }
+}
+
+fn spots_of(set: Formation) -> List<(Char, Point)> {
+  set.seats().map(seat => (seat.section, seat.at))
+}
+
+// Reads "Rematched sets 2, 4-6 (" as the director would, and counts from 0.
+fn sets_named_in(report: Str) -> List<Int> {
+  (_, some(rest)) = report.cut_text("Rematched set") else return []
+  rest.trim_prefix("s").cut('(').0.split(',').list().flat_map(run => {
+    numbers = run.trim().split('-').map(number => number.to_int() else panic("it's a number"))
+    List.filled_by(numbers[numbers.size - 1] - numbers[0] + 1, i => numbers[0] - 1 + i)
+  })
+}
+
+fn expect_other_sets_reported(change: Edit, before: App, after: App, report: Str) {
+  var rematched = List<Int>()
+  for set, formation in after.show().sets {
+    was = earlier_position(change, set) else continue
+    if spots_of(formation) != spots_of(before.show().sets[was]) {
+      expect report.contains("in every set")
+    } else if after.chart().moves[set].legs.map(leg => leg.to)
+        != before.chart().moves[was].legs.map(leg => leg.to) {
+      rematched.push(set)
+    }
+  }
+
+  if not report.contains("in every set") { expect sets_named_in(report) == rematched }
+}
+
+// Each pin is as it was or is counted as released, apart from one that the director asked about.
+fn expect_pins_reported(change: Edit, before: Show, after: Show, report: Str) {
+  asked: Label? = match change {
+    :in_set(_, :pin(_, label) | :unpin(label)) => label
+    else => none
+  }
+
+  var released = 0
+  for set, formation in after.sets {
+    position = earlier_position(change, set)
+    if position is none and change is :copy_set(_) {
+      expect formation.pinned().is_empty()
+      continue
+    }
+
+    spared = if position is none { asked } else { none }
+    (had, has) = (pins_of(before.sets[position else set], spared), pins_of(formation, spared))
+    expect has.all(pin => had.has(pin))
+    released += had.size - has.size
+  }
+
+  expect report.contains("Released") == (released > 0)
+  if released > 0 { expect report.contains("Released {released} pin") }
+}
+
+fn pins_of(set: Formation, spared: Label?) -> List<(Label, Size)> {
+  set.seats().filter_map(seat => if seat.pinned is some(label) and spared != label {
+    some((label, seat.spot))
+  } else {
+    none
+  })
+}
+
+test "after any edit, the director is told of all that it changed elsewhere" (seed: u32) {
+  var app = App.new(duet([line(0, 0, 40, 0)]))
+  samples.edit_at_random(seed, (_, change, edited) => {
+    before = copy app
+    app.notice = none
+    app.make(change)
+    expect app.show() == edited
+
+    report = (app.notice else panic("every edit is reported")).text
+    expect_other_sets_reported(change, before, app, report)
+    expect_pins_reported(change, before.show(), edited, report)
+  })
+}
