@@ -24,6 +24,7 @@
 - A pin is to the section's nth spot in a shape, so it follows the shape when that's moved or respaced. If the spot or the marcher goes, the pin is released, and the program says so.
 - Changing the band is the one edit that moves spots in every set, and the program says so. A section that shrinks loses its highest numbers. A new one starts with 8 marchers, who wait in an end zone.
 - A pair who stand too close in a set are flagged in the moves both into and out of it.
+- A trouble's mark stays for its whole move, where the pair are closest or midway along the stride, and its marchers take its color. A marcher in the mark's cell hides it, except within a count of that moment or while the pair are too close. No marcher hides an arrow. Where marks share a cell, a collision's is shown. A shape that's being placed, or a pin's target, is drawn over everything.
 - From a set, `t` begins with the move into that set. It wraps around at the end of the show.
 - There can be 26 sections, one for each letter, of 999 marchers each. A move takes 1 to 9,999 counts, the show's one tempo is 1 to 999, the clearance is ¼ to 8 steps, and the longest stride 1 to 99 inches.
 - Undo goes back to when the file was opened, and its history isn't saved. An edit after an undo ends redo.

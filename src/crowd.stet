@@ -43,7 +43,14 @@ fn Figure.style(self) -> Style {
   }
 }
 
-pub fn draw(edit frame: Frame, view: Viewport, figures: [Figure], wanted: Look) {
+// A label is cut to its letter if it would run into another marcher, or over a `marked` cell.
+pub fn draw(
+  edit frame: Frame,
+  view: Viewport,
+  figures: [Figure],
+  wanted: Look,
+  marked: Set<(Int, Int)>,
+) {
   look = look_at_scale(wanted, view.scale)
   cells = figures.group_by(figure => view.cell(figure.x, figure.y))
   for (column, row), sharing in cells {
@@ -51,6 +58,7 @@ pub fn draw(edit frame: Frame, view: Viewport, figures: [Figure], wanted: Look) 
     label = "{leader.label}"
     has_room = column + label.size <= view.columns
       and not any ahead in 1..=label.size { cells.has((column + ahead, row)) }
+      and not any ahead in 0..label.size { marked.has((column + ahead, row)) }
     text = if look == :blocks {
       blocks(sharing.map(figure => view.dot(figure.x, figure.y)))
     } else if sharing.size > 1 {

@@ -6,7 +6,7 @@ fn row_of(places: [F64], scale: F64, look: Look = :automatic) -> Text {
     Figure { x: places[i], y: 0.0, label: Label { section: 'T', number: i + 1 }, color: :white }
   })
 
-  draw(edit frame, view, figures, look)
+  draw(edit frame, view, figures, look, marked: Set())
   frame.text().trim()
 }
 

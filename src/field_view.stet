@@ -1,12 +1,16 @@
 // Draws the field, and everything on it.
 import extra/tui { Frame, Style }
 import ./app { App, Draft }
-import ./chart { Move, Trouble }
+import ./chart { Trouble }
 import ./crowd { Figure }
 import ./sketch
 import ./trouble_spots
 import ./turf
 import ./viewport { Viewport }
+
+// `rank` puts a collision above a stride, and then what's in view above an arrow. A mark that isn't
+// on top gives way to a marcher in its cell.
+data Mark { glyph: Text, style: Style, rank: (Bool, Bool), is_on_top: Bool }
 
 pub fn draw(edit frame: Frame, app: App) {
   if frame.rows < 3 or frame.columns < 2 { return }
@@ -15,11 +19,10 @@ pub fn draw(edit frame: Frame, app: App) {
   if app.playhead.is_on_set(app.show()) { draw_guides(edit frame, view, app) }
   draw_paths(edit frame, view, app)
 
-  // A mark covers a marcher only while the collision is happening.
-  move = app.move()
-  draw_marks(edit frame, view, move, move.troubles.sorted_by(found => found is :collision(_)))
-  crowd.draw(edit frame, view, figures(app), app.look)
-  draw_marks(edit frame, view, move, move.troubles.filter(found => is_colliding_now(app, found)))
+  marks = marks_by_cell(app, view)
+  draw_marks(edit frame, view, marks, on_top: false)
+  crowd.draw(edit frame, view, figures(app), app.look, marked: Set.of(marks.keys()))
+  draw_marks(edit frame, view, marks, on_top: true)
   if app.mode is :drawing(draft) { draw_draft(edit frame, view, app, draft) }
   if app.mode is :pinning(marcher) {
     target = view.cell_of(app.pin_target(marcher).at)
@@ -61,15 +64,16 @@ fn color_of(app: App, letter: Char) -> tui.Color {
   crowd.section_color(index else panic("every marcher has a section"))
 }
 
-// Within a count either way, so that stepping through the counts can't skip it.
-fn is_colliding_now(app: App, found: Trouble) -> Bool {
+// Within a count either way, so that stepping through the counts can't skip it, and for as long as
+// a pair are too close.
+fn is_happening(app: App, found: Trouble) -> Bool {
+  move = app.move()
+  counts_away = (found.progress() - app.playhead.progress(app.show())).abs() * F64(move.counts)
+  if counts_away <= 1.0 { return true }
+
   :collision(hit) = found else return false
-  legs = app.move().legs
-  (a, b) = (legs[hit.first], legs[hit.second])
-  is_gap_constant = (a.from.x - b.from.x, a.from.y - b.from.y) == (a.to.x - b.to.x, a.to.y - b.to.y)
-  counts_away =
-    (found.progress() - app.playhead.progress(app.show())).abs() * F64(app.move().counts)
-  is_gap_constant or counts_away <= 1.0
+  (a, b) = (app.place_of(hit.first), app.place_of(hit.second))
+  (a.0 - b.0).hypot(a.1 - b.1) < F64(move.limits.clearance)
 }
 
 // Outlines the shape that keys act on, and the empty ones, which couldn't be seen otherwise.
@@ -117,21 +121,35 @@ fn draw_paths(edit frame: Frame, view: Viewport, app: App) {
   })
 }
 
-// Marks stay for the whole move, so no frame can miss one. A trouble
-// that's out of view gets an arrow at the edge.
-fn draw_marks(edit frame: Frame, view: Viewport, move: Move, troubles: [Trouble]) {
-  for found in troubles {
-    (x, y) = trouble_spots.site(move, found)
+// Marks stay for the whole move, so no frame can miss one. A trouble that's out of view gets an
+// arrow at the edge. Where several share a cell, it shows the worst.
+fn marks_by_cell(app: App, view: Viewport) -> Map<(Int, Int), Mark> {
+  var marks = Map<(Int, Int), Mark>()
+  for found in app.move().troubles {
+    (x, y) = trouble_spots.site(app.move(), found)
     (column, row) = view.cell(x, y)
     edge = (column.clamp(0, view.columns - 1), row.clamp(0, view.rows - 1))
-    (mark, style) = mark_for(found)
-    turf.paint(
-      edit frame,
-      view,
-      edge,
-      arrow((column - edge.0).sign(), (row - edge.1).sign()) else mark,
+    pointer = arrow((column - edge.0).sign(), (row - edge.1).sign())
+    (glyph, style) = mark_for(found)
+    mark = Mark {
+      glyph: pointer else glyph,
       style,
-    )
+      rank: (found is :collision(_), pointer is none),
+      is_on_top: pointer is not none or is_happening(app, found),
+    }
+
+    edit shown = marks.get_or_insert(edge, mark)
+    is_on_top = shown.is_on_top or mark.is_on_top
+    if mark.rank > shown.rank { shown = mark }
+    shown.is_on_top = is_on_top
+  }
+
+  marks
+}
+
+fn draw_marks(edit frame: Frame, view: Viewport, marks: Map<(Int, Int), Mark>, on_top: Bool) {
+  for cell, mark in marks {
+    if mark.is_on_top == on_top { turf.paint(edit frame, view, cell, mark.glyph, mark.style) }
   }
 }
 

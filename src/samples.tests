@@ -68,6 +68,25 @@ pub fn any_edit(edit rng: random.Rng, show: Show) -> Edit {
   }
 }
 
+// Up to 72 marchers in three sets, packed so that many share a cell with others or with a mark.
+pub fn crowded_show(edit rng: random.Rng) -> Show {
+  sections =
+    "FTD".char_list().map(letter => Section { letter, name: "Some", size: 1 + rng.below(24) })
+  var sets = List<Formation>()
+  while sets.size < 3 {
+    shapes = sections.map(section => Shape {
+      outline: any_outline(edit rng),
+      parts: [Part { section: section.letter, count: section.size }],
+    })
+
+    if shapes.all(shape => shape.outline.fits()) {
+      sets.push(Formation { counts: 1 + rng.below(12), shapes })
+    }
+  }
+
+  Show { sections, sets }
+}
+
 // Makes random edits, and calls `check` with the show before and after each one that's accepted.
 pub fn edit_at_random<E>(seed: u32, check: fn(Show, Edit, Show) fails E) {
   var rng = random.new(seed), current = duet([line(0, 0, 40, 0)])

@@ -123,6 +123,17 @@ test "a collision is marked on the field on every count, at every zoom, in view 
   expect director.screen.lines()[1..20].join("").contains("✕")
 }
 
+test "the header counts the whole show's troubles, and the timeline shows when they come" {
+  var director = Director(troubled_show())
+  director.press("")
+  lines = director.screen.lines()
+  expect lines[0].contains(" ✕ 1  ! 2 ") and screen_after("").lines()[0].contains("✓")
+
+  // They're at counts 3.5 and 11 of 15.
+  timeline = lines[20].char_list()
+  expect timeline.find('✕') == 18 and timeline.find('!') == 57
+}
+
 test "sets are added, timed and removed, and each step can be undone" {
   var director = Director()
   director.press("n}-")
