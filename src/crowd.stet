@@ -62,7 +62,9 @@ pub fn draw(
     text = if look == :blocks {
       blocks(sharing.map(figure => view.dot(figure.x, figure.y)))
     } else if sharing.size > 1 {
-      if sharing.size > 9 { "#" } else { "{sharing.size}" }
+      // Right after someone's letter, a digit would read as their number.
+      follows_letter = look == :labels and cells.get((column - 1, row)) is some([_])
+      if sharing.size > 9 or follows_letter { "#" } else { "{sharing.size}" }
     } else if look == :labels and has_room {
       label
     } else {

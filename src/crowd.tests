@@ -21,3 +21,8 @@ test "nobody is hidden by a neighbor" {
   expect row_of([0.0, 2.0], 2.0) == "TT2"
   expect row_of([0.0, 8.0], 16.0, :letters) == "2"
 }
+
+test "a letter and the count beside it don't read as somebody's label" {
+  expect row_of([0.0, 2.0, 3.0], 2.0) == "T#"
+  expect row_of([0.0, 4.0, 5.0], 2.0) == "T 2"
+}

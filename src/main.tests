@@ -119,6 +119,12 @@ test "each marcher gets a sheet, and one who has left doesn't" with scenarios {
     expect run_command("fall.json --sheets --demo").stdout == "Wrote 64 sheets to sheets/fall/.\n"
     expect (read_file("sheets/fall/T16.txt") else "").contains("Set 4: move 32 counts")
 
+    fall = App.new(demo.demo_show())
+    for marcher, label in fall.chart().roster {
+      expect read_file("sheets/fall/{label}.txt")
+        == sheets.sheet("fall", fall.show(), fall.chart(), marcher)
+    }
+
     write_file("sheets/fall/T17.txt", "an old sheet")
     write_file("sheets/fall/notes.txt", "the director's own")
     press(start("fall.json"), "E", "Wrote 64 sheets")

@@ -1,5 +1,12 @@
+import random
+import extra/term_ui as ui
+import ./app { App }
 import ./band { Label }
+import ./demo
+import ./field
+import ./pacing { follow_across, follow_back }
 import ./samples { duet, line }
+import ./view
 
 test "a sheet gives each set's spot, the way there, and what to watch for" {
   plain = duet([
@@ -38,4 +45,176 @@ test "a sheet gives each set's spot, the way there, and what to watch for" {
 test "only a marcher's file counts as a sheet" {
   expect is_sheet_name("T12.txt")
   expect not is_sheet_name(each("", "T.txt", "Tips.txt", "é1.txt", "T1.txt.bak"))
+}
+
+// The rest sets whole sheets beside the screen, and reads both as text.
+
+// One set on one marcher's sheet.
+data Entry { label: Text, heading: Text, across: Text, back: Text, cautions: List<Text> }
+
+fn read_sheet(app: App, marcher: Size) -> List<Entry> {
+  paragraphs =
+    sheet(app.title, app.show(), app.chart(), marcher).split_text("\n\n").map(text => "{text}")
+  paragraphs[1..].map(paragraph => {
+    lines = paragraph.lines().map(text => "{text.trim()}")
+    Entry {
+      label: paragraphs[0].cut(' ').0,
+      heading: lines[0],
+      across: lines[1],
+      back: lines[2],
+      cautions: copy lines[3..],
+    }
+  })
+}
+
+// The screen, and where its sidelines, front hash and goal lines are painted.
+data Screen {
+  rows: List<List<Char>>,
+  front: Int,
+  back: Int,
+  front_hash: Int,
+  goal_lines: (Int, Int),
+}
+
+// At this size, the whole field fits with two columns to a step, and marchers have their labels.
+fn Screen.new(edit app: App) -> Screen {
+  var session = ui.Session.new((385, 91))
+  frame = session.render((edit provider) => with ui.View = edit provider { view.screen(edit app) })
+  rows = frame.text().lines().map(text => text.pad_end(400).char_list())
+  front = rows.find_where(row => row.has('┴')) else panic("there's no front sideline")
+  back = rows.find_where(row => row.has('┬')) else panic("there's no back sideline")
+  front_hash = rows.find_last_where(row => row.has('┼')) else panic("there's no hash")
+  left = rows[front + 1].find('G') else panic("there's no goal line")
+  right = rows[front + 1].find_last_where(char => char == 'G') else panic("there's no goal line")
+  Screen { rows, front, back, front_hash, goal_lines: (left, right) }
+}
+
+fn Screen.text_at(self, cell: (Int, Int), width: Size) -> Text {
+  @rows[cell.1][cell.0..cell.0 + width].map(char => "{char}").join("")
+}
+
+// In steps from the 50 and the front sideline, going by where the screen has the hashes.
+fn Screen.steps_to(self, entry: Entry) -> (F64, F64) {
+  hash = F64(@front - @front_hash) / F64(@front - @back) * 84.0
+  (follow_across(entry.across), follow_back(entry.back, hash.round()))
+}
+
+fn Screen.cell_at(self, steps: (F64, F64)) -> (Int, Int) {
+  column = F64(@goal_lines.0) + (steps.0 + 80.0) * F64(@goal_lines.1 - @goal_lines.0) / 160.0
+  row = F64(@front) - steps.1 * F64(@front - @back) / 84.0
+  ((column + 0.5).floor().to_int_clamped(0, 999), (row + 0.5).floor().to_int_clamped(0, 999))
+}
+
+// Reads a letter and the digits after it.
+fn Screen.name_at(self, cell: (Int, Int)) -> Text {
+  digits = @rows[cell.1][cell.0 + 1..].find_where(char => not char.is_digit()) else 0
+  @text_at(cell, 1 + digits)
+}
+
+// Every marcher is where their sheet leads, and no marcher is anywhere else.
+fn expect_marchers_at(screen: Screen, entries: [Entry]) {
+  crowds = entries.group_by(entry => screen.cell_at(screen.steps_to(entry)))
+  for cell, here in crowds {
+    shown = screen.text_at(cell, 1)
+    if shown == "✕" or shown == "!" {
+      expect entries.any(entry => not entry.cautions.is_empty())
+    } else if here is [alone] {
+      expect screen.name_at(cell) == alone.label or screen.name_at(cell) == alone.label[..1]
+    } else {
+      follows_marcher = crowds.get((cell.0 - 1, cell.1)) is some([_])
+      expect shown == if here.size > 9 or follows_marcher { "#" } else { "{here.size}" }
+    }
+  }
+
+  for row in screen.back..=screen.front {
+    for column, char in screen.rows[row] {
+      if char is 'A'..='Z' { expect crowds.has((column, row)) }
+    }
+  }
+}
+
+fn expect_heading(heading: Str, show: Show, set: Size, from: (F64, F64), to: (F64, F64)) {
+  if set == 0 {
+    expect heading == "Set 1: opening"
+    return
+  }
+
+  counts = show.sets[set].counts
+  length = "{counts} {if counts == 1 { "count" } else { "counts" }}"
+  ending = ", to count {show.sets[1..set + 1].sum(each => each.counts)}"
+  if from == to {
+    expect heading == "Set {set + 1}: hold {length}{ending}"
+    return
+  }
+
+  // Five yards are 8 steps, and the pace is given to one decimal place.
+  pace = heading.trim_prefix("Set {set + 1}: move {length} at ").trim_suffix(" to 5{ending}")
+  exact = 8.0 * F64(counts) / (to.0 - from.0).hypot(to.1 - from.1)
+  expect pace.to_float() is some(given) and (given - exact).abs() < 0.05 + 1e-9
+}
+
+fn expected_cautions(chart: Chart, set: Size, marcher: Size) -> List<Text> {
+  theirs = chart.moves[set].troubles.map(found => found.marchers()).filter(all => all.has(marcher))
+  theirs.map(all => match all.first_where(m => m != marcher) {
+    some(other) => "! Too close to {chart.roster[other]}"
+    none => "! The stride is too long"
+  })
+}
+
+fn expect_sheets_match_screen(show: Show) {
+  var app = App.new(show)
+  all = List.filled_by(app.chart().roster.size, m => read_sheet(app, m))
+  expect all.all(entries => entries.size == show.sets.size)
+  for set in 0..show.sets.size {
+    app.rest_on(set)
+    screen = Screen(edit app)
+    expect_marchers_at(screen, all.map(entries => entries[set]))
+    for m, entries in all {
+      // A cell is half a step wide, so this checks the rest, down to the quarter step.
+      (from, to) = (screen.steps_to(entries[max(set - 1, 0)]), screen.steps_to(entries[set]))
+      expect app.place_of(m) == (4.0 * to.0, 4.0 * to.1)
+      expect_heading(entries[set].heading, show, set, from, to)
+      expect entries[set].cautions == expected_cautions(app.chart(), set, m)
+    }
+  }
+}
+
+test "after any edits, every sheet leads to where the screen shows its marcher" (seed: u32) {
+  var last = duet([line(0, 0, 40, 0)])
+  samples.edit_at_random(seed, (_, _, show) => { last = show })
+  expect_sheets_match_screen(last)
+}
+
+test "so it does on a crowded field, with either hashes" (seed: u32) {
+  var rng = random.new(seed), show = samples.crowded_show(edit rng)
+  show.settings.hashes = if rng.below(2) == 0 { :college } else { :high_school }
+  expect_sheets_match_screen(show)
+}
+
+test "so it does in the demo, and all around the edge of the field" {
+  expect_sheets_match_screen(demo.demo_show())
+  expect_sheets_match_screen(duet([
+    line(-384, 0, 384, 336),
+    line(-384, 336, 384, 0),
+    line(-320, 168, 321, 169),
+  ]))
+}
+
+test "the yard numbers and the back hash are where a sheet would lead" {
+  var show = duet([line(8, 8, 24, 8)])
+  show.settings.hashes = each(field.Hashes.all)
+  var app = App.new(show)
+  screen = Screen(edit app)
+  (side, yards) = (each(1, 2), 5 * each(1..=10))
+  entry = Entry {
+    label: "",
+    heading: "",
+    across: "Side {side}: on the {yards}",
+    back: "On the back hash",
+    cautions: [],
+  }
+
+  (column, row) = screen.cell_at(screen.steps_to(entry))
+  expect screen.text_at((column, row), 1) == "┼"
+  expect screen.text_at((column - 1, screen.front + 1), 2).trim() == "{yards}"
 }

@@ -3,6 +3,7 @@ import random
 import ./demo
 import ./band { Label }
 import ./samples { duet, line }
+import ./sheets
 import ./show { Settings, Show }
 import ./trouble { Limits }
 
@@ -12,7 +13,7 @@ const right = "\x1b[C"
 const left = "\x1b[D"
 const far_right = "\x1b[1;2C"
 
-type Director { app: App, session: ui.Session, screen: Text = "" }
+type Director { app: App, session: ui.Session, screen: Text = "", cursor: (Int, Int)? = none }
 
 fn Director.new(take start: Show = Show.starter()) -> Director {
   Director { app: App.new(start), session: ui.Session.new((80, 24)) }
@@ -21,7 +22,7 @@ fn Director.new(take start: Show = Show.starter()) -> Director {
 fn Director.press(edit self, typed: Str) {
   @session.send_keys(typed, uses_alt: false)
   frame = @session.render((edit provider) => with ui.View = edit provider { screen(edit @app) })
-  @screen = frame.text()
+  (@screen, @cursor) = (frame.text(), frame.cursor)
 }
 
 fn Director.wait(edit self, time: Duration) {
@@ -234,6 +235,28 @@ test "a marcher's sheet can be read, and leads back to them on the field" {
   expect director.screen.contains("D8 (Drums)")
   director.press(enter)
   expect director.shows("D8 ·", "On the back hash")
+}
+
+test "at any zoom, finding a marcher from their sheet puts the cursor on them" (seed: u32) {
+  var rng = random.new(seed), director = Director(samples.crowded_show(edit rng))
+  set = rng.below(3)
+  director.press(">".repeat(set) + "z".repeat(rng.below(4)) + "vvi" + right.repeat(rng.below(20)))
+  :reading_sheet(marcher) = director.app.mode else panic("i opens a sheet")
+  label = director.app.chart().roster[marcher]
+  expect director.screen.contains("{label} (Some)")
+
+  lines = sheets.sheet("show", director.app.show(), director.app.chart(), marcher)
+    .lines()
+    .map(text => "{text.trim()}")
+  heading =
+    lines.find_where(text => text.starts_with("Set {set + 1}:")) else panic("it has every set")
+  director.press(enter)
+  expect director.screen.lines()[22] == "{lines[heading + 1]} · {lines[heading + 2]}"
+
+  // They may share the cell with others, or with a mark.
+  (column, row) = director.cursor else panic("the cursor is shown")
+  shown = director.screen.lines()[row].char_list()[column]
+  expect shown == label.section or shown is '2'..='9' | '#' | '✕' | '!'
 }
 
 test "the tempo and the limits are changed in the setup, and can be undone" {
