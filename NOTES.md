@@ -30,4 +30,4 @@
 - Undo goes back to when the file was opened, and its history isn't saved. An edit after an undo ends redo.
 - Quitting asks about unsaved edits. If the program is stopped with no chance to ask, they go to a new file in recovered/, in the working folder.
 - A save is refused if something else has changed the file, until the director presses `W`.
-- Sheets go to sheets/NAME/ in the working folder, where NAME is the show file's. They replace the ones there, and those of marchers who have left are removed.
+- Sheets go to sheets/NAME/ in the working folder, where NAME is the show file's. They replace the ones there, and those of marchers who have left are removed. A file whose name no marcher could have is left alone.

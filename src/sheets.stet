@@ -1,5 +1,6 @@
 // Each marcher's sheet: where they stand in every set, measured from yard lines and hash marks.
 import io
+import ./band { Headcount }
 import ./chart { Chart, Move }
 import ./playhead
 import ./show { Show }
@@ -69,5 +70,7 @@ fn is_sheet_name(name: Str) -> Bool {
   [letter, ..] = name.bytes else return false
   letter is 'A'..='Z'
     and name[1..].strip_suffix(".txt") is some(number)
-    and number.to_u64() is not none
+    and not number.starts_with("0")
+    and number.parse_digits(10) is some(parsed)
+    and Headcount.of(parsed) is not none
 }

@@ -45,6 +45,10 @@ test "a sheet gives each set's spot, the way there, and what to watch for" {
 test "only a marcher's file counts as a sheet" {
   expect is_sheet_name("T12.txt")
   expect not is_sheet_name(each("", "T.txt", "Tips.txt", "é1.txt", "T1.txt.bak"))
+
+  // No marcher has these labels, so they're the director's own.
+  expect is_sheet_name(each("A1.txt", "Z999.txt"))
+  expect not is_sheet_name(each("F2027.txt", "T0.txt", "T01.txt", "T+1.txt"))
 }
 
 // The rest sets whole sheets beside the screen, and reads both as text.
