@@ -73,7 +73,7 @@ pub fn Show.check(self) {
 
 // Returns the show with this edit made. The positions in the edit must be ones that the show has.
 pub fn Show.after(self, change: Edit) -> Show {
-  claim if succeeds { result.is_sound() }
+  claim if succeeds { result.check() returns _ and result.is_sound() }
   claim if succeeds and change is :in_set(changed, _) {
     result.sets.size == @sets.size
       and every i in 0..@sets.size { i == changed or identical(result.sets[i], @sets[i]) }

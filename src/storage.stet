@@ -9,10 +9,19 @@ pub type ShowFile { path: Path, contents: Frozen<Text>? = none }
 
 pub data ChangedElsewhere {}
 
-pub fn encode(show: Show) -> Text { json.pretty(json.encode(show)) + "\n" }
+pub fn encode(show: Show) -> Text {
+  claim json.means_as_saved(result, show)
+
+  json.pretty(json.encode(show)) + "\n"
+}
 
 pub fn decode(text: Str) -> Show {
   claim if succeeds { result.is_sound() }
+
+  // With the claim on `encode`, a show that passed its check reads back as it was.
+  claim every show: Show {
+    if json.means_as_saved(text, show) and show.check() returns _ { succeeds and result == show }
+  }
 
   saved = json.decode_saved<Show>(text) catch e { fail Refusal { reason: "{e}" } }
   saved.check()
