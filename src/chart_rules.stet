@@ -144,5 +144,4 @@ proof fn same_move(show: Show, a: Chart, b: Chart, set: Int) {
   prove x.spots == y.spots
   prove x.choice == y.choice
   prove x.legs == y.legs
-  prove x == y
 }

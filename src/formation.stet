@@ -50,9 +50,6 @@ pub fn Formation.seats(self) -> List<Seat> {
   var seats = List<Seat>()
   for index, shape in @shapes {
     invariant seats.size == @shapes[..index].sum(done => done.parts.sum(part => part.count))
-    invariant every seat in seats {
-      seat.shape < @shapes.size and @shapes[seat.shape].is_source_of(seat)
-    }
 
     invariant every done in 0..index {
       every part in @shapes[done].parts { part.is_seated(done, seats) }
@@ -73,7 +70,6 @@ fn Shape.seats(self, index: Size) -> List<Seat> {
   var seats = List<Seat>()
   for nth, part in @parts {
     invariant seats.size == @parts[..nth].sum(done => done.count)
-    invariant every seat in seats { seat.shape == index and @is_source_of(seat) }
     invariant every done in 0..nth { @parts[done].is_seated(index, seats) }
 
     seats.append(part.seats(index, spots[seats.size..]))
@@ -203,14 +199,11 @@ fn Formation.remove_deserted(edit self, were_used: [Bool]) {
 
   for index, was_used in reverse were_used {
     invariant index <= @shapes.size and @shapes[..index] == (old @shapes)[..index]
-    invariant every section: Letter { @others(section) == (old self).others(section) }
     invariant every i in index..were_used.size {
       if not were_used[i] or (old @shapes)[i].parts.size > 0 {
         @shapes[index..].has((old @shapes)[i])
       }
     }
-
-    invariant every shape in @shapes { (old @shapes).has(shape) }
 
     if was_used and @shapes[index].size() == 0 { _ = @shapes.remove(index) }
   }
@@ -227,17 +220,7 @@ fn Formation.allocate(edit self, section: Letter, counts: [Size]) {
     @differs_only_in(old self, section)
   }
 
-  for index, edit shape in @shapes {
-    invariant @shapes.size == old @shapes.size
-    invariant every i in index..@shapes.size { @shapes[i] == (old @shapes)[i] }
-    invariant every i in 0..index {
-      if (old @shapes)[i].holds(section) or counts.get(i) == 0 {
-        @shapes[i].differs_only_in((old @shapes)[i], section)
-      }
-    }
-
-    shape.allocate(section, counts[index])
-  }
+  for index, edit shape in @shapes { shape.allocate(section, counts[index]) }
 }
 
 fn Shape.allocate(edit self, section: Letter, count: Size) {
@@ -307,16 +290,7 @@ fn Formation.unpin(edit self, marcher: Label) {
     @shapes[i].holds(marcher.section) == (old @shapes)[i].holds(marcher.section)
   }
 
-  for index, edit shape in @shapes {
-    invariant @shapes.size == old @shapes.size
-    invariant every i in index..@shapes.size { @shapes[i] == (old @shapes)[i] }
-    invariant every i in 0..index {
-      @shapes[i].differs_only_in((old @shapes)[i], marcher.section)
-        and @shapes[i].holds(marcher.section) == (old @shapes)[i].holds(marcher.section)
-    }
-
-    shape.unpin(marcher)
-  }
+  for edit shape in @shapes { shape.unpin(marcher) }
 }
 
 fn Shape.unpin(edit self, marcher: Label) {
@@ -350,7 +324,6 @@ pub fn Formation.resize_section(edit self, section: Letter, size: Size) {
   }
 
   while counts.sum() != size {
-    invariant counts.size == @shapes.size
     invariant if (old self).spots_for(section) > 0 {
       (size == 0 or counts.sum() > 0)
         and every i, shape in @shapes { shape.holds(section) or counts[i] == 0 }

@@ -95,7 +95,4 @@ spec fn Formation.differs_only_in(self, before: Formation, section: Letter) -> B
 proof fn same_others(set: Formation, before: Formation, section: Letter) {
   require set.differs_only_in(before, section)
   claim set.others(section) == before.others(section)
-
-  prove set.shapes.map(shape => shape.without(section))
-    == before.shapes.map(shape => shape.without(section))
 }

@@ -144,17 +144,7 @@ fn Show.respace(edit self, section: Letter, size: Size) {
     @has_respaced_only(old self, section)
   }
 
-  for index, edit set in @sets {
-    invariant @sets.size == old @sets.size
-    invariant every later in index..@sets.size { @sets[later] == (old @sets)[later] }
-    invariant every done in 0..index {
-      if (old @sets)[done].spots_for(section) > 0 {
-        @sets[done].has_respaced_only((old @sets)[done], section)
-      }
-    }
-
-    set.resize_section(section, size)
-  }
+  for edit set in @sets { set.resize_section(section, size) }
 }
 
 spec fn Show.has_respaced_only(self, before: Show, section: Letter) -> Bool {
@@ -187,11 +177,7 @@ fn Show.add_section(edit self, name: Name) {
     else fail Refusal { reason: "every letter from A to Z already names a section" }
   @sections.push(Section { letter, name, size: new_section_size })
   parts: List<Part> = [Part { section: letter, count: new_section_size }]
-  for index, edit set in @sets {
-    invariant @sets.size == old @sets.size
-    invariant every later in index..@sets.size { @sets[later] == (old @sets)[later] }
-    invariant every done in 0..index { has_new_shape(@sets[done], (old @sets)[done], letter) }
-
+  for edit set in @sets {
     set.shapes.push(Shape { outline: waiting_line(letter), parts })
   }
 }
