@@ -97,3 +97,29 @@ test "after any edit, the director is told of all that it changed elsewhere" (se
     expect_pins_reported(change, before.show(), edited, report)
   })
 }
+
+test "a marcher who is pinned goes to the spot that was picked" (seed: u32) {
+  samples.edit_at_random(seed, (_, change, edited) => {
+    if change is :in_set(set, :pin(seat, label)) {
+      chart = Chart.of(edited)
+      marcher = chart.roster.find(label) else panic("they're in the band")
+      expect chart.moves[set].legs[marcher].to == seat.at
+    }
+  })
+}
+
+test "every kind of edit counts as unsaved work, until it's saved or undone" (seed: u32) {
+  var app = App.new(duet([line(0, 0, 40, 0)]))
+  samples.edit_at_random(seed, (before, change, edited) => {
+    app.make(change)
+    expect app.has_unsaved_edits() == (edited != before)
+    if edited != before {
+      app.undo()
+      expect not app.has_unsaved_edits()
+      app.redo()
+    }
+
+    app.mark_saved()
+    expect not app.has_unsaved_edits()
+  })
+}

@@ -16,6 +16,10 @@ test "there's more detail at each zoom" {
   expect row_of([0.0, 8.0], 2.0) == "T1  T2"
 }
 
+test "a block fills the half of its cell that the marcher is in" {
+  expect row_of([4.0], 16.0) == "▘" and row_of([12.0], 16.0) == "▝"
+}
+
 test "nobody is hidden by a neighbor" {
   expect row_of([0.0, 1.0, 2.0, 8.0], 4.0) == "3 T"
   expect row_of([0.0, 2.0], 2.0) == "TT2"

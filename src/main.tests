@@ -30,6 +30,12 @@ fn sets_in(path: Str) -> Int {
   storage.decode(read_file(path) else panic("it's missing")).sets.size
 }
 
+fn recovered_file(app: HostProcess) -> Text {
+  (_, some(rest)) =
+    (app.stderr() + app.terminal_output()).cut_text("recovered/") else panic("it's named")
+  "recovered/{rest.cut_text(".json").0}.json"
+}
+
 test "a show is saved, and reopens as it was" with scenarios {
   with_machine(() => {
     first = start("fall.json --demo")
@@ -67,6 +73,22 @@ test "two directors who save one file at once don't overwrite each other unaware
   })
 }
 
+test "saving on the way out doesn't overwrite someone else's file either" with scenarios {
+  with_machine(() => {
+    app = start("")
+    press(app, "nw", "Saved.")
+
+    // The program's own last save isn't someone else's.
+    press(app, "n", "show*")
+    press(app, "w", "Saved.")
+    expect sets_in("show.json") == 3
+
+    write_file("show.json", "someone else's")
+    press(app, "nqy", "something else has changed the file")
+    expect app.exit_code() is none and read_file("show.json") == "someone else's"
+  })
+}
+
 test "a save that fails is reported, and the program stays open" with scenarios {
   with_machine(() => {
     app = start("missing/show.json")
@@ -82,10 +104,17 @@ test "unsaved work outlives a signal" with scenarios {
     app.signal(each(:term, :hup))
     expect app.wait_for_exit(10s) is not none and is_terminal_restored(app)
 
-    (_, some(rest)) =
-      (app.stderr() + app.terminal_output()).cut_text("recovered/") else panic("it's named")
-    expect sets_in("recovered/{rest.cut_text(".json").0}.json") == 2
+    expect sets_in(recovered_file(app)) == 2
     expect read_file("show.json") is none
+  })
+}
+
+test "unsaved work outlives Ctrl-C in a dialog" with scenarios {
+  with_machine(() => {
+    app = start("")
+    press(app, "nq", "Save before quitting?")
+    app.type_text("\x03")
+    expect app.wait_for_exit(10s) == 130 and sets_in(recovered_file(app)) == 2
   })
 }
 

@@ -84,7 +84,7 @@ pub fn crowded_show(edit rng: random.Rng) -> Show {
     }
   }
 
-  Show { sections, sets }
+  Show { sections, sets, settings: Settings { hashes: field.Hashes.all[rng.below(2)] } }
 }
 
 // Makes random edits, and calls `check` with the show before and after each one that's accepted.

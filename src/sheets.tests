@@ -190,9 +190,8 @@ test "after any edits, every sheet leads to where the screen shows its marcher" 
 }
 
 test "so it does on a crowded field, with either hashes" (seed: u32) {
-  var rng = random.new(seed), show = samples.crowded_show(edit rng)
-  show.settings.hashes = if rng.below(2) == 0 { :college } else { :high_school }
-  expect_sheets_match_screen(show)
+  var rng = random.new(seed)
+  expect_sheets_match_screen(samples.crowded_show(edit rng))
 }
 
 test "so it does in the demo, and all around the edge of the field" {
