@@ -86,6 +86,10 @@ fn rescue_unsaved_work(app: App) {
 }
 
 fn main() -> u8 {
+  // Unless the director chose to quit, the screen never closes without a try at keeping their work.
+  claim after run_on_screen returned :interrupted { rescue_unsaved_work called }
+  claim after run_on_screen failed _ { rescue_unsaved_work called }
+
   options = cli.read<Options>("drill") catch e { return cli.report(e) }
   path: Path = if options.file is some(named) { named.path() } else { "show.json" }
   title = if options.file is some(named) { storage.title_of(named.text()) } else { "show" }

@@ -6,8 +6,8 @@ import fcntl, glob, json, os, pty, random, re, select, signal, struct, tempfile,
 DOWN, RIGHT = "\x1b[B", "\x1b[C"
 
 
-# One large section, so that resizing it takes a moment.
-def slow_show():
+# One large section, so that resizing it is slow.
+def show_of(marchers):
     rng = random.Random(1)
 
     def point():
@@ -15,18 +15,18 @@ def slow_show():
 
     def shape():
         outline = {"kind": {"block": None}, "start": point(), "end": point()}
-        return {"outline": outline, "parts": [{"section": "T", "count": 200}]}
+        return {"outline": outline, "parts": [{"section": "T", "count": marchers}]}
 
     sets = [{"counts": 16, "shapes": [shape()]} for _ in range(30)]
-    return {"sections": [{"letter": "T", "name": "Trumpets", "size": 200}], "sets": sets}
+    return {"sections": [{"letter": "T", "name": "Trumpets", "size": marchers}], "sets": sets}
 
 
 # The program, on a terminal of its own, just after the director has made set 2 take 17 counts.
 class Session:
-    def __init__(self):
+    def __init__(self, marchers):
         self.folder = tempfile.mkdtemp(dir=".")
         with open(f"{self.folder}/show.json", "w") as file:
-            json.dump(slow_show(), file)
+            json.dump(show_of(marchers), file)
 
         program = os.path.abspath(os.environ["PROGRAM"])
         self.pid, self.terminal = pty.fork()
@@ -58,11 +58,15 @@ class Session:
             assert time.monotonic() < deadline, f"it didn't show {text!r}"
             seen += self.read()
 
-    def close_terminal(self):
-        os.close(self.terminal)
-        self.terminal = None
+    # With no signal, it's the window that's closed.
+    def stop(self, by):
+        if by is None:
+            os.close(self.terminal)
+            self.terminal = None
+        else:
+            os.kill(self.pid, by)
 
-    def expect_work_kept(self):
+    def has_kept_work(self):
         deadline = time.monotonic() + 60
         while os.waitpid(self.pid, os.WNOHANG)[0] == 0:
             if time.monotonic() > deadline:
@@ -71,14 +75,31 @@ class Session:
             self.read()
 
         kept = glob.glob(f"{self.folder}/recovered/*.json")
-        assert len(kept) == 1, "the unsaved work was lost"
+        if len(kept) != 1:
+            return False
         with open(kept[0]) as file:
-            assert json.load(file)["sets"][1]["counts"] == 17
+            return json.load(file)["sets"][1]["counts"] == 17
 
 
-# The director holds a key down, sees the program fall minutes behind, and closes the window.
-session = Session()
-session.press("B" + DOWN * 4 + RIGHT * 300)
-time.sleep(0.3)
-session.close_terminal()
-session.expect_work_kept()
+# The work is kept however the program is stopped, and whatever it's doing then. Keys that it hasn't
+# got to don't hold it up, though there are minutes of them.
+STOPS = [None, signal.SIGHUP, signal.SIGTERM, signal.SIGINT]
+TO_SECTION = "B" + DOWN * 4
+CASES = [
+    ("idle", 8, "", STOPS),
+    ("playing", 8, " ", STOPS),
+    ("behind with a held key", 200, TO_SECTION + RIGHT * 300, STOPS),
+    ("in one very long edit", 550, TO_SECTION + RIGHT, [None]),
+]
+
+losses = []
+for activity, marchers, keys, stops in CASES:
+    for by in stops:
+        session = Session(marchers)
+        session.press(keys)
+        time.sleep(0.5)
+        session.stop(by)
+        if not session.has_kept_work():
+            losses.append(f"{activity}, {by.name if by else 'window closed'}")
+
+assert not losses, "the unsaved work was lost when " + "; ".join(losses)
