@@ -5,6 +5,7 @@ import cli
 import io
 import screen_io { ScreenIo }
 import system
+import tasks
 import terminal
 import extra/term_ui as ui
 import ./app { App }
@@ -26,8 +27,9 @@ Options is cli.Cli { file as "FILE" }
 
 type State { app: App, file: ShowFile }
 
-// How long the program has to finish after a signal such as SIGTERM.
-const time_to_stop = 5s
+// After a signal such as SIGTERM, the edit in hand has to finish before unsaved work can be kept.
+// In a large enough show it would outlast any limit.
+const time_to_stop = forever
 
 // Does what a key has asked for, where that needs the disk.
 fn serve_request(edit state: State) {
@@ -65,6 +67,8 @@ fn run_on_screen(edit state: State) -> ui.Ending {
   options = ui.Options { uses_mouse: false, uses_alt: false }
   (ending, received) = terminal.full_screen(time_to_stop, screen => with ScreenIo = screen.io() {
     ui.run(edit state, options, (edit draft, edit provider) => with ui.View = edit provider {
+      // This notices a signal, so that keys that are still waiting don't hold up the exit.
+      if not tasks.yield_now() { return }
       view.screen(edit draft.app)
       serve_request(edit draft)
     })
