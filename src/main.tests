@@ -161,3 +161,12 @@ test "each marcher gets a sheet, and one who has left doesn't" with scenarios {
       and read_file("sheets/fall/notes.txt") is not none
   })
 }
+
+test "writing sheets doesn't delete the director's notes, though they're named like one"
+    with scenarios {
+  with_machine(() => {
+    write_file("sheets/fall/V2.txt", "Ideas for the second version")
+    expect run_command("fall.json --sheets --demo").exit_code == 0
+    expect read_file("sheets/fall/V2.txt") == "Ideas for the second version"
+  })
+}
