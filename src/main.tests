@@ -1,7 +1,7 @@
 // These tests run the real main on a simulated machine. Time is simulated too.
 import extra/tui
 import server/scenarios {
-  HostProcess, becomes_true, read_file, run_command, start_command, write_file,
+  HostProcess, becomes_true, read_file, read_file_bytes, run_command, start_command, write_file,
 }
 
 fn with_machine(scene: fn()) { scenarios.run(main, autostart: false, scene) }
@@ -168,5 +168,45 @@ test "writing sheets doesn't delete the director's notes, though they're named l
     write_file("sheets/fall/V2.txt", "Ideas for the second version")
     expect run_command("fall.json --sheets --demo").exit_code == 0
     expect read_file("sheets/fall/V2.txt") == "Ideas for the second version"
+  })
+}
+
+const not_text: [u8; 2] = [0xff, 0xfe]
+
+// As it was written before this run, by this version or an earlier one.
+const old_sheet = """
+  T17 (Trumpets), fall
+  Side 1 is on the director's left, and inside is toward the 50.
+  Steps are 8 to 5. The hashes are high school. The tempo is 120.
+
+  Set 1: opening
+    On the 50
+    On the front hash
+
+  """
+
+test "whatever a file is called, writing sheets only replaces or removes one that's a sheet"
+    with scenarios {
+  with_machine(() => {
+    // The name is a marcher's, one that a marcher could have had, or one that none could.
+    name = each("F1.txt", "D8.txt", "T17.txt", "Z999.txt", "T01.txt", "notes.txt")
+    (is_in_band, could_be) = (name is "F1.txt" | "D8.txt", name is not "T01.txt" | "notes.txt")
+    own = each("Ideas".bytes, "F1 (Flutes), fall\nNeeds new shoes".bytes, not_text[..])
+    path = "sheets/fall/{name}"
+
+    write_file(path, own)
+    result = run_command("fall.json --sheets --demo")
+    expect read_file_bytes(path) == own
+
+    // Either all of the sheets are written, or none is and the director is told what's in the way.
+    expect result.exit_code == if is_in_band { 1 } else { 0 }
+    expect result.stderr.contains(name) == is_in_band
+    expect (read_file("sheets/fall/T1.txt") is none) == is_in_band
+
+    // A power cut can leave a sheet empty.
+    write_file(path, each(old_sheet, ""))
+    expect run_command("fall.json --sheets --demo").exit_code == 0
+    expect (read_file(path) is none) == (could_be and not is_in_band)
+    expect (read_file(path) else "").contains("Set 4:") == is_in_band
   })
 }
