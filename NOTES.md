@@ -31,4 +31,4 @@
 - Undo goes back to when the file was opened, and its history isn't saved. An edit after an undo ends redo.
 - Quitting asks about unsaved edits. If the program is stopped with no chance to ask, they go to a new file in recovered/, in the working folder. It first finishes the edit in hand, however long that takes, and drops any keys that it hadn't got to.
 - A save is refused if something else has changed the file, until the director presses `W`.
-- Sheets go to sheets/NAME/ in the working folder, where NAME is the show file's. They replace the ones there, and those of marchers who have left are removed. A file whose name no marcher could have is left alone.
+- Sheets go to sheets/NAME/ in the working folder, where NAME is the show file's. They replace the ones there, and those of marchers who have left are removed. A sheet is known by its name and by its line about Side 1, so notes added to one go with it. Any other file is left alone, unless it's empty and named like a sheet. If it has the name of a marcher in the band, no sheets are written until it's moved.

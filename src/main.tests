@@ -154,7 +154,7 @@ test "each marcher gets a sheet, and one who has left doesn't" with scenarios {
         == sheets.sheet("fall", fall.show(), fall.chart(), marcher)
     }
 
-    write_file("sheets/fall/T17.txt", "an old sheet")
+    write_file("sheets/fall/T17.txt", old_sheet)
     write_file("sheets/fall/notes.txt", "the director's own")
     press(start("fall.json"), "E", "Wrote 64 sheets")
     expect read_file("sheets/fall/T17.txt") is none

@@ -5,6 +5,16 @@ import ./chart { Chart, Move }
 import ./playhead
 import ./show { Show }
 
+// This line is also how a sheet from an earlier run is told from the director's own files.
+const directions = "Side 1 is on the director's left, and inside is toward the 50."
+
+// A file that has a marcher's name, but isn't a sheet.
+pub data InTheWay { file: Text }
+
+pub InTheWay is Shown {
+  fn text(self) -> LogLine { "{@file} isn't a sheet, so move it or rename it first" }
+}
+
 pub fn sheet(title: Str, show: Show, chart: Chart, marcher: Size) -> Text {
   label = chart.roster[marcher]
   hashes = show.settings.hashes
@@ -12,7 +22,7 @@ pub fn sheet(title: Str, show: Show, chart: Chart, marcher: Size) -> Text {
     else panic("every marcher has a section")
   var text = """
     {label} ({section.name}), {title}
-    Side 1 is on the director's left, and inside is toward the 50.
+    {directions}
     Steps are 8 to 5. The hashes are {hashes.title}. The tempo is {show.settings.tempo}.
 
     """
@@ -55,16 +65,27 @@ pub fn write_all(title: Str, show: Show, chart: Chart) -> Text {
   folder: Path = "sheets/{title}"
   io.make_folders(folder)
   names = chart.roster.map(label => "{label}.txt")
+  var outdated = List<Text>()
+  for name in io.list_names(folder) {
+    if not is_sheet_name(name) { continue }
+    if not is_sheet(io.read("{folder}/{name}")) {
+      if names.has(name) { fail InTheWay { file: "sheets/{title}/{name}" } }
+    } else if not names.has(name) {
+      outdated.push(name)
+    }
+  }
+
   for marcher, name in names {
     io.save("{folder}/{name}", sheet(title, show, chart, marcher), durable: false)
   }
 
-  for name in io.list_names(folder) {
-    if is_sheet_name(name) and not names.has(name) { io.remove("{folder}/{name}") }
-  }
+  for name in outdated { io.remove("{folder}/{name}") }
 
   "Wrote {names.size.with_noun("sheet", "sheets")} to sheets/{title}/."
 }
+
+// Sheets aren't synced, so a power cut can leave one empty.
+fn is_sheet(contents: [u8]) -> Bool { contents.is_empty() or contents.contains(directions) }
 
 fn is_sheet_name(name: Str) -> Bool {
   [letter, ..] = name.bytes else return false
