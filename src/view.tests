@@ -204,6 +204,11 @@ test "a section is split between two shapes" {
   expect director.spots('T').count(spot => spot.1 == -8) == 9
 }
 
+test "keys stay with their shape, though another lies right on top of it" {
+  twins = "4" + down.repeat(4) + "l" + enter + left.repeat(8) + "l" + enter + left
+  expect director_after(twins + "S]]").app.shapes().map(shape => shape.count_for('T')) == [6, 10, 0]
+}
+
 test "a shape that runs off the field isn't placed, and can still be mended" {
   var director = director_after(down.repeat(11) + "c" + enter)
   expect director.screen.contains("the circle runs off the field")
