@@ -1,5 +1,6 @@
+import random
 import ./band { Label }
-import ./formation { Formation }
+import ./formation { Formation, Part }
 import ./samples { duet, line }
 
 // A band edit goes the way that the setup dialog sends it, since its title is what warns of it.
@@ -122,4 +123,46 @@ test "every kind of edit counts as unsaved work, until it's saved or undone" (se
     app.mark_saved()
     expect not app.has_unsaved_edits()
   })
+}
+
+// Two small sections, scattered over five blocks that have these outlines. Some may be empty.
+fn scattered(seed: u32, outlines: [Outline]) -> App {
+  var rng = random.new(seed), shapes = outlines.map(drawn => Shape { outline: drawn })
+  var sections = List<Section>()
+  for letter in "TF".char_list() {
+    for index, edit shape in shapes {
+      count = if index == 2 { 1 } else { rng.below(3) }
+      if count > 0 { shape.parts.push(Part { section: letter, count }) }
+    }
+
+    size = shapes.sum(shape => shape.count_for(letter))
+    sections.push(Section { letter, name: "Some", size })
+  }
+
+  App.new(Show { sections, sets: [Formation { shapes }] })
+}
+
+fn App.fill_shape(edit self, key: Int) {
+  match key {
+    0 => @spread()
+    1 => @split(:share)
+    2 => @split(:pull)
+    3 => @split(:push)
+    else => @add_files(-1)
+  }
+}
+
+test "a shape stays picked for as long as it lasts, whatever the others look like" (seed: u32) {
+  blocks = List.filled_by(5, i => Outline { ..line(0, 40 * i, 40, 40 * i + 20), kind: :block(2) })
+  (picked, key, section) = (each(0..5), each(0..5), each(0..3))
+  var apart = scattered(seed, blocks), stacked = scattered(seed, List.filled(5, blocks[0]))
+  (apart.picked_shape, stacked.picked_shape) = (picked, picked)
+  apart.choose_section(section)
+  stacked.choose_section(section)
+  apart.fill_shape(key)
+  stacked.fill_shape(key)
+
+  // Where the blocks are apart, each can be told by its corner.
+  wanted = apart.shapes().find_where(shape => shape.outline.start == blocks[picked].start)
+  expect apart.picked_shape == wanted and stacked.picked_shape == wanted
 }
