@@ -180,8 +180,7 @@ pub fn App.split(edit self, how: Split) {
 
 // Keeps the same shape picked, though others may be removed ahead of it.
 fn App.change_shape(edit self, change: Change, title: Str) {
-  drawn = if change is :reshape(_, changed) { changed } else { copy @shapes()[@shape()].outline }
-  if @change_set(change, title) {
-    @picked_shape = @shapes().find_last_where(shape => shape.outline == drawn)
-  }
+  (before, shape) = (copy @show().sets[@playhead.set], @shape())
+  if not @change_set(change, title) { return }
+  @picked_shape = before.position_after(change, shape) catch _ { panic("the change was accepted") }
 }

@@ -155,36 +155,41 @@ pub fn has_repeats<T: Key + Copy + Owned>(items: [T]) -> Bool {
 
 // This may leave the formation half changed or invalid, so Show runs it on a copy, and checks that.
 pub fn Formation.apply(edit self, change: Change) {
+  were_used = @shapes.map(shape => shape.size() > 0)
+  @alter(change)
+  if change is :spread(_, _) | :share(_, _) | :pull(_, _) | :push(_, _) {
+    @remove_deserted(were_used)
+  }
+}
+
+// Where a shape will be in the list after this change, or none if everyone leaves it. The change
+// can't be one that adds or removes a shape by hand.
+pub fn Formation.position_after(self, change: Change, shape: Size) -> Size? {
+  require change is not :add_shape(_) | :remove_shape(_)
+
+  var altered = copy self
+  altered.alter(change)
+  stays = List.filled_by(@shapes.size, i => @shapes[i].size() == 0 or altered.shapes[i].size() > 0)
+  if stays[shape] { stays[..shape].count(each => each) } else { none }
+}
+
+// Makes the change, but keeps the shapes that everyone has left.
+fn Formation.alter(edit self, change: Change) {
   match change {
     :add_shape(drawn) => @shapes.push(Shape { outline: drawn })
     :reshape(shape, drawn) => @shapes[shape].outline = drawn
     :remove_shape(shape) => @remove_shape(shape)
-    :spread(shape, sections) => @rearrange(
-      draft => for section in sections {
-        total = draft.allocation(section).sum()
-        draft.allocate(section, List.filled_by(draft.shapes.size, i => if i == shape {
-          total
-        } else {
-          0
-        }))
-      }
-    )
-    :share(shape, section) => @rearrange(draft => draft.share(shape, section))
-    :pull(shape, section) =>
-      @rearrange(draft => draft.transfer(section, draft.other_home(shape, section), shape, 1))
-    :push(shape, section) =>
-      @rearrange(draft => draft.transfer(section, shape, draft.other_home(shape, section), 1))
+    :spread(shape, sections) => for section in sections {
+      total = @allocation(section).sum()
+      @allocate(section, List.filled_by(@shapes.size, i => if i == shape { total } else { 0 }))
+    }
+    :share(shape, section) => @share(shape, section)
+    :pull(shape, section) => @transfer(section, @other_home(shape, section), shape, 1)
+    :push(shape, section) => @transfer(section, shape, @other_home(shape, section), 1)
     :pin(seat, marcher) => @pin(seat, marcher)
     :unpin(marcher) => @unpin(marcher)
     :set_counts(counts) => @counts = counts
   }
-}
-
-// Makes a change to who stands where, and then removes the shapes that everyone has left.
-fn Formation.rearrange<E>(edit self, change: fn(edit Formation) fails E) {
-  were_used = @shapes.map(shape => shape.size() > 0)
-  change(edit self)
-  @remove_deserted(were_used)
 }
 
 fn Formation.remove_deserted(edit self, were_used: [Bool]) {
