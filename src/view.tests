@@ -2,6 +2,8 @@
 import random
 import ./demo
 import ./band { Label }
+import ./field
+import ./formation { Formation, Part, Pin, Shape }
 import ./samples { duet, line }
 import ./sheets
 import ./show { Settings, Show }
@@ -227,6 +229,39 @@ test "a marcher is pinned to the spot that the director picks, until that's lift
   expect director.app.move().total_travel() == 0.0
   director.press("P")
   expect director.screen.contains("isn't pinned")
+}
+
+// Trumpets on one arm of a V and this section on the other. Both arms start at the cursor.
+fn vee(other: band.Letter, pins: List<Pin> = []) -> Show {
+  arms: List<Shape> = [
+    Shape { outline: line(0, 112, -32, 144), parts: [Part { section: 'T', count: 3 }] },
+    Shape { outline: line(0, 112, 32, 144), parts: [Part { section: other, count: 3, pins }] },
+  ]
+  sections = (if other == 'T' { "T" } else { "T{other}" }).char_list().map(letter => band.Section {
+    letter,
+    name: "Some",
+    size: arms.sum(arm => arm.count_for(letter)),
+  })
+
+  Show { sections, sets: [Formation { shapes: arms }] }
+}
+
+test "Tab takes a pin to both arms of a V, though they share their first spot" {
+  var director = Director(vee('T'))
+  director.press("p\t\t\t\t")
+  expect director.app.cursor == field.Point { x: 32, y: 144 }
+}
+
+test "a pin stays in its own arm of a V, if it's put where the marcher stands" {
+  var director = Director(vee('T'))
+  director.press("i" + right.repeat(3) + enter + "pp")
+  expect director.app.shapes()[1].parts[0].pins == [Pin { marcher: 4, spot: 0 }]
+}
+
+test "a pin can be lifted, though someone else stands on the same place" {
+  var director = Director(vee('F', [Pin { marcher: 1, spot: 0 }]))
+  director.press("P")
+  expect director.screen.contains("Unpinned F1")
 }
 
 test "the director is told when a pin's spot is taken away" {
