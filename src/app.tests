@@ -166,3 +166,37 @@ test "a shape stays picked for as long as it lasts, whatever the others look lik
   wanted = apart.shapes().find_where(shape => shape.outline.start == blocks[picked].start)
   expect apart.picked_shape == wanted and stacked.picked_shape == wanted
 }
+
+test "anyone can be found, pinned to any place and unpinned, however many share theirs" (
+  seed: u32,
+) {
+  var rng = random.new(seed), lines = List<Outline>()
+  for _ in 0..5 {
+    lines.push(line(8 * rng.below(2), 0, 8 * rng.below(3), 8 * rng.below(2)))
+  }
+
+  var app = scattered(seed, lines)
+  for marcher, label in copy app.chart().roster {
+    own = app.move().seat_of(marcher)
+    app.go_to_marcher(marcher)
+    app.start_pinning()
+    expect app.mode == :pinning(marcher)
+
+    places =
+      Set.of(app.move().seats.filter(seat => seat.section == label.section).map(seat => seat.at))
+    var offered = Set<Point>()
+    for _ in 0..places.size {
+      app.next_pin_target(marcher)
+      offered.add(app.pin_target(marcher).at)
+    }
+
+    expect offered == places
+    app.confirm_pin(marcher)
+    expect app.move().seat_of(marcher) == Seat { ..own, pinned: label }
+
+    // The director comes back to the underlined cell later.
+    app.move_cursor(0, 0)
+    app.unpin()
+    expect app.show().sets[0].pinned().is_empty()
+  }
+}
