@@ -23,7 +23,7 @@
 - Sections that share a shape follow one another along it, in the order that they joined. When marchers join or leave a shape, all of it is respaced. A shape that everyone has left is removed. One can't be removed by hand while it's some section's only shape.
 - A pin is to the section's nth spot in a shape, so it follows the shape when that's moved or respaced. If the spot or the marcher goes, the pin is released, and the program says so.
 - Changing the band is the one edit that moves spots in every set, and the program says so. Other sections' spots move only in a shape that they share with the changed one. A section that shrinks loses its highest numbers. A new one starts with 8 marchers, who wait in an end zone.
-- Two spots may fall on the same place. That's flagged as a collision, and not refused.
+- Two spots may fall on the same place. That's flagged as a collision, and not refused. Keys there act on a marcher who is pinned, or else on the first. To choose another, find them from their sheet.
 - A pair who stand too close in a set are flagged in the moves both into and out of it.
 - A trouble's mark stays for its whole move, where the pair are closest or midway along the stride, and its marchers take its color. A marcher in the mark's cell hides it, except within a count of that moment or while the pair are too close. No marcher hides an arrow. Where marks share a cell, a collision's is shown. A shape that's being placed, or a pin's target, is drawn over everything.
 - From a set, `t` begins with the move into that set. It wraps around at the end of the show.

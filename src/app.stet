@@ -37,6 +37,7 @@ pub data App {
   mode: Mode = :browsing,
   section: Letter? = none,  // With none, keys act on the whole band.
   picked_shape: Size? = none,
+  picked_marcher: Size? = none,
   playhead: Playhead = Playhead {},
   played_to: Int? = none,  // While playing, the clock's milliseconds at the last frame.
   cursor: Point = Point { x: 0, y: 28 * field.step },
@@ -90,9 +91,13 @@ pub fn App.distance_to_cursor(self, place: (F64, F64)) -> F64 {
   (place.0 - F64(@cursor.x)).hypot(place.1 - F64(@cursor.y))
 }
 
+// The marcher whom keys act on: the one just found or pinned, or else the nearest. Of several on
+// one place it's one who is pinned, since that's what the cell shows.
 pub fn App.nearest_marcher(self) -> Size {
-  distances = List.filled_by(@move().legs.size, m => @distance_to_cursor(@place_of(m)))
-  distances.find_min_by(distance => distance) else panic("a band has at least one marcher")
+  if @picked_marcher is some(picked) { return picked }
+  ranks =
+    List.filled_by(@move().legs.size, m => (@distance_to_cursor(@place_of(m)), not @is_pinned(m)))
+  ranks.find_min_by(rank => rank) else panic("a band has at least one marcher")
 }
 
 // The cursor stops at the edge of the field.
@@ -104,12 +109,13 @@ pub fn App.move_cursor(edit self, right: Int, back: Int) {
 
   if edit @mode is :drawing(draft) and not draft.drag(@cursor, to) { return }
   @cursor = to
-  @picked_shape = none
+  (@picked_shape, @picked_marcher) = (none, none)
 }
 
 pub fn App.go_to_marcher(edit self, marcher: Size) {
   (x, y) = @place_of(marcher)
   @cursor = field.nearest_point(x, y)
+  @picked_marcher = marcher
   @mode = :browsing
 }
 
@@ -130,7 +136,7 @@ pub fn App.seek(edit self, head: Playhead) {
   @playhead = head
   @played_to = none
   @visiting = none
-  @picked_shape = none
+  (@picked_shape, @picked_marcher) = (none, none)
 }
 
 // At the end of the show, it plays from the top.

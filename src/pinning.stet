@@ -14,28 +14,25 @@ fn App.seats_open_to(self, marcher: Size) -> List<Seat> {
     .filter(seat => seat.section == label.section and (seat.pinned is none or seat.pinned == label))
 }
 
-// The nearest spot to the cursor that the marcher could be pinned to.
+// The nearest spot to the cursor that the marcher could be pinned to. Their own wins a tie.
 pub fn App.pin_target(self, marcher: Size) -> Seat {
-  seats = @seats_open_to(marcher)
-  seats.min_by(seat => seat.at.squared_distance(@cursor)) else panic("their own spot is open")
+  (seats, own) = (@seats_open_to(marcher), @move().seat_of(marcher))
+  seats.min_by(seat => (seat.at.squared_distance(@cursor), seat != own))
+    else panic("their own spot is open")
 }
 
 pub fn App.next_pin_target(edit self, marcher: Size) {
-  seats = @seats_open_to(marcher)
-
   // Spots that are on top of one another count as one.
-  here = @pin_target(marcher)
-  nth = seats.find(here) else panic("the target is an open spot")
-  if (seats[nth..] + seats[..nth]).first_where(seat => seat.at != here.at) is some(next) {
-    @cursor = next.at
-  }
+  places = Set.of(@seats_open_to(marcher).map(seat => seat.at)).keys()
+  nth = places.find(@pin_target(marcher).at) else panic("the target is an open spot")
+  @cursor = places[(nth + 1) % places.size]
 }
 
 pub fn App.confirm_pin(edit self, marcher: Size) {
   (seat, label) = (@pin_target(marcher), @chart().roster[marcher])
   @mode = :browsing
   if @change_set(:pin(seat, label), "Pinned {label} in set {@playhead.set + 1}") {
-    @cursor = seat.at
+    @go_to_marcher(marcher)
   }
 }
 
