@@ -159,6 +159,14 @@ test "the director is told when an edit changes who stands where in a later set"
   expect director.screen.contains("Removed set 2. Rematched set 2 (same spots, other marchers).")
 }
 
+test "so they are when an undo or a redo does" {
+  var director = Director(troubled_show())
+  director.press(">Du")
+  expect director.screen.contains("Undone: Removed set 2. Rematched set 3 (same spots")
+  director.press("U")
+  expect director.screen.contains("Redone: Removed set 2. Rematched set 2 (same spots")
+}
+
 const enter = "\r"
 const escape = "\x1b"
 
