@@ -37,7 +37,14 @@ fn sets_named_in(report: Str) -> List<Int> {
   })
 }
 
-fn expect_other_sets_reported(change: Edit, before: App, after: App, report: Str) {
+// An undo goes from `after` to `before`, and numbers the sets as that does.
+fn expect_other_sets_reported(
+  change: Edit,
+  before: App,
+  after: App,
+  report: Str,
+  is_undo: Bool = false,
+) {
   var rematched = List<Int>()
   for set, formation in after.show().sets {
     was = earlier_position(change, set) else continue
@@ -45,12 +52,14 @@ fn expect_other_sets_reported(change: Edit, before: App, after: App, report: Str
       expect report.contains("in every set")
     } else if after.chart().moves[set].legs.map(leg => leg.to)
         != before.chart().moves[was].legs.map(leg => leg.to) {
-      rematched.push(set)
+      rematched.push(if is_undo { was } else { set })
     }
   }
 
   if not report.contains("in every set") { expect sets_named_in(report) == rematched }
 }
+
+fn App.report(edit self) -> Text { (@notice.take() else panic("every edit is reported")).text }
 
 // Each pin is as it was or is counted as released, apart from one that the director asked about.
 fn expect_pins_reported(change: Edit, before: Show, after: Show, report: Str) {
@@ -85,17 +94,25 @@ fn pins_of(set: Formation, spared: Label?) -> List<(Label, Size)> {
   })
 }
 
-test "after any edit, the director is told of all that it changed elsewhere" (seed: u32) {
+test "after any edit, undo or redo, the director is told of all that it changed elsewhere" (
+  seed: u32,
+) {
   var app = App.new(duet([line(0, 0, 40, 0)]))
   samples.edit_at_random(seed, (_, change, edited) => {
     before = copy app
-    app.notice = none
     app.make(change)
     expect app.show() == edited
 
-    report = (app.notice else panic("every edit is reported")).text
+    report = app.report()
     expect_other_sets_reported(change, before, app, report)
     expect_pins_reported(change, before.show(), edited, report)
+    if edited == before.show() { return }
+
+    after = copy app
+    app.undo()
+    expect_other_sets_reported(change, before, after, app.report(), is_undo: true)
+    app.redo()
+    expect_other_sets_reported(change, before, after, app.report())
   })
 }
 
