@@ -2,7 +2,7 @@
 
 ## Open questions
 - **Is "shortest total travel" for each move, or for the whole show?** It's for each move, from where the move before left everyone. So a later pin never changes an earlier move, though that could sometimes save steps overall.
-- **May an edit to one set change who stands where in later sets?** Yes, or their travel would stop being the shortest. Their spots stay where they are, and the program says which sets were rematched. A pin keeps a marcher on a spot.
+- **May an edit to one set change who stands where in later sets?** Yes, or their travel would stop being the shortest. Their spots stay where they are, and the program says which sets were rematched, after an undo or a redo too. A pin keeps a marcher on a spot.
 - **How close is too close, and how long is too long?** Under 1 step between two marchers' centers, and over 30 inches a count (6 to 5). Each show can change both.
 
 ## Rules that must always hold

@@ -1,25 +1,38 @@
 // Makes the director's edits, and reports whatever else they changed.
 part of app
 
+// The show and its chart, to compare with once they've changed.
+data Snapshot { show: Frozen<Show>, chart: Frozen<Chart> }
+
+fn App.snapshot(self) -> Snapshot {
+  Snapshot { show: @document.history.current().show, chart: @document.chart }
+}
+
 // `set` is the one to look at afterward. Returns false if the edit was refused.
 pub fn App.commit(edit self, change: Edit, title: Str, set: Size) -> Bool {
-  (show_before, chart_before) = (@document.history.current().show, @document.chart)
+  before = @snapshot()
   has_changed = @document.apply(change, title, set) catch refusal {
     @warn("Can't do that: {refusal.reason}.")
     return false
   }
 
   @rest_on(set)
-  var report = if has_changed { "{title}." } else { "Nothing changed." }
-  rematched = @chart().rematched_sets(chart_before.value, first_untouched_set(change, @show()))
+  released = released_pins(change, before.show.value, @show())
+  @announce(if has_changed { title } else { "Nothing changed" }, before, released)
+  true
+}
+
+// Says what was done, and warns of what it did elsewhere.
+fn App.announce(edit self, done: Str, before: Snapshot, released: Int = 0) {
+  var report = "{done}."
+  first = first_untouched_set(before.show.value, @show())
+  rematched = @chart().rematched_sets(before.chart.value, first)
   if not rematched.is_empty() {
     report.add(" Rematched {sets_text(rematched)} (same spots, other marchers).")
   }
 
-  released = released_pins(change, show_before.value, @show())
   if released > 0 { report.add(" Released {released.with_noun("pin", "pins")}.") }
   if rematched.is_empty() and released == 0 { @tell(report) } else { @warn(report) }
-  true
 }
 
 pub fn App.change_set(edit self, change: Change, title: Str) -> Bool {
@@ -33,15 +46,15 @@ pub fn App.rest_on(edit self, set: Size) {
   if @sections().is_empty() { @section = none }
 }
 
-// A change to the band touches every set, and its title says so.
-fn first_untouched_set(change: Edit, after: Show) -> Size {
-  match change {
-    :in_set(set, _) => set + 1
-    :copy_set(set) => set + 2
-    :remove_set(set) => set
-    :configure(_) | :rename_section(_, _) => 0
-    :add_section(_) | :resize_section(_, _) | :remove_section(_) => after.sets.size
+// From this set on, `after` ends as `before` did. A change to the band touches every set, and its
+// title says so.
+fn first_untouched_set(before: Show, after: Show) -> Size {
+  added = after.sets.size - before.sets.size
+  for set in reverse 0..after.sets.size {
+    if before.sets.get(set - added) != after.sets[set] { return set + 1 }
   }
+
+  0
 }
 
 // Counts the pins that went with their spots, and not those that the director asked to remove.
@@ -73,15 +86,17 @@ fn sets_text(sets: [Size]) -> Text {
 expect sets_text([2]) == "set 3" and sets_text([1, 3, 4, 5]) == "sets 2, 4-6"
 
 pub fn App.undo(edit self) {
+  before = @snapshot()
   undone = @document.undo() else return @warn("There's nothing to undo.")
   @rest_on(undone.set)
-  @tell("Undone: {undone.title}.")
+  @announce("Undone: {undone.title}", before)
 }
 
 pub fn App.redo(edit self) {
+  before = @snapshot()
   redone = @document.redo() else return @warn("There's nothing to redo.")
   @rest_on(redone.set)
-  @tell("Redone: {redone.title}.")
+  @announce("Redone: {redone.title}", before)
 }
 
 pub fn App.add_set(edit self) {
