@@ -51,7 +51,7 @@ test "a show is saved, and reopens as it was" with scenarios {
 test "quitting asks about unsaved edits" with scenarios {
   with_machine(() => {
     app = start("")
-    press(app, each("nq", "n\x03"), "Save before quitting?")
+    press(app, each("nq", "n\x03", "n?\x03"), "Save before quitting?")
     answer = each("y", "n")
     app.type_text(answer)
     expect app.wait_for_exit(5s) == 0
