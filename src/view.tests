@@ -336,6 +336,17 @@ test "the director can read that a change to the band reached every set, however
   expect director.screen.contains("Undone: Removed Pit, and respaced their shapes in every set.")
 }
 
+test "whatever a key has opened or begun, Ctrl-C asks about unsaved edits" {
+  typed = keys.Command.all.filter_map(command => if command.key is :char(char) and char != 'q' {
+    some("{char}")
+  } else {
+    none
+  })
+
+  director = director_after("nnn" + each(typed + ["Ba"]) + "\x03")
+  expect director.screen.contains("Save before quitting?")
+}
+
 test "the help has every command" {
   var director = Director()
   director.session.resize((80, 40))
