@@ -61,12 +61,6 @@ pub fn press(edit app: App, key: Key, mods: Mods, now: Duration) -> Bool {
     return true
   }
 
-  // Ctrl-C otherwise ends the program at once.
-  if (key, mods) == (:char('c'), :ctrl) and app.has_unsaved_edits() {
-    app.quit()
-    return true
-  }
-
   if mods != :plain { return false }
   if key is :char(char) and char.to_digit(10) is some(number) {
     app.choose_section(number)

@@ -14,7 +14,12 @@ pub fn screen(edit app: App) {
   ui.intercept_keys(event => {
     // Ctrl-L only redraws, so it leaves the message to be read.
     if event is not :key(:char('l'), :ctrl) { app.notice = none }
-    false
+
+    // Ctrl-C otherwise ends the program at once, as a second one still does.
+    must_ask =
+      event is :key(:char('c'), :ctrl) and app.has_unsaved_edits() and app.mode is not :quitting
+    if must_ask { app.quit() }
+    must_ask
   })
 
   ui.on_event(event => event is :key(key, mods) and keys.press(edit app, key, mods, now))
