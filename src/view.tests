@@ -112,6 +112,23 @@ test "t visits each trouble in turn, even one between counts" {
   expect screen_after("t").contains("No collisions")
 }
 
+test "from a set, T goes to the last trouble of the move into it" {
+  (end, home) = ("\x1b[F", "\x1b[H")
+  stride = "Trouble 8 of 8: L14 needs 31.0-inch strides, and the limit is 30"
+  collision = "Trouble 4 of 8: L7 and L8 are 0.65 steps apart between counts 8 and 9"
+  (typed, expected) = each(
+    ("T", stride),
+    (end + "t", "Trouble 5 of 8"),
+    (home + ">T", collision),
+    (end + "<T", collision),
+    (home + "T", stride),
+  )
+
+  var director = Director(demo.demo_show())
+  director.press(end + "\{\{" + typed)
+  expect director.screen.contains(expected)
+}
+
 test "a collision is marked on the field on every count, at every zoom, in view or not" {
   var director = Director(troubled_show())
   (zoom, mark) = each((0, "✕"), (1, "↓"), (2, "→"), (3, "→"))
