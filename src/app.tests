@@ -217,3 +217,24 @@ test "anyone can be found, pinned to any place and unpinned, however many share 
     expect app.show().sets[0].pinned().is_empty()
   }
 }
+
+test "from any set, t and T skip no trouble, and both take in the move into that set" (seed: u32) {
+  var rng = random.new(seed), drawn = samples.crowded_show(edit rng)
+
+  // Two who stand apart have no trouble unless they move, so some of these moves have none.
+  if each(true, false) {
+    drawn = duet(List.filled_by(5, _ => line(0, 0, 200, 200 * rng.below(2))))
+  }
+
+  var app = App.new(drawn)
+  spots = trouble_spots.all(app.chart())
+  for set in 0..drawn.sets.size {
+    app.rest_on(set)
+    app.visit_trouble(1)
+    expect app.visiting == (spots.first_where(spot => spot.set >= set) else spots.first())
+
+    app.rest_on(set)
+    app.visit_trouble(-1)
+    expect app.visiting == (spots.last_where(spot => spot.set <= set) else spots.last())
+  }
+}
