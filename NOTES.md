@@ -7,7 +7,6 @@
 - **Should two shows with the same file name share their sheets?** They do: writing the sheets of 2027/fall.json replaces those of 2026/fall.json, if both are run from one folder. Sheets could go beside the show's file instead.
 - **Should unsaved work be written out as it's made?** It's only written when the program stops. So it's lost at a power cut or `kill -9`, or if the window closes and recovered/ can't be written. And after a closed window, nothing points to recovered/. An autosave that's offered at the next start would cover these.
 - **May a marcher hide a collision's ✕ at other moments of the move?** Yes, so that the set can be read. Resting on the demo's set 2 shows three of its four, and with no color only the header and the timeline tell of the fourth. Marks could always be on top instead, and hide marchers.
-- **From a set, should `T` visit the move into it?** It skips that move, since `t` begins there. So End and then `T` doesn't go to the last move's troubles until it wraps around.
 
 ## Rules that must always hold
 1. Every marcher has a spot of their own in every set, in one of their section's shapes, and whoever I pinned is on the spot that I pinned them to.
@@ -30,7 +29,7 @@
 - Two spots may fall on the same place. That's flagged as a collision, and not refused. Keys there act on a marcher who is pinned, or else on the first. To choose another, find them from their sheet.
 - A pair who stand too close in a set are flagged in the moves both into and out of it.
 - A trouble's mark stays for its whole move, where the pair are closest or midway along the stride, and its marchers take its color. A marcher in the mark's cell hides it, except within a count of that moment or while the pair are too close. No marcher hides an arrow. Where marks share a cell, a collision's is shown. A shape that's being placed, or a pin's target, is drawn over everything.
-- From a set, `t` begins with the move into that set. It wraps around at the end of the show.
+- From a set, `t` goes to the first trouble of the move into that set, and `T` to its last. If that move has none, they go to the nearest one after or before it. Both wrap around at the ends of the show.
 - There can be 26 sections, one for each letter, of 999 marchers each. A move takes 1 to 9,999 counts, the show's one tempo is 1 to 999, the clearance is ¼ to 8 steps, and the longest stride 1 to 99 inches.
 - Undo goes back to when the file was opened, and its history isn't saved. An edit after an undo ends redo.
 - Quitting asks about unsaved edits, and so does Ctrl-C. A second Ctrl-C stops the program. If the program is stopped with no chance to ask, they go to a new file in recovered/, in the working folder. It first finishes the edit in hand, however long that takes, and drops any keys that it hadn't got to.

@@ -163,7 +163,7 @@ pub fn App.visit_trouble(edit self, direction: Int) {
   wanted = if @visiting is some(current) {
     (spots.find(current) else panic("an edit ends the visit")) + direction
   } else {
-    spots.count(spot => @has_passed(spot)) + min(direction, 0)
+    spots.count(spot => @has_passed(spot, direction)) + min(direction, 0)
   }
 
   nth = wanted.floor_mod(spots.size)
@@ -175,8 +175,10 @@ pub fn App.visit_trouble(edit self, direction: Int) {
   @warn("Trouble {nth + 1} of {spots.size}: {spot.describe(@chart())}")
 }
 
-// Someone who rests on a set is working on the move into it, so its troubles are still to come.
-fn App.has_passed(self, spot: TroubleSpot) -> Bool {
+// Someone who rests on a set is working on the move into it, so its troubles come next in either
+// direction.
+fn App.has_passed(self, spot: TroubleSpot, direction: Int) -> Bool {
   if spot.set != @playhead.set { return spot.set < @playhead.set }
-  not @playhead.is_on_set(@show()) and spot.playhead(@show(), @chart()).ticks < @playhead.ticks
+  if @playhead.is_on_set(@show()) { return direction < 0 }
+  spot.playhead(@show(), @chart()).ticks < @playhead.ticks
 }
