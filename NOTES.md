@@ -1,12 +1,8 @@
 # Notes
 
 ## Open questions
-- **Is "shortest total travel" for each move, or for the whole show?** It's for each move, from where the move before left everyone. So a later pin never changes an earlier move, though that could sometimes save steps overall.
-- **May an edit to one set change who stands where in later sets?** Yes, or their travel would stop being the shortest. Their spots stay where they are, and the program says which sets were rematched, after an undo or a redo too. A pin keeps a marcher on a spot.
-- **How close is too close, and how long is too long?** Under 1 step between two marchers' centers, and over 30 inches a count (6 to 5). Each show can change both.
 - **Should two shows with the same file name share their sheets?** They do: writing the sheets of 2027/fall.json replaces those of 2026/fall.json, if both are run from one folder. Sheets could go beside the show's file instead.
 - **Should unsaved work be written out as it's made?** It's only written when the program stops. So it's lost at a power cut or `kill -9`, or if the window closes and recovered/ can't be written. And after a closed window, nothing points to recovered/. An autosave that's offered at the next start would cover these.
-- **May a marcher hide a collision's ✕ at other moments of the move?** Yes, so that the set can be read. Resting on the demo's set 2 shows three of its four, and with no color only the header and the timeline tell of the fourth. Marks could always be on top instead, and hide marchers.
 
 ## Rules that must always hold
 1. Every marcher has a spot of their own in every set, in one of their section's shapes, and whoever I pinned is on the spot that I pinned them to.
@@ -20,6 +16,9 @@
 ## Other rules
 - The field is the usual 8-to-5 chart: 8 steps to 5 yards, and 84 steps from sideline to sideline. Every spot is on a quarter step, inside the sidelines and end lines.
 - A marcher goes straight to the next spot at an even pace, over all of the move's counts.
+- Shortest travel is for each move, from where the move before left everyone. So a later pin never changes an earlier move.
+- An edit to one set may change who stands where in later sets, so long as the program says which were rematched, after an undo or a redo too.
+- Too close is under 1 step between two marchers' centers, and too long is over 30 inches a count (6 to 5). Each show can change both.
 - Among matchings that are equally short, the one with the most even moves is chosen.
 - In the opening set, each section fills its spots in number order. A pin there displaces the others as little as it can.
 - A new set is a copy of the one before it, without its pins.
