@@ -171,6 +171,29 @@ test "writing sheets doesn't delete the director's notes, though they're named l
   })
 }
 
+// Writes a show's sheets, and returns the folder that the message names.
+fn write_sheets(path: Str) -> Text {
+  (_, some(folder)) =
+    run_command("{path} --sheets").stdout.cut_text(" to ") else panic("it's named")
+  folder.trim_suffix(".\n")
+}
+
+fn sets_on_sheet(folder: Str) -> Int {
+  (read_file("{folder}T1.txt") else panic("it's missing")).count("\nSet ")
+}
+
+test "this year's sheets don't replace last year's" with scenarios {
+  with_machine(() => {
+    write_file("2026/fall.json", storage.encode(demo.demo_show()))
+    write_file("2027/fall.json", storage.encode(Show.starter()))
+    (last_year, this_year) = (write_sheets("2026/fall.json"), write_sheets("2027/fall.json"))
+    expect sets_on_sheet(last_year) == 4 and sets_on_sheet(this_year) == 1
+    expect (last_year, this_year) == ("sheets/2026/fall/", "sheets/2027/fall/")
+
+    press(start("./2026/fall.json"), "E", "Wrote 64 sheets to sheets/2026/fall/.")
+  })
+}
+
 const not_text: [u8; 2] = [0xff, 0xfe]
 
 // As it was written before this run, by this version or an earlier one.
