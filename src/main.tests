@@ -3,6 +3,7 @@ import extra/tui
 import server/scenarios {
   HostProcess, becomes_true, read_file, read_file_bytes, run_command, start_command, write_file,
 }
+import ./samples { duet, line }
 
 fn with_machine(scene: fn()) { scenarios.run(main, autostart: false, scene) }
 
@@ -191,6 +192,41 @@ test "this year's sheets don't replace last year's" with scenarios {
     expect (last_year, this_year) == ("sheets/2026/fall/", "sheets/2027/fall/")
 
     press(start("./2026/fall.json"), "E", "Wrote 64 sheets to sheets/2026/fall/.")
+  })
+}
+
+// Writes the sheets of a new show, which is told from the others by its tempo.
+fn write_another(edit folders: Map<Text, Text>, path: Str) {
+  var made = duet([line(0, 0, 20, 0)])
+  made.settings.tempo = folders.size + 1
+  write_file(path, storage.encode(made))
+  folders[path] = write_sheets(path)
+}
+
+test "whatever their files are called, no show's sheets change another's" with scenarios {
+  with_machine(() => {
+    var paths = List<Text>(), folders = Map<Text, Text>()
+    for folder in ["", "a/", "a/T1.txt/", "a/b/", "/tmp/", "tmp/", "../"] {
+      for name in ["a.json", "fall", "fall.json", "fall.txt", "fall.txt.json", ".json", "..json"] {
+        paths.push("{folder}{name}")
+      }
+    }
+
+    if each(false, true) { paths.reverse() }
+    for path in paths { write_another(edit folders, path) }
+
+    // A show may also be named after the folder that another was given.
+    for folder in folders.values() {
+      path = "{folder.trim_prefix("sheets/").trim_suffix("/")}.json"
+      if not folders.has(path) { write_another(edit folders, path) }
+    }
+
+    for index, folder in folders.values() {
+      expect (read_file("{folder}T1.txt") else "").contains("The tempo is {index + 1}.")
+    }
+
+    expect folders["fall.txt.json"] == "sheets/fall.txt/"
+    expect write_sheets("./fall.json") == "sheets/fall/"
   })
 }
 
