@@ -1,7 +1,6 @@
 # Notes
 
 ## Open questions
-- **Should two shows with the same file name share their sheets?** They do: writing the sheets of 2027/fall.json replaces those of 2026/fall.json, if both are run from one folder. Sheets could go beside the show's file instead.
 - **Should unsaved work be written out as it's made?** It's only written when the program stops. So it's lost at a power cut or `kill -9`, or if the window closes and recovered/ can't be written. And after a closed window, nothing points to recovered/. An autosave that's offered at the next start would cover these.
 
 ## Rules that must always hold
@@ -12,6 +11,7 @@
 5. I can undo every edit, and get back exactly what I had.
 6. A saved show reopens as it was, and my work is never lost or overwritten without my say.
 7. A marcher who follows their sheet stands exactly where the screen shows them.
+8. Nothing that I do with one show changes another's sheets.
 
 ## Other rules
 - The field is the usual 8-to-5 chart: 8 steps to 5 yards, and 84 steps from sideline to sideline. Every spot is on a quarter step, inside the sidelines and end lines.
@@ -33,4 +33,4 @@
 - Undo goes back to when the file was opened, and its history isn't saved. An edit after an undo ends redo.
 - Quitting asks about unsaved edits, and so does Ctrl-C. A second Ctrl-C stops the program. If the program is stopped with no chance to ask, they go to a new file in recovered/, in the working folder. It first finishes the edit in hand, however long that takes, and drops any keys that it hadn't got to.
 - A save is refused if something else has changed the file, until the director presses `W`.
-- Sheets go to sheets/NAME/ in the working folder, where NAME is the show file's. They replace the ones there, and those of marchers who have left are removed. A sheet is known by its name and by its line about Side 1, so notes added to one go with it. Any other file is left alone, unless it's empty and named like a sheet. If it has the name of a marcher in the band, no sheets are written until it's moved.
+- Sheets replace the ones in their show's folder, and those of marchers who have left are removed. A sheet is known by its name and by its line about Side 1, so notes added to one go with it. Any other file is left alone, unless it's empty and named like a sheet. If it has the name of a marcher in the band, no sheets are written until it's moved.

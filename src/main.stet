@@ -11,6 +11,7 @@ import extra/term_ui as ui
 import ./app { App }
 import ./band
 import ./demo
+import ./place { Place }
 import ./sheets
 import ./show { Show }
 import ./storage { ShowFile }
@@ -25,7 +26,7 @@ data Options {
 
 Options is cli.Cli { file as "FILE" }
 
-type State { app: App, file: ShowFile }
+type State { app: App, file: ShowFile, place: Place }
 
 // After a signal such as SIGTERM, the edit in hand has to finish before unsaved work can be kept.
 // In a large enough show it would outlast any limit.
@@ -38,13 +39,17 @@ fn serve_request(edit state: State) {
     :overwrite => _ = save(edit state, is_forced: true)
     :save_and_quit => if save(edit state, is_forced: false) { state.app.has_quit = true }
     :write_sheets => {
-      report = sheets.write_all(state.app.title, state.app.show(), state.app.chart()) catch e {
+      report = write_all_sheets(state) catch e {
         return state.app.warn("Can't write the sheets: {e}")
       }
 
       state.app.tell(report)
     }
   }
+}
+
+fn write_all_sheets(state: State) -> Text {
+  sheets.write_all(state.place, state.app.title, state.app.show(), state.app.chart())
 }
 
 fn save(edit state: State, is_forced: Bool) -> Bool {
@@ -96,7 +101,7 @@ fn main() -> u8 {
 
   options = cli.read<Options>("drill") catch e { return cli.report(e) }
   path: Path = if options.file is some(named) { named.path() } else { "show.json" }
-  title = if options.file is some(named) { storage.title_of(named.text()) } else { "show" }
+  spelling = options.file?.text() else "show.json"
   (file, saved) = storage.open(path) catch e {
     return match e {
       band.Refusal(refusal) =>
@@ -110,9 +115,14 @@ fn main() -> u8 {
   }
 
   first = saved else (if options.demo { demo.demo_show() } else { Show.starter() })
-  var state = State { app: App.new(first, title), file }
+  var state = State {
+    app: App.new(first, storage.title_of(spelling)),
+    file,
+    place: Place.of(spelling),
+  }
+
   if options.sheets {
-    report = sheets.write_all(title, state.app.show(), state.app.chart()) catch e {
+    report = write_all_sheets(state) catch e {
       return io.report(1, "drill: can't write the sheets: {e}")
     }
 

@@ -2,6 +2,7 @@
 import io
 import ./band { Headcount }
 import ./chart { Chart, Move }
+import ./place { Place }
 import ./playhead
 import ./show { Show }
 
@@ -61,15 +62,15 @@ fn cautions(chart: Chart, move: Move, marcher: Size) -> List<Text> {
 
 // Writes a file such as T3.txt for each marcher, and removes those of marchers who have left, so
 // that nobody is handed an old one. Returns a sentence that says where they are.
-pub fn write_all(title: Str, show: Show, chart: Chart) -> Text {
-  folder: Path = "sheets/{title}"
+pub fn write_all(place: Place, title: Str, show: Show, chart: Chart) -> Text {
+  folder = place.under("sheets")
   io.make_folders(folder)
   names = chart.roster.map(label => "{label}.txt")
   var outdated = List<Text>()
   for name in io.list_names(folder) {
     if not is_sheet_name(name) { continue }
     if not is_sheet(io.read("{folder}/{name}")) {
-      if names.has(name) { fail InTheWay { file: "sheets/{title}/{name}" } }
+      if names.has(name) { fail InTheWay { file: "sheets/{place}/{name}" } }
     } else if not names.has(name) {
       outdated.push(name)
     }
@@ -81,7 +82,7 @@ pub fn write_all(title: Str, show: Show, chart: Chart) -> Text {
 
   for name in outdated { io.remove("{folder}/{name}") }
 
-  "Wrote {names.size.with_noun("sheet", "sheets")} to sheets/{title}/."
+  "Wrote {names.size.with_noun("sheet", "sheets")} to sheets/{place}/."
 }
 
 // Sheets aren't synced, so a power cut can leave one empty.

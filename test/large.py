@@ -65,7 +65,7 @@ try:
 
     press(" ", "▶ Set 4/60")
     press(" E", "Wrote 300 sheets")
-    with open("sheets/big/J30.txt") as file:
+    with open("sheets/fall/big/J30.txt") as file:
         assert file.read().count("\nSet ") == 60
 
     press("q", "")

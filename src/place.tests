@@ -1,0 +1,28 @@
+test "a show's place follows its path" {
+  (path, expected) = each(
+    ("week.1.json", "week.1"),
+    (".//2026/./fall.json", "2026/fall"),
+    ("../week.1.json", "_../_week.1"),
+    ("/band/fall.json", "_root/band/fall"),
+    ("fall.txt", "_other/_fall.txt"),
+  )
+
+  expect "{Place.of(path)}" == expected
+}
+
+test "of all short paths with awkward names, no two have the same place" {
+  names = [
+    "a", "a.json", "a.json.json", "_a.json", "_a", "..", "_..", ".json", "...json", "_root",
+    "_other",
+  ]
+  var starts: List<Text> = ["", "/"], seen = Set<Text>()
+  for _ in 0..4 {
+    paths = starts.flat_map(start => names.map(name => "{start}{name}"))
+    for path in paths {
+      place = Place.of(path)
+      expect seen.add("{place}") and place.under("sheets").is_valid()
+    }
+
+    starts = paths.map(path => "{path}/")
+  }
+}
