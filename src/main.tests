@@ -1,7 +1,8 @@
 // These tests run the real main on a simulated machine. Time is simulated too.
 import extra/tui
 import server/scenarios {
-  HostProcess, becomes_true, read_file, read_file_bytes, run_command, start_command, write_file,
+  HostProcess, becomes_true, read_file, read_file_bytes, run_command, start_command, wait,
+  write_file, main_host,
 }
 import ./samples { duet, line }
 
@@ -119,6 +120,33 @@ test "unsaved work outlives Ctrl-C in a dialog" with scenarios {
   })
 }
 
+// The shows that are in recovered/, at any depth.
+fn kept_shows() -> List<Show> {
+  main_host().edit_disk(disk => disk.files.filter_map((path, bytes) => {
+    if not path.starts_with("recovered/") or not path.ends_with(".json") { return none }
+    storage.decode(bytes.utf8_lossy()) catch _ { panic("{path} is damaged") }
+  }))
+}
+
+fn save_demo(path: Str) { write_file(path, storage.encode(demo.demo_show())) }
+
+fn kill(app: HostProcess) {
+  app.signal(:kill)
+  expect app.wait_for_exit(5s) is not none
+}
+
+test "unsaved work outlives kill -9" with scenarios {
+  with_machine(() => {
+    save_demo("fall.json")
+    app = start("fall.json")
+    press(app, "n", "Set 2/5")
+    wait(5s)
+    kill(app)
+    expect kept_shows().map(kept => kept.sets.size) == [5]
+    expect read_file("fall.json") == storage.encode(demo.demo_show())
+  })
+}
+
 test "a file that isn't a show is left alone" with scenarios {
   with_machine(() => {
     write_file("list.txt", "milk")
@@ -185,7 +213,7 @@ fn sets_on_sheet(folder: Str) -> Int {
 
 test "this year's sheets don't replace last year's" with scenarios {
   with_machine(() => {
-    write_file("2026/fall.json", storage.encode(demo.demo_show()))
+    save_demo("2026/fall.json")
     write_file("2027/fall.json", storage.encode(Show.starter()))
     (last_year, this_year) = (write_sheets("2026/fall.json"), write_sheets("2027/fall.json"))
     expect sets_on_sheet(last_year) == 4 and sets_on_sheet(this_year) == 1
