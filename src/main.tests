@@ -1,9 +1,11 @@
 // These tests run the real main on a simulated machine. Time is simulated too.
+import random
 import extra/tui
 import server/scenarios {
   HostProcess, becomes_true, read_file, read_file_bytes, run_command, start_command, wait,
   write_file, main_host,
 }
+import ./keys
 import ./samples { duet, line }
 
 fn with_machine(scene: fn()) { scenarios.run(main, autostart: false, scene) }
@@ -144,6 +146,45 @@ test "unsaved work outlives kill -9" with scenarios {
     kill(app)
     expect kept_shows().map(kept => kept.sets.size) == [5]
     expect read_file("fall.json") == storage.encode(demo.demo_show())
+  })
+}
+
+// What these keys should leave on the screen and in the show's file, worked out with no disk.
+fn after_typing(first: Show, typed: Str) -> (Show, Show) {
+  var model = App.new(first), saved = first
+  for char in typed.chars {
+    _ = keys.press(edit model, :char(char), :plain, 0s)
+    if char == 'w' { saved = model.show() }
+  }
+
+  (model.show(), saved)
+}
+
+test "however it's stopped, just the unsaved work is kept, and only a save writes the show"
+    with scenarios {
+  // A scene is slow, so a seed that's a parameter would get only a few values.
+  (seed, stop) = (each(0..14), each(0..4))
+  var rng = random.new(seed), edits = ""
+  for _ in 0..=rng.below(12) { edits.push("nnD+<uuUw"[rng.below(9)]) }
+  last_key = ["", "?", "B", "i", "l", " ", "p"][seed % 7]
+  first = duet([line(0, 0, 20, 0), line(0, 8, 20, 8)])
+  (shown, saved) = after_typing(first, edits)
+
+  with_machine(() => {
+    write_file("show.json", storage.encode(first))
+    app = start("")
+    app.type_text(edits + last_key)
+    wait(5s)
+    match stop {
+      0 => app.signal(:kill)
+      1 => app.signal(:hup)
+      2 => app.close_input()
+      else => scenarios.power_loss()
+    }
+
+    expect app.wait_for_exit(5s) is not none
+    expect read_file("show.json") == storage.encode(saved)
+    expect kept_shows() == if shown == saved { [] } else { [shown] }
   })
 }
 

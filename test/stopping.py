@@ -74,7 +74,7 @@ class Session:
                 raise AssertionError("it didn't stop")
             self.read()
 
-        kept = glob.glob(f"{self.folder}/recovered/*.json")
+        kept = glob.glob(f"{self.folder}/recovered/**/*.json", recursive=True)
         if len(kept) != 1:
             return False
         with open(kept[0]) as file:
@@ -83,13 +83,13 @@ class Session:
 
 # The work is kept however the program is stopped, and whatever it's doing then. Keys that it hasn't
 # got to don't hold it up, though there are minutes of them.
-STOPS = [None, signal.SIGHUP, signal.SIGTERM, signal.SIGINT]
+STOPS = [None, signal.SIGHUP, signal.SIGTERM, signal.SIGINT, signal.SIGKILL]
 TO_SECTION = "B" + DOWN * 4
 CASES = [
     ("idle", 8, "", STOPS),
     ("playing", 8, " ", STOPS),
     ("behind with a held key", 200, TO_SECTION + RIGHT * 300, STOPS),
-    ("in one very long edit", 550, TO_SECTION + RIGHT, [None]),
+    ("in one very long edit", 550, TO_SECTION + RIGHT, [None, signal.SIGKILL]),
 ]
 
 losses = []
