@@ -31,6 +31,7 @@
 - From a set, `t` goes to the first trouble of the move into that set, and `T` to its last. If that move has none, they go to the nearest one after or before it. Both wrap around at the ends of the show.
 - There can be 26 sections, one for each letter, of 999 marchers each. A move takes 1 to 9,999 counts, the show's one tempo is 1 to 999, the clearance is ¼ to 8 steps, and the longest stride 1 to 99 inches.
 - Undo goes back to when the file was opened, and its history isn't saved. An edit after an undo ends redo.
-- Quitting asks about unsaved edits, and so does Ctrl-C. A second Ctrl-C stops the program. If the program is stopped with no chance to ask, they go to a new file in recovered/, in the working folder. It first finishes the edit in hand, however long that takes, and drops any keys that it hadn't got to.
+- Quitting asks about unsaved edits, and so does Ctrl-C. A second Ctrl-C stops the program. At a signal or a closed window, it first finishes and keeps the edit in hand, however long that takes, and drops any keys that it hadn't got to.
+- Unsaved work is kept in recovered/ as each edit finishes. If it can't be, a warning stays on the screen, and the program tries again at each edit and every 2 seconds. Saving, undoing back to the saved show or "just quit" removes what this run kept.
 - A save is refused if something else has changed the file, until the director presses `W`.
 - Sheets replace the ones in their show's folder, and those of marchers who have left are removed. A sheet is known by its name and by its line about Side 1, so notes added to one go with it. Any other file is left alone, unless it's empty and named like a sheet. If it has the name of a marcher in the band, no sheets are written until it's moved.

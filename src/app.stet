@@ -47,7 +47,8 @@ pub data App {
   shows_paths: Bool = false,
   setup_row: Size = 0,
   visiting: TroubleSpot? = none,
-  notice: Notice? = none,  // This lasts until the next key.
+  notice: Notice? = none,          // This lasts until the next key.
+  standing_warning: Text? = none,  // This lasts for as long as its cause does.
   has_quit: Bool = false,
 }
 
@@ -56,6 +57,10 @@ pub fn App.new(take show: Show, title: Str = "show") -> App {
 }
 
 pub fn App.has_unsaved_edits(self) -> Bool { @saved.value != @show() }
+
+pub fn App.unsaved_work(self) -> Frozen<Show>? {
+  if @has_unsaved_edits() { @document.history.current().show } else { none }
+}
 
 pub fn App.mark_saved(edit self) {
   @saved = @document.history.current().show

@@ -12,6 +12,7 @@ import ./app { App }
 import ./band
 import ./demo
 import ./place { Place }
+import ./recovery { Keeper }
 import ./sheets
 import ./show { Show }
 import ./storage { ShowFile }
@@ -26,11 +27,20 @@ data Options {
 
 Options is cli.Cli { file as "FILE" }
 
-type State { app: App, file: ShowFile, place: Place }
+type State {
+  app: App,
+  file: ShowFile,
+  place: Place,
+  keeper: Keeper,
+  last_unsaved: Frozen<Show>? = none,  // What the keeper was last given, even if it failed.
+}
 
 // After a signal such as SIGTERM, the edit in hand has to finish before unsaved work can be kept.
 // In a large enough show it would outlast any limit.
 const time_to_stop = forever
+
+// How often to see that the work is still kept, or to try again if it couldn't be.
+const keeping_interval = 2s
 
 // Does what a key has asked for, where that needs the disk.
 fn serve_request(edit state: State) {
@@ -67,6 +77,21 @@ fn save(edit state: State, is_forced: Bool) -> Bool {
   true
 }
 
+// This follows each edit at once. A timer wouldn't do, since the next edit can take many seconds.
+fn keep_unsaved_work(edit state: State, is_due: Bool) {
+  unsaved = state.app.unsaved_work()
+  if unsaved == state.last_unsaved and not is_due { return }
+  state.last_unsaved = unsaved
+  state.app.standing_warning = none
+  if unsaved is some(work) {
+    _ = state.keeper.keep(work) catch e {
+      state.app.standing_warning = "Unsaved work can't be kept, so save often: {e}"
+    }
+  } else {
+    state.keeper.withdraw() catch e { state.app.standing_warning = "Can't remove kept work: {e}" }
+  }
+}
+
 // Takes over the terminal, runs the view until it ends, and then puts the terminal back.
 fn run_on_screen(edit state: State) -> ui.Ending {
   options = ui.Options { uses_mouse: false, uses_alt: false }
@@ -76,6 +101,8 @@ fn run_on_screen(edit state: State) -> ui.Ending {
       if not tasks.yield_now() { return }
       view.screen(edit draft.app)
       serve_request(edit draft)
+      is_at_stake = draft.last_unsaved is not none or draft.app.standing_warning is not none
+      keep_unsaved_work(edit draft, is_due: is_at_stake and ui.every("keep", keeping_interval))
     })
   })
 
@@ -84,14 +111,19 @@ fn run_on_screen(edit state: State) -> ui.Ending {
   ending
 }
 
-fn rescue_unsaved_work(app: App) {
-  if not app.has_unsaved_edits() { return }
-  path = storage.rescue(app.show(), app.title) catch e {
-    Console.print(storage.encode(app.show()))
+// A signal may have cut short the keeping of the last edit.
+fn rescue_unsaved_work(edit state: State) {
+  work = state.app.unsaved_work() else return withdraw_kept_work(edit state)
+  path = state.keeper.keep(work) catch e {
+    Console.print(storage.encode(work.value))
     return Log.line("drill: the unsaved show is printed above, since it couldn't be kept: {e}")
   }
 
   Log.line("drill: the unsaved show is in {path}")
+}
+
+fn withdraw_kept_work(edit state: State) {
+  state.keeper.withdraw() catch e { Log.line("drill: can't remove kept work: {e}") }
 }
 
 fn main() -> u8 {
@@ -115,10 +147,12 @@ fn main() -> u8 {
   }
 
   first = saved else (if options.demo { demo.demo_show() } else { Show.starter() })
+  place = Place.of(spelling)
   var state = State {
     app: App.new(first, storage.title_of(spelling)),
     file,
-    place: Place.of(spelling),
+    place,
+    keeper: Keeper.new(place),
   }
 
   if options.sheets {
@@ -131,11 +165,15 @@ fn main() -> u8 {
   }
 
   ending = run_on_screen(edit state) catch e {
-    rescue_unsaved_work(state.app)
+    rescue_unsaved_work(edit state)
     return io.report(1, "drill: can't use the terminal: {e}")
   }
 
-  if ending is :quit { return 0 }
-  rescue_unsaved_work(state.app)
+  if ending is :quit {
+    withdraw_kept_work(edit state)
+    return 0
+  }
+
+  rescue_unsaved_work(edit state)
   130  // as a shell reports Ctrl-C
 }

@@ -59,7 +59,7 @@ test "quitting asks about unsaved edits" with scenarios {
     answer = each("y", "n")
     app.type_text(answer)
     expect app.wait_for_exit(5s) == 0
-    expect (read_file("show.json") is not none) == (answer == "y")
+    expect (read_file("show.json") is not none) == (answer == "y") and kept_shows().is_empty()
   })
 }
 
@@ -185,6 +185,42 @@ test "however it's stopped, just the unsaved work is kept, and only a save write
     expect app.wait_for_exit(5s) is not none
     expect read_file("show.json") == storage.encode(saved)
     expect kept_shows() == if shown == saved { [] } else { [shown] }
+  })
+}
+
+const cant_keep = "Unsaved work can't be kept"
+
+test "if work can't be kept, the screen warns in any dialog, and the show can still be saved"
+    with scenarios {
+  with_machine(() => {
+    write_file("recovered", "not a folder")
+    app = start("")
+    expect not screen(app).contains("recovered")
+    press(app, "n", cant_keep)
+    expect screen(app).contains("Set 2/2") and screen(app).contains("Added set 2")
+
+    (key, opened) = each(("?", "Keys ("), ("i", "F4 (Flutes)"), ("B", "Tempo"), ("q", "just quit"))
+    press(app, key, opened)
+    expect screen(app).contains(cant_keep)
+    app.type_text("\x1b")
+    wait(1s)
+    press(app, "nw", "Saved.")
+    expect sets_in("show.json") == 3 and not screen(app).contains("recovered")
+    expect read_file("recovered") == "not a folder"
+  })
+}
+
+test "a full disk leaves what was kept, and the rest follows when there's room" with scenarios {
+  with_machine(() => {
+    app = start("")
+    press(app, "n", "Set 2/2")
+    main_host().edit_disk(disk => { disk.free_bytes = 0 })
+    press(app, "n", cant_keep)
+    expect kept_shows().map(kept => kept.sets.size) == [2]
+
+    main_host().edit_disk(disk => { disk.free_bytes = 1 << 20 })
+    wait(5s)
+    expect kept_shows().map(kept => kept.sets.size) == [3] and not screen(app).contains(cant_keep)
   })
 }
 

@@ -56,14 +56,6 @@ fn ShowFile.is_known(self, bytes: [u8]) -> Bool {
   @contents is some(known) and known.value.bytes == bytes
 }
 
-// Keeps unsaved work when the program is stopped with no chance to ask. Returns where it went.
-pub fn rescue(show: Show, title: Str) -> Path {
-  path: Path = "recovered/{title}-{Clock.now().ms()}.json"
-  io.make_folders("recovered")
-  io.save_new(path, encode(show))
-  path
-}
-
 // A file's name, without its folder or its extension.
 pub fn title_of(path: Str) -> Text {
   (whole, last) = path.cut_last('/')

@@ -1,5 +1,6 @@
 // What the screen shows.
 import extra/term_ui as ui
+import extra/tui
 import ./app { App }
 import ./bars
 import ./dialogs
@@ -32,5 +33,13 @@ pub fn screen(edit app: App) {
   ui.label(bars.whereabouts(app))
   ui.styled_text(bars.message(app))
   dialogs.show(edit app)
+  if app.standing_warning is some(warning) { banner(warning) }
   if app.has_quit { ui.quit() }
+}
+
+// It takes rows of its own, so as to hide none of the field, and is drawn again over any dialog.
+fn banner(warning: Str) {
+  style = tui.Style { color: :yellow, bold: true, reverse: true }
+  ui.text(warning, style: style)
+  ui.overlay(:bottom_left, width: :percent(100), () => ui.text(warning, style: style))
 }
