@@ -188,6 +188,28 @@ test "however it's stopped, just the unsaved work is kept, and only a save write
   })
 }
 
+const question = "Restore unsaved work?"
+
+fn start_and_answer(path: Str, key: Str, expected: Str) -> HostProcess {
+  app = start(path)
+  press(app, "", question)
+  press(app, key, expected)
+  app
+}
+
+test "work that was kept at a hangup is offered when the show is next opened" with scenarios {
+  with_machine(() => {
+    save_demo("fall.json")
+    app = start("fall.json")
+    press(app, "n", "Set 2/5")
+    app.signal(:hup)
+    expect app.wait_for_exit(5s) is not none
+
+    kill(start_and_answer("fall.json", "r", "fall* ■ Set 1/5"))
+    _ = start_and_answer("fall.json", "r", "fall* ■ Set 1/5")
+  })
+}
+
 const cant_keep = "Unsaved work can't be kept"
 
 test "if work can't be kept, the screen warns in any dialog, and the show can still be saved"
