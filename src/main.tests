@@ -210,6 +210,81 @@ test "work that was kept at a hangup is offered when the show is next opened" wi
   })
 }
 
+// One show, by the ticket's rules. Each version of it is told by the counts into its set 2.
+type Ledger { saved: Int = 8, left: List<Int> = [] }  // What was left last is last.
+
+fn shows_counts(app: HostProcess, counts: Int) -> Bool {
+  app.type_text("\x1b[F")
+  wait(1s)
+  screen(app).contains("count {counts}/{counts} ")
+}
+
+// Opens the show, answers any question, makes a few edits and stops, all as `rng` chooses.
+fn Ledger.visit(edit self, path: Str, edit rng: random.Rng) {
+  app = start(path)
+  offered = @left.find_last_where(counts => counts != @saved)
+  expect screen(app).contains(question) == (offered is not none)
+
+  var versions: List<Int> = [@saved], restored: Size? = none
+  if offered is some(index) {
+    answer = "rrdl"[rng.below(4)]
+    app.type_bytes([answer])
+    if answer == 'd' { _ = @left.remove(index) }
+    if answer == 'r' {
+      versions.push(@left[index])
+      restored = index
+    }
+  }
+
+  var position = versions.size - 1
+  expect shows_counts(app, versions[position])
+  for _ in 0..rng.below(5) {
+    key = "++}uuw"[rng.below(6)]
+    app.type_bytes([key])
+    if key == 'u' {
+      position = max(position - 1, 0)
+    } else if key == 'w' {
+      @saved = versions[position]
+      if restored.take() is some(index) { _ = @left.remove(index) }
+    } else {
+      versions.truncate(position + 1)
+      versions.push(versions[position] + if key == '+' { 1 } else { 4 })
+      position += 1
+    }
+
+    expect shows_counts(app, versions[position])
+  }
+
+  shown = versions[position]
+  if rng.below(4) == 0 {
+    app.type_text("qn")
+    if restored is some(index) { _ = @left.remove(index) }
+  } else {
+    wait(4s)
+    if rng.below(2) == 0 { app.signal(:hup) } else { scenarios.power_loss() }
+    if shown != @saved and restored.map(index => @left[index]) != shown { @left.push(shown) }
+  }
+
+  expect app.wait_for_exit(5s) is not none
+}
+
+test "over many runs on two shows, each is offered just its own work, newest first" with scenarios {
+  var rng = random.new(each(0..8)), ledgers = [Ledger {}, Ledger {}]
+  paths = ["fall.json", "2026/fall.json"]
+  with_machine(() => {
+    for path in paths {
+      write_file(path, storage.encode(duet(List.filled(2, line(0, 0, 20, 0)))))
+    }
+
+    for _ in 0..16 {
+      which = rng.below(2)
+      ledgers[which].visit(["", "./"][rng.below(2)] + paths[which], edit rng)
+      expect kept_shows().map(kept => kept.sets[1].counts).sorted()
+        == (ledgers[0].left + ledgers[1].left).sorted()
+    }
+  })
+}
+
 const cant_keep = "Unsaved work can't be kept"
 
 test "if work can't be kept, the screen warns in any dialog, and the show can still be saved"
