@@ -238,3 +238,17 @@ test "from any set, t and T skip no trouble, and both take in the move into that
     expect app.visiting == (spots.last_where(spot => spot.set <= set) else spots.last())
   }
 }
+
+test "restoring any show over any other is one edit, which can be undone and redone" (seed: u32) {
+  var rng = random.new(seed), opened = duet([line(0, 0, 40, 0)])
+  samples.edit_at_random(seed, (_, _, edited) => { opened = edited })
+  kept = each(samples.crowded_show(edit rng), opened.after(:copy_set(0)))
+  var app = App.new(opened)
+  app.restore(Frozen.of(kept))
+  expect app.show() == kept and app.chart() == Chart.of(kept) and app.has_unsaved_edits()
+  expect not app.report().contains("Released")
+  app.undo()
+  expect app.show() == opened and not app.has_unsaved_edits()
+  app.redo()
+  expect app.show() == kept
+}

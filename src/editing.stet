@@ -59,7 +59,7 @@ fn first_untouched_set(before: Show, after: Show) -> Size {
 
 // Counts the pins that went with their spots, and not those that the director asked to remove.
 fn released_pins(change: Edit, before: Show, after: Show) -> Int {
-  if change is :remove_set(_) | :in_set(_, :unpin(_) | :pin(_, _)) { return 0 }
+  if change is :remove_set(_) | :restore(_) | :in_set(_, :unpin(_) | :pin(_, _)) { return 0 }
   before.sets.sum(set => set.pinned().size) - after.sets.sum(set => set.pinned().size)
 }
 
@@ -97,6 +97,10 @@ pub fn App.redo(edit self) {
   redone = @document.redo() else return @warn("There's nothing to redo.")
   @rest_on(redone.set)
   @announce("Redone: {redone.title}", before)
+}
+
+pub fn App.restore(edit self, work: Frozen<Show>) {
+  _ = @commit(:restore(work), "Restored the unsaved work", 0)
 }
 
 pub fn App.add_set(edit self) {

@@ -24,6 +24,7 @@ pub type Edit =
   | resize_section(section: Size, Headcount)
   | remove_section(section: Size)
   | configure(Settings)
+  | restore(Frozen<Show>)
 
 const new_section_size = 8
 
@@ -110,8 +111,12 @@ pub fn Show.after(self, change: Edit) -> Show {
     result.sections == @sections
   }
 
-  claim if succeeds {
+  claim if succeeds and change is not :restore(_) {
     result.settings == if change is :configure(settings) { settings } else { @settings }
+  }
+
+  claim if change is :restore(kept) {
+    succeeds == (kept.value.check() returns _) and if succeeds { result == kept.value }
   }
 
   var next = copy self
@@ -127,6 +132,7 @@ pub fn Show.after(self, change: Edit) -> Show {
       _ = next.sections.remove(section)
     }
     :configure(settings) => next.settings = settings
+    :restore(kept) => next = kept.value
   }
 
   next.check()
