@@ -1,7 +1,8 @@
 # Notes
 
 ## Open questions
-- **Should unsaved work be written out as it's made?** It's only written when the program stops. So it's lost at a power cut or `kill -9`, or if the window closes and recovered/ can't be written. And after a closed window, nothing points to recovered/. An autosave that's offered at the next start would cover these.
+- **Should the files that older versions left, such as recovered/fall-1799000000000.json, be offered?** They aren't, since the name doesn't say which fall.json one belongs to. They're left alone, and open as shows.
+- **After a restore, more edits and another crash, should the restored work still be offered?** It is, at the start after the newer work is dealt with, since it "stays on disk until I save or quit by choice". Dropping it once the newer work is kept would spare that question.
 
 ## Rules that must always hold
 1. Every marcher has a spot of their own in every set, in one of their section's shapes, and whoever I pinned is on the spot that I pinned them to.
@@ -9,9 +10,10 @@
 3. Two marchers who pass too close are flagged, even between counts and at any zoom, and so is a stride that's too long. Nothing else is.
 4. Changing one set never moves a spot in another.
 5. I can undo every edit, and get back exactly what I had.
-6. A saved show reopens as it was, and my work is never lost or overwritten without my say.
+6. A saved show reopens as it was, and nothing writes its file or throws away my unsaved work without my say.
 7. A marcher who follows their sheet stands exactly where the screen shows them.
-8. Nothing that I do with one show changes another's sheets.
+8. Nothing that I do with one show changes another's sheets or kept work.
+9. However the program stops, I lose at most the last five seconds of edits, unless I was warned, and I'm offered the rest when I next open that show.
 
 ## Other rules
 - The field is the usual 8-to-5 chart: 8 steps to 5 yards, and 84 steps from sideline to sideline. Every spot is on a quarter step, inside the sidelines and end lines.
@@ -33,5 +35,7 @@
 - Undo goes back to when the file was opened, and its history isn't saved. An edit after an undo ends redo.
 - Quitting asks about unsaved edits, and so does Ctrl-C. A second Ctrl-C stops the program. At a signal or a closed window, it first finishes and keeps the edit in hand, however long that takes, and drops any keys that it hadn't got to.
 - Unsaved work is kept in recovered/ as each edit finishes. If it can't be, a warning stays on the screen, and the program tries again at each edit and every 2 seconds. Saving, undoing back to the saved show or "just quit" removes what this run kept.
+- A start offers only the newest work that differs from the show that was opened. Work that's the same stays on disk, and is offered if the show later differs. Work that can't be read is named in a warning at every start, and left alone.
+- Restoring replaces the whole show, even if its file has changed since. The restored work stays on disk, through undos too, until a save or a quit by `q` or its question. A signal, or a Ctrl-C that isn't answered, leaves it.
 - A save is refused if something else has changed the file, until the director presses `W`.
 - Sheets replace the ones in their show's folder, and those of marchers who have left are removed. A sheet is known by its name and by its line about Side 1, so notes added to one go with it. Any other file is left alone, unless it's empty and named like a sheet. If it has the name of a marcher in the band, no sheets are written until it's moved.

@@ -25,9 +25,13 @@ pub type Mode =
   | naming(section: Size?, typed: Text)
   | reading_help
   | quitting
+  | offering(kept_at: Text)
 
 // Work for main to do, since it needs the disk.
-pub type Request = save | overwrite | save_and_quit | write_sheets
+pub type Request = save | overwrite | save_and_quit | write_sheets | settle_offer(Answer)
+
+// What to do with the work that an earlier run left.
+pub type Answer = restore | discard | later
 
 pub data App {
   title: Text,

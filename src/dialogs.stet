@@ -12,6 +12,7 @@ pub fn show(edit app: App) {
     :naming(_, _) => name_section(edit app)
     :reading_help => read_help(edit app)
     :quitting => confirm_quit(edit app)
+    :offering(kept_at) => offer_work(edit app, kept_at)
     :browsing | :drawing(_) | :pinning(_) => {}
   }
 }
@@ -136,6 +137,19 @@ fn confirm_quit(edit app: App) {
 
     if ui.is_pressed(:char('n'), help: "just quit") { app.has_quit = true }
     if ui.is_pressed(:escape, help: "stay") { app.mode = :browsing }
+    ui.key_help()
+  })
+}
+
+fn offer_work(edit app: App, kept_at: Str) {
+  ui.dialog("offer", "Restore unsaved work?", width: :fixed(60), () => {
+    ui.text("An earlier run left unsaved work on this show.\nIt was kept on {kept_at}.")
+    if ui.is_pressed(:char('r'), help: "restore") { app.request = :settle_offer(:restore) }
+    if ui.is_pressed(:char('d'), help: "discard") { app.request = :settle_offer(:discard) }
+    if ui.is_pressed(:char('l'), help: "leave it for later") or ui.is_pressed(:escape) {
+      app.request = :settle_offer(:later)
+    }
+
     ui.key_help()
   })
 }

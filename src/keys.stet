@@ -76,7 +76,8 @@ pub fn press(edit app: App, key: Key, mods: Mods, now: Duration) -> Bool {
       :escape => app.mode = :browsing
       else => run_if_harmless(edit app, command, now)
     }
-    :reading_sheet(_) | :setting_up | :naming(_, _) | :reading_help | :quitting => return false
+    :reading_sheet(_) | :setting_up | :naming(_, _) | :reading_help | :quitting | :offering(_) =>
+      return false
     :pinning(marcher) => match key {
       :enter | :char('p') => app.confirm_pin(marcher)
       :tab => app.next_pin_target(marcher)

@@ -7,12 +7,13 @@ import screen_io { ScreenIo }
 import system
 import tasks
 import terminal
+import zone
 import extra/term_ui as ui
-import ./app { App }
+import ./app { Answer, App }
 import ./band
 import ./demo
 import ./place { Place }
-import ./recovery { Keeper }
+import ./recovery { Keeper, Work }
 import ./sheets
 import ./show { Show }
 import ./storage { ShowFile }
@@ -32,6 +33,7 @@ type State {
   file: ShowFile,
   place: Place,
   keeper: Keeper,
+  offered: Work? = none,
   last_unsaved: Frozen<Show>? = none,  // What the keeper was last given, even if it failed.
 }
 
@@ -48,6 +50,7 @@ fn serve_request(edit state: State) {
     :save => _ = save(edit state, is_forced: false)
     :overwrite => _ = save(edit state, is_forced: true)
     :save_and_quit => if save(edit state, is_forced: false) { state.app.has_quit = true }
+    :settle_offer(answer) => settle_offer(edit state, answer)
     :write_sheets => {
       report = write_all_sheets(state) catch e {
         return state.app.warn("Can't write the sheets: {e}")
@@ -74,7 +77,39 @@ fn save(edit state: State, is_forced: Bool) -> Bool {
   }
 
   state.app.mark_saved()
+  state.keeper.discard_restored() catch e {
+    state.app.warn("Saved, but can't remove kept work: {e}")
+  }
+
   true
+}
+
+fn offer_kept_work(edit state: State) {
+  found = state.keeper.find(state.app.show())
+  if not found.unreadable.is_empty() {
+    state.app.warn("Can't read this kept work, and left it alone: {found.unreadable.join(", ")}")
+  }
+
+  work = found.newest else return
+  local = zone.local(system.time_zone()) catch _ { zone.Zone.new_utc() }
+  state.app.open_dialog(:offering(local.format("%Y-%m-%d at %H:%M:%S %Z", work.kept_at)))
+  state.offered = work
+}
+
+fn settle_offer(edit state: State, answer: Answer) {
+  work = state.offered.take() else panic("only an offer is answered")
+  state.app.mode = :browsing
+  match answer {
+    :restore => {
+      state.keeper.restore(work)
+      state.app.restore(work.show)
+    }
+    :discard => {
+      state.keeper.discard(work) catch e { return state.app.warn("Can't discard the work: {e}") }
+      state.app.tell("Discarded the unsaved work.")
+    }
+    :later => state.app.tell("Left the unsaved work for a later start.")
+  }
 }
 
 // This follows each edit at once. A timer wouldn't do, since the next edit can take many seconds.
@@ -164,6 +199,7 @@ fn main() -> u8 {
     return 0
   }
 
+  offer_kept_work(edit state)
   ending = run_on_screen(edit state) catch e {
     rescue_unsaved_work(edit state)
     return io.report(1, "drill: can't use the terminal: {e}")
@@ -171,6 +207,7 @@ fn main() -> u8 {
 
   if ending is :quit {
     withdraw_kept_work(edit state)
+    state.keeper.discard_restored() catch e { Log.line("drill: can't remove kept work: {e}") }
     return 0
   }
 

@@ -210,6 +210,129 @@ test "work that was kept at a hangup is offered when the show is next opened" wi
   })
 }
 
+// Presses n, and kills the program once the new set should have been kept.
+fn leave_new_set(path: Str) {
+  app = start(path)
+  if screen(app).contains(question) { press(app, "l", "for a later start") }
+  press(app, "n", "Added set 2")
+  wait(5s)
+  kill(app)
+}
+
+fn quit(app: HostProcess, typed: Str) {
+  app.type_text(typed)
+  expect app.wait_for_exit(5s) == 0
+}
+
+fn expect_no_question(path: Str, header: Str) {
+  app = start(path)
+  expect screen(app).contains(header) and not screen(app).contains(question)
+  quit(app, "q")
+}
+
+test "restoring is one edit, and once it's saved nothing is asked" with scenarios {
+  with_machine(() => {
+    save_demo("fall.json")
+    leave_new_set("fall.json")
+    app = start_and_answer("fall.json", "r", "fall* ■ Set 1/5")
+    press(app, "u", "fall ■ Set 1/4")
+    press(app, "U", "fall* ■ Set 1/5")
+    quit(app, "wq")
+    expect_no_question("fall.json", "fall ■ Set 1/5")
+    expect kept_shows().is_empty()
+  })
+}
+
+test "work that's left for later outlasts a save, until it's discarded" with scenarios {
+  with_machine(() => {
+    save_demo("fall.json")
+    leave_new_set("fall.json")
+    quit(start_and_answer("fall.json", each("l", "\x1b"), "for a later start"), ">+wq")
+    app = start_and_answer("fall.json", "d", "Discarded")
+    press(app, ">", "fall ■ Set 2/4")
+    expect screen(app).contains("count 17/17")
+    kill(app)
+    expect_no_question("fall.json", "Set 1/4")
+  })
+}
+
+test "work on a show that was never saved is offered too" with scenarios {
+  with_machine(() => {
+    leave_new_set("new.json")
+    quit(start_and_answer("new.json", "r", "new* ■ Set 1/2"), "qn")
+    expect_no_question("new.json", "Set 1/1")
+    expect read_file("new.json") is none
+  })
+}
+
+test "one show's work isn't offered for another of the same name" with scenarios {
+  with_machine(() => {
+    save_demo("2026/fall.json")
+    write_file("2027/fall.json", storage.encode(Show.starter()))
+    leave_new_set("2026/fall.json")
+    expect_no_question(each("2027/fall.json", "fall.json", "2026.json", "2026/fall"), "Set 1/1")
+    _ = start_and_answer("./2026/fall.json", "r", "Set 1/5")
+  })
+}
+
+test "work that's the same as the saved show isn't offered" with scenarios {
+  with_machine(() => {
+    leave_new_set("show.json")
+    quit(start_and_answer("show.json", "l", "for a later start"), "nwq")
+    expect_no_question("show.json", "Set 1/2")
+  })
+}
+
+test "the question says when the work was kept, and Ctrl-C doesn't answer it" with scenarios {
+  with_machine(() => {
+    app = start("")
+    wait(10m)
+    app.type_text("n")
+    kept_at = zone.format("%Y-%m-%d at %H:%M:", main_host().run_function(() => Clock.now()))
+    wait(10m)
+    kill(app)
+
+    next = start("")
+    expect screen(next).contains("It was kept on {kept_at}")
+    next.type_text("\x03")
+    expect next.wait_for_exit(5s) == 130 and kept_shows().size == 1
+  })
+}
+
+test "kept work that can't be read is named and left alone, and hides no other" with scenarios {
+  with_machine(() => {
+    leave_new_set("fall.json")
+    (path, damaged) = ("recovered/fall/1-0000abcd.json", each("".bytes, "\{".bytes, not_text[..]))
+    write_file(path, damaged)
+    app = start("fall.json")
+    expect screen(app).contains("Can't read") and screen(app).contains(path)
+    press(app, "r", "Set 1/2")
+    quit(app, "wq")
+    expect screen(start("fall.json")).contains(path) and read_file_bytes(path) == damaged
+  })
+}
+
+test "a show that the director or an older version put in recovered/ opens, and isn't offered"
+    with scenarios {
+  with_machine(() => {
+    path = each("recovered/fall-1799000000000.json", "recovered/fall/2026-10.json")
+    save_demo(path)
+    expect_no_question("fall.json", "Set 1/1")
+    expect_no_question(path, "Set 1/4")
+  })
+}
+
+test "--sheets uses the saved show, and leaves kept work alone" with scenarios {
+  with_machine(() => {
+    save_demo("fall.json")
+    leave_new_set("fall.json")
+    expect run_command("fall.json --sheets")
+      == scenarios.CommandResult { stdout: "Wrote 64 sheets to sheets/fall/.\n" }
+    expect sets_on_sheet("sheets/fall/") == 4
+    _ = start_and_answer("fall.json", "r", "Set 1/5")
+  })
+}
+
 // One show, by the ticket's rules. Each version of it is told by the counts into its set 2.
 type Ledger { saved: Int = 8, left: List<Int> = [] }  // What was left last is last.
 
