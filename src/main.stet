@@ -108,7 +108,10 @@ fn settle_offer(edit state: State, answer: Answer) {
       state.keeper.discard(work) catch e { return state.app.warn("Can't discard the work: {e}") }
       state.app.tell("Discarded the unsaved work.")
     }
-    :later => state.app.tell("Left the unsaved work for a later start.")
+    :later => {
+      recovery.leave_for_later(work)
+      state.app.tell("Left the unsaved work for a later start.")
+    }
   }
 }
 

@@ -333,6 +333,48 @@ test "--sheets uses the saved show, and leaves kept work alone" with scenarios {
   })
 }
 
+test "a copy that's running keeps its work to itself, whatever another does" with scenarios {
+  with_machine(() => {
+    // Its work is its own, or else it has been offered that work or has restored it.
+    answer = each("n", "", "r")
+    if answer != "n" { leave_new_set("show.json") }
+    ann = start("")
+    press(ann, answer, if answer == "" { question } else { "show*" })
+
+    bob = start("")
+    expect not screen(bob).contains("work")
+    quit(bob, each("nnqn", "nuq", "nnwq"))
+    kill(ann)
+    _ = start_and_answer("show.json", "r", "show* ■ Set 1/2")
+  })
+}
+
+test "work that a running copy has left for later is offered to another" with scenarios {
+  with_machine(() => {
+    leave_new_set("show.json")
+    _ = start_and_answer("show.json", "l", "for a later start")
+    _ = start_and_answer("show.json", "r", "Set 1/2")
+  })
+}
+
+test "copies that start and edit at once take nothing from one another" with scenarios {
+  with_machine(() => {
+    copies = simulate(only: [], () => {
+      (ann, bob) = (start_command("", has_terminal: true), start_command("", has_terminal: true))
+      press(ann, "", "Set 1/1")
+      ann.type_text("nn")
+      bob.type_text("nnn")
+      cat = start("")
+      wait(5s)
+      [ann, bob, cat]
+    })
+
+    expect copies.all(app => not screen(app).contains("work"))
+    for app in copies { kill(app) }
+    expect kept_shows().map(kept => kept.sets.size).sorted() == [3, 4]
+  })
+}
+
 // One show, by the ticket's rules. Each version of it is told by the counts into its set 2.
 type Ledger { saved: Int = 8, left: List<Int> = [] }  // What was left last is last.
 

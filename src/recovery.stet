@@ -1,8 +1,8 @@
 // Keeps unsaved work in recovered/, where it outlives the program however that stops, and finds
 // what earlier runs left there.
 //
-// Each run has one file, in its show's place. The file is an ordinary show.
-import file_details
+// Each run has one file, in its show's place. The file is an ordinary show. A run holds a lock
+// on that file, and on any that it's asking about or has restored, so other runs pass them by.
 import io
 import ./place { Place }
 import ./show { Show }
@@ -13,6 +13,19 @@ pub data Work { name: Text, kept_at: Moment, show: Frozen<Show> }
 
 // `unreadable` has the paths of files, or of the folder that they're in.
 pub data Found { newest: Work? = none, unreadable: List<Text> = [] }
+
+// A lock lasts while its file is open. The screen's state is copied, so it can't hold the files.
+pub shared port Locks = LockedFiles { hold, release }
+
+default Locks = LockedFiles.new()
+
+pub type LockedFiles { by_name: Map<Text, io.File> }
+
+pub fn LockedFiles.new() -> LockedFiles { LockedFiles { by_name: Map() } }
+
+fn LockedFiles.hold(edit self, name: Str, take file: io.File) { @by_name[name] = file }
+
+fn LockedFiles.release(edit self, name: Str) { _ = @by_name.swap_remove(name) }
 
 // What this run's file holds. After a failure there's no telling.
 type Contents = nothing | unknown | work(Frozen<Show>)
@@ -49,9 +62,19 @@ pub fn Keeper.keep(edit self, work: Frozen<Show>) -> Path {
   if is_there and @contents == :work(work) { return path }
   if not is_there { io.make_folders(@folder) }
   @contents = :unknown
-  io.save(path, storage.encode(work.value))
+  @write(storage.encode(work.value))
   @contents = :work(work)
   path
+}
+
+// The new file is locked before it takes the old one's place, so the name is never free.
+fn Keeper.write(self, text: Str) {
+  (path, draft) = (@path_of(@name), @path_of("{@name}.part"))
+  io.remove(draft, durable: false)
+  io.stage(path, text, at: draft, durable: false)
+  file = open_locked(draft)
+  io.rename(draft, path)
+  Locks.hold(@name, file)
 }
 
 // Removes this run's file.
@@ -62,7 +85,7 @@ pub fn Keeper.withdraw(edit self) {
   @contents = :nothing
 }
 
-// Looks for work that differs from the show that was opened.
+// Looks for work that differs from the show that was opened. What it returns stays locked.
 pub fn Keeper.find(self, opened: Show) -> Found {
   var entries = io.list(@folder) catch e {
     if e.reason is :missing | :not_folder { return Found {} }
@@ -73,25 +96,37 @@ pub fn Keeper.find(self, opened: Show) -> Found {
   entries.sort_by(entry => entry.stat.modified)
   var found = Found {}
   for _, entry in reverse entries {
-    work = @read(entry.name) catch _ {
-      found.unreadable.push(@path_of(entry.name).display())
+    (work, file) = @lock_and_read(entry.name) catch e {
+      is_taken = e is io.Error(problem) and problem.reason is :busy | :missing
+      if not is_taken { found.unreadable.push(@path_of(entry.name).display()) }
       continue
     }
 
-    if found.newest is none and work.show.value != opened { found.newest = work }
+    if found.newest is none and work.show.value != opened {
+      Locks.hold(work.name, file)
+      found.newest = work
+    }
   }
 
   found
 }
 
-fn Keeper.read(self, name: Str) -> Work {
-  file = file_details.open_regular_file(@path_of(name))
+// Fails with :busy if another run has the file.
+fn Keeper.lock_and_read(self, name: Str) -> (Work, io.File) {
+  file = open_locked(@path_of(name))
+
+  // Its run may have just replaced it, and locked the new one.
+  stat = file.stat()
+  if io.stat(@path_of(name))?.is_same_file(stat) != true { fail file.error(:busy) }
+
   text = file.read_all().into_text() else fail file.error(:not_utf8)
-  Work { name, kept_at: file.stat().modified.moment(), show: Frozen.of(storage.decode(text)) }
+  (Work { name, kept_at: stat.modified.moment(), show: Frozen.of(storage.decode(text)) }, file)
 }
 
 // Its file stays as it is, until `discard_restored`.
 pub fn Keeper.restore(edit self, work: Work) { @restored = work }
+
+pub fn leave_for_later(work: Work) { Locks.release(work.name) }
 
 pub fn Keeper.discard(self, work: Work) { @remove(work.name) }
 
@@ -102,4 +137,12 @@ pub fn Keeper.discard_restored(edit self) {
 
 fn Keeper.remove(self, name: Str) {
   io.remove(@path_of(name)) catch io.Error { reason: :not_folder, .. } {}
+  Locks.release(name)
+}
+
+// A file can only be locked if it's open for writing.
+fn open_locked(path: Path) -> io.File {
+  file = io.open_to_write(path, create: false)
+  file.lock(wait: 0s)
+  file
 }
