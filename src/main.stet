@@ -44,8 +44,18 @@ const time_to_stop = forever
 // How often to see that the work is still kept, or to try again if it couldn't be.
 const keeping_interval = 2s
 
+// Saving and discarding are only done on request, never while keeping work or on the way out.
+claim before ShowFile.save inside serve_request { true }
+claim before Keeper.discard inside serve_request { true }
+
 // Does what a key has asked for, where that needs the disk.
 fn serve_request(edit state: State) {
+  claim before ShowFile.save {
+    old state.app.request is some(:save | :overwrite | :save_and_quit)
+  }
+
+  claim before Keeper.discard { old state.app.request is some(:settle_offer(:discard)) }
+
   match state.app.request.take() else return {
     :save => _ = save(edit state, is_forced: false)
     :overwrite => _ = save(edit state, is_forced: true)
@@ -85,6 +95,8 @@ fn save(edit state: State, is_forced: Bool) -> Bool {
 }
 
 fn offer_kept_work(edit state: State) {
+  claim io.remove never called and io.rename never called
+
   found = state.keeper.find(state.app.show())
   if not found.unreadable.is_empty() {
     state.app.warn("Can't read this kept work, and left it alone: {found.unreadable.join(", ")}")
@@ -168,6 +180,9 @@ fn main() -> u8 {
   // Unless the director chose to quit, the screen never closes without a try at keeping their work.
   claim after run_on_screen returned :interrupted { rescue_unsaved_work called }
   claim after run_on_screen failed _ { rescue_unsaved_work called }
+
+  // Restored work stays until a save has succeeded, or the director has chosen to quit.
+  claim before Keeper.discard_restored { ShowFile.save returned _ or run_on_screen returned :quit }
 
   options = cli.read<Options>("drill") catch e { return cli.report(e) }
   path: Path = if options.file is some(named) { named.path() } else { "show.json" }
