@@ -1,5 +1,6 @@
 // These tests run the real main on a simulated machine. Time is simulated too.
 import random
+import sim
 import extra/tui
 import server/scenarios {
   HostProcess, becomes_true, read_file, read_file_bytes, run_command, start_command, wait,
@@ -372,6 +373,48 @@ test "copies that start and edit at once take nothing from one another" with sce
     expect copies.all(app => not screen(app).contains("work"))
     for app in copies { kill(app) }
     expect kept_shows().map(kept => kept.sets.size).sorted() == [3, 4]
+  })
+}
+
+fn keep_sets(take keeper: Keeper, sets: Size) {
+  work = Frozen.of(duet(List.filled(sets, line(0, 0, 20, 0))))
+  _ = keeper.keep(work) catch e { panic("it wasn't kept: {e}") }
+}
+
+// The program without its screen, so that a simulation has time for many orders.
+fn keep_or_find() -> u8 {
+  keeper = Keeper.new(Place.of("show.json"))
+  if Env.args().is_empty() {
+    Console.print("{keeper.find(Show.starter()) == recovery.Found {}}")
+  } else {
+    for sets in 1..=4 { keep_sets(keeper, sets) }
+    _ = tasks.sleep(1h)
+  }
+
+  0
+}
+
+test "a running copy's work is never free for another to find" with scenarios {
+  scenarios.run(keep_or_find, autostart: false, () => simulate(only: [], () => {
+    _ = start_command("keep")
+    for _ in 0..4 { expect run_command("").stdout == "true\n" }
+  }))
+}
+
+test "a running copy's work isn't offered, at whatever point in a start it's replaced"
+    with scenarios {
+  with_machine(() => {
+    keeper = Keeper.new(Place.of("show.json"))
+    main_host().run_function(() => keep_sets(keeper, 1))
+    operation = each(1..=20)
+    (app, replaced) = sim.pause_at_file_operation(
+      operation,
+      1m,
+      () => start(""),
+      _ => main_host().run_function(() => keep_sets(keeper, 2)),
+    )
+    if operation == 20 { expect replaced is none }  // So no operation was left out.
+    expect not screen(app).contains("work")
   })
 }
 
