@@ -31,6 +31,14 @@ def press(keys, expected):
     print(f"{keys!r}: {time.monotonic() - began:.2f} s")
 
 
+def start():
+    return subprocess.Popen(
+        [os.environ["PROGRAM"], "fall/big.json"],
+        stdin=far_end, stdout=far_end, stderr=far_end,
+        env={**os.environ, "TERM": "xterm-256color"},
+    )
+
+
 def load():
     with open("fall/big.json") as file:
         return json.load(file)
@@ -44,11 +52,7 @@ with open("fall/big.json", "w") as file:
 
 terminal, far_end = pty.openpty()
 fcntl.ioctl(far_end, termios.TIOCSWINSZ, struct.pack("HHHH", 50, 200, 0, 0))
-program = subprocess.Popen(
-    [os.environ["PROGRAM"], "fall/big.json"],
-    stdin=far_end, stdout=far_end, stderr=far_end,
-    env={**os.environ, "TERM": "xterm-256color"},
-)
+program = start()
 try:
     wait_for("Set 1/60")
     press("w", "Saved.")
@@ -67,6 +71,18 @@ try:
     press(" E", "Wrote 300 sheets")
     with open("sheets/fall/big/J30.txt") as file:
         assert file.read().count("\nSet ") == 60
+
+    press("n", "/61")
+    time.sleep(5)
+    program.kill()
+    program.wait()
+    assert load() == before
+
+    program = start()
+    wait_for("Restore unsaved work?")
+    press("r", "Set 1/61")
+    press("w", "Saved.")
+    assert len(load()["sets"]) == 61 and os.listdir("recovered/fall/big") == []
 
     press("q", "")
     while program.poll() is None and select.select([terminal], [], [], 1)[0]:
