@@ -35,7 +35,7 @@
 - Undo goes back to when the file was opened, and its history isn't saved. An edit after an undo ends redo.
 - Quitting asks about unsaved edits, and so does Ctrl-C. A second Ctrl-C stops the program. At a signal or a closed window, it first finishes and keeps the edit in hand, however long that takes, and drops any keys that it hadn't got to.
 - Unsaved work is kept in recovered/ as each edit finishes. If it can't be, a warning stays on the screen, and the program tries again at each edit and every 2 seconds. Saving, undoing back to the saved show or "just quit" removes what this run kept.
-- A start offers only the newest work that differs from the show that was opened. Work that's the same stays on disk, and is offered if the show later differs. Work that can't be read is named in a warning at every start, and left alone.
+- A start offers only the newest work that differs from the show that was opened. Work that's the same stays on disk, and is offered if the show later differs. Work that can't be read is named in a warning at every start, and left alone. So is work in a read-only file, since it can't be locked against another copy.
 - Another running copy's work isn't offered, and nor is work that it's asking about or has restored.
 - Restoring replaces the whole show, even if its file has changed since. The restored work stays on disk, through undos too, until a save or a quit by `q` or its question. A signal, or a Ctrl-C that isn't answered, leaves it.
 - A save is refused if something else has changed the file, until the director presses `W`.
