@@ -1,42 +1,54 @@
 # Notes
 
 ## Open questions
-- **Should the files that older versions left, such as recovered/fall-1799000000000.json, be offered?** They aren't, since the name doesn't say which fall.json one belongs to. They're left alone, and open as shows.
-- **After a restore, more edits and another crash, should the restored work still be offered?** It is, at the start after the newer work is dealt with, since it "stays on disk until I save or quit by choice". Dropping it once the newer work is kept would spare that question.
+None.
 
 ## Rules that must always hold
 1. Every marcher has a spot of their own in every set, in one of their section's shapes, and whoever I pinned is on the spot that I pinned them to.
 2. No other way to fill the spots, with the same pins and sections, makes a move's total travel shorter.
-3. Two marchers who pass too close are flagged, even between counts and at any zoom, and so is a stride that's too long. Nothing else is.
+3. Two marchers who pass too close are flagged, even between counts and at any zoom, and so is a stride that's too long. Nothing else is. That goes by how they really move, routes and all.
 4. Changing one set never moves a spot in another.
 5. I can undo every edit, and get back exactly what I had.
 6. A saved show reopens as it was, and nothing writes its file or throws away my unsaved work without my say.
-7. A marcher who follows their sheet stands exactly where the screen shows them.
+7. A marcher who follows their sheet is exactly where the screen shows them, on every count.
 8. Nothing that I do with one show changes another's sheets or kept work.
 9. However the program stops, I lose at most the last five seconds of edits, unless I was warned, and I'm offered the rest when I next open that show.
+10. A route never changes a spot, a pin, or who stands where, in any set.
+11. Untangling never makes things worse: no pair collides that didn't, no route that it gives has too long a stride, and existing routes stay.
 
 ## Other rules
 - The field is the usual 8-to-5 chart: 8 steps to 5 yards, and 84 steps from sideline to sideline. Every spot is on a quarter step, inside the sidelines and end lines.
-- A marcher goes straight to the next spot at an even pace, over all of the move's counts.
+- A marcher with no route goes straight to the next spot at an even pace, over all of the move's counts.
+- A route is a wait, an arrival and at most one bend, in whole counts from the move's start: 0 ≤ wait < bend's count < arrival ≤ the move's counts. A bend is on a quarter step of the field. Each leg is straight, at an even pace, and before and after them the marcher stands still, and can be hit. Someone whose spot doesn't change may have a route too. The opening set has none.
+- No wait, no bend and an arrival on the last count is the same as no route.
+- Setting a section's or the band's wait or arrival keeps the rest of each route. An edit that doesn't fit somebody is refused whole, and names the first of them.
+- Matching and the travel figure go by straight distance, whatever the routes.
+- A pair is listed once in a move, where they're closest. A marcher's stride is listed once, for their worst leg, and each leg is judged by its own counts. Ties go to the earliest.
+- A wait and an arrival stay with their marcher. A bend is dropped when any edit changes where that marcher starts or ends that move, even by rematching. Restored work keeps its own bends.
+- When a move's counts change, an arrival on the last count stays on the last, and other counts stay as they are. A route that no longer fits is cleared. So is one that was only an early arrival, on what is now the last count.
+- A new set's move has no routes. Routes go with a deleted set, with marchers who leave, and from a set that becomes the opening one.
+- An edit, or its redo, says how many bends or routes it cost, and in which sets.
+- Untangling gives routes only to marchers who have none in that move, and prefers timing to bends. Clearing any one that it gave adds a collision. The same show always gets the same answer, and with 300 marchers that takes at most about ten seconds. It's one edit, or none if it cures nothing. It says how many collisions it cured, how many remain, and how many of those are pairs who stand too close in the set at either end.
 - Shortest travel is for each move, from where the move before left everyone. So a later pin never changes an earlier move.
 - An edit to one set may change who stands where in later sets, so long as the program says which were rematched, after an undo or a redo too.
 - Too close is under 1 step between two marchers' centers, and too long is over 30 inches a count (6 to 5). Each show can change both.
 - Among matchings that are equally short, the one with the most even moves is chosen.
 - In the opening set, each section fills its spots in number order. A pin there displaces the others as little as it can.
-- A new set is a copy of the one before it, without its pins.
+- A new set is a copy of the one before it, without its pins or routes.
 - Sections that share a shape follow one another along it, in the order that they joined. When marchers join or leave a shape, all of it is respaced. A shape that everyone has left is removed. One can't be removed by hand while it's some section's only shape.
 - A pin is to the section's nth spot in a shape, so it follows the shape when that's moved or respaced. If the spot or the marcher goes, the pin is released, and the program says so.
 - Changing the band is the one edit that moves spots in every set, and the program says so. Other sections' spots move only in a shape that they share with the changed one. A section that shrinks loses its highest numbers. A new one starts with 8 marchers, who wait in an end zone.
 - Two spots may fall on the same place. That's flagged as a collision, and not refused. Keys there act on a marcher who is pinned, or else on the first. To choose another, find them from their sheet.
 - A pair who stand too close in a set are flagged in the moves both into and out of it.
-- A trouble's mark stays for its whole move, where the pair are closest or midway along the stride, and its marchers take its color. A marcher in the mark's cell hides it, except within a count of that moment or while the pair are too close. No marcher hides an arrow. Where marks share a cell, a collision's is shown. A shape that's being placed, or a pin's target, is drawn over everything.
+- A trouble's mark stays for its whole move, where the pair are closest or midway along the leg that's too long, and its marchers take its color. A marcher in the mark's cell hides it, except within a count of that moment or while the pair are too close. No marcher hides an arrow. Where marks share a cell, a collision's is shown. A shape that's being placed, or a pin's target, is drawn over everything.
 - From a set, `t` goes to the first trouble of the move into that set, and `T` to its last. If that move has none, they go to the nearest one after or before it. Both wrap around at the ends of the show.
 - There can be 26 sections, one for each letter, of 999 marchers each. A move takes 1 to 9,999 counts, the show's one tempo is 1 to 999, the clearance is ¼ to 8 steps, and the longest stride 1 to 99 inches.
 - Undo goes back to when the file was opened, and its history isn't saved. An edit after an undo ends redo.
 - Quitting asks about unsaved edits, and so does Ctrl-C. A second Ctrl-C stops the program. At a signal or a closed window, it first finishes and keeps the edit in hand, however long that takes, and drops any keys that it hadn't got to.
 - Unsaved work is kept in recovered/ as each edit finishes. If it can't be, a warning stays on the screen, and the program tries again at each edit and every 2 seconds. Saving, undoing back to the saved show or "just quit" removes what this run kept.
 - A start offers only the newest work that differs from the show that was opened. Work that's the same stays on disk, and is offered if the show later differs. Work that can't be read is named in a warning at every start, and left alone. So is work in a read-only file, since it can't be locked against another copy.
+- Files that older versions left, such as recovered/fall-1799000000000.json, aren't offered. They're left alone, and open as shows.
 - Another running copy's work isn't offered, and nor is work that it's asking about or has restored.
-- Restoring replaces the whole show, even if its file has changed since. The restored work stays on disk, through undos too, until a save or a quit by `q` or its question. A signal, or a Ctrl-C that isn't answered, leaves it.
+- Restoring replaces the whole show, even if its file has changed since. The restored work stays on disk, through undos too, until a save or a quit by `q` or its question. A signal, or a Ctrl-C that isn't answered, leaves it. So after more edits and another crash, it's offered again once the newer work is dealt with.
 - A save is refused if something else has changed the file, until the director presses `W`.
 - Sheets replace the ones in their show's folder, and those of marchers who have left are removed. A sheet is known by its name and by its line about Side 1, so notes added to one go with it. Any other file is left alone, unless it's empty and named like a sheet. If it has the name of a marcher in the band, no sheets are written until it's moved.
