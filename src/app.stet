@@ -9,8 +9,9 @@ import ./field { Point }
 import ./formation { Change, Seat, Shape }
 import ./outline { Files, Kind, Outline }
 import ./playhead { Playhead }
+import ./route { Counts }
 import ./show { Edit, Show, Tempo }
-import ./trouble { Clearance, Counts, Inches }
+import ./trouble { Clearance, Inches }
 import ./trouble_spots { TroubleSpot }
 import ./viewport { Zoom }
 

@@ -8,8 +8,9 @@ import ./band { Label }
 import ./field { Point }
 import ./formation { Formation, Part, Pin, Seat }
 import ./matching { Marcher, Spot }
+import ./route { Counts }
 import ./show { Show }
-import ./trouble { Collision, Counts, Leg, Limits }
+import ./trouble { Collision, Leg, Limits }
 
 pub data Chart { roster: List<Label> = [], moves: List<Frozen<Move>> = [] }
 

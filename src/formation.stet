@@ -8,7 +8,7 @@ import json { Json }
 import ./band { Headcount, Label, Letter, Refusal, Section }
 import ./field { Point }
 import ./outline { Outline }
-import ./trouble { Counts }
+import ./route { Counts }
 
 // `counts` is the length of the move into this set. The opening set doesn't use it.
 pub data Formation is Json { counts: Counts = 16, shapes: List<Shape> = [] }

@@ -2,8 +2,8 @@
 // themselves, in whole numbers, so neither the counts nor the screen can hide one.
 import json { Json }
 import ./field { Point }
+import ./route { Counts }
 
-pub type Counts = Int where 1 <= it <= 9999
 pub type Clearance = Int where 1 <= it <= 8 * field.step
 pub type Inches = Int where 1 <= it <= 99
 
