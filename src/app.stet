@@ -94,7 +94,7 @@ pub fn App.warn(edit self, text: Str) { @notice = Notice { text, is_warning: tru
 pub fn App.move(self) -> read Move { @document.chart.moves[@playhead.set].value }
 
 pub fn App.place_of(self, marcher: Size) -> (F64, F64) {
-  @move().legs[marcher].at(@playhead.progress(@show()))
+  @move().courses[marcher].at(@playhead.count())
 }
 
 pub fn App.distance_to_cursor(self, place: (F64, F64)) -> F64 {
@@ -105,8 +105,10 @@ pub fn App.distance_to_cursor(self, place: (F64, F64)) -> F64 {
 // one place it's one who is pinned, since that's what the cell shows.
 pub fn App.nearest_marcher(self) -> Size {
   if @picked_marcher is some(picked) { return picked }
-  ranks =
-    List.filled_by(@move().legs.size, m => (@distance_to_cursor(@place_of(m)), not @is_pinned(m)))
+  ranks = List.filled_by(
+    @move().courses.size,
+    m => (@distance_to_cursor(@place_of(m)), not @is_pinned(m)),
+  )
   ranks.find_min_by(rank => rank) else panic("a band has at least one marcher")
 }
 

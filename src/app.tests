@@ -50,8 +50,8 @@ fn expect_other_sets_reported(
     was = earlier_position(change, set) else continue
     if spots_of(formation) != spots_of(before.show().sets[was]) {
       expect report.contains("in every set")
-    } else if after.chart().moves[set].legs.map(leg => leg.to)
-        != before.chart().moves[was].legs.map(leg => leg.to) {
+    } else if after.chart().moves[set].courses.map(way => way.to)
+        != before.chart().moves[was].courses.map(way => way.to) {
       rematched.push(if is_undo { was } else { set })
     }
   }
@@ -121,7 +121,7 @@ test "a marcher who is pinned goes to the spot that was picked" (seed: u32) {
     if change is :in_set(set, :pin(seat, label)) {
       chart = Chart.of(edited)
       marcher = chart.roster.find(label) else panic("they're in the band")
-      expect chart.moves[set].legs[marcher].to == seat.at
+      expect chart.moves[set].courses[marcher].to == seat.at
     }
   })
 }

@@ -46,7 +46,7 @@ fn trouble_tally(app: App) -> List<Run> {
 
 fn count_text(app: App) -> Text {
   if app.playhead.set == 0 { return "opening" }
-  counts = F64(app.playhead.ticks) / F64(ticks_per_count)
+  counts = app.playhead.count()
   is_whole = app.is_playing() or app.playhead.ticks % ticks_per_count == 0
   count = if is_whole { counts.floor().to_fixed(0) } else { counts.to_fixed(2) }
   "count {count}/{app.move().counts} · travel {app.move().total_travel().to_fixed(1)} steps"

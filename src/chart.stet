@@ -5,17 +5,18 @@
 part chart_rules
 
 import ./band { Label }
+import ./course { Course }
 import ./field { Point }
 import ./formation { Formation, Part, Pin, Seat }
 import ./matching { Marcher, Spot }
 import ./route { Counts }
 import ./show { Show }
-import ./trouble { Collision, Leg, Limits }
+import ./trouble { Collision, Limits, LongStride }
 
 pub data Chart { roster: List<Label> = [], moves: List<Frozen<Move>> = [] }
 
-// The move into a set. In the opening set everyone stands still. `choice` and `legs` have an item
-// for each marcher, and `troubles` are in the order that they happen.
+// The move into a set. In the opening set everyone stands still. `choice` and `courses` have an
+// item for each marcher, and `troubles` are in the order that they happen.
 pub type Move {
   pub readonly marchers: List<Marcher>,
   pub readonly spots: List<Spot>,
@@ -23,29 +24,29 @@ pub type Move {
   pub readonly counts: Counts,
   pub readonly limits: Limits,
   pub readonly choice: List<Size>,
-  pub readonly legs: List<Leg>,
+  pub readonly courses: List<Course>,
   pub readonly troubles: List<Trouble>,
 }
   // These hold of every move, so an earlier one's answers can be reused without another check.
   claim @choice == matching.best_matching(@marchers, @spots)
-  claim @troubles == troubles_in(@legs, @counts, @limits)
+  claim @troubles == troubles_in(@courses, @limits)
   claim matching.is_best(@marchers, @spots, @choice)
-  claim lists_just_the_trouble(@troubles, @legs, @counts, @limits)
+  claim lists_just_the_trouble(@troubles, @courses, @limits)
 
-pub type Trouble = collision(Collision) | long_stride(marcher: Size)
+pub type Trouble = collision(Collision) | long_stride(LongStride)
 
-// How far through its move to show it, from 0 to 1. A stride is too long all the way.
-pub fn Trouble.progress(self) -> F64 {
+// How many counts into its move to show it. A stride is too long all the way along its leg.
+pub fn Trouble.count(self) -> F64 {
   match self {
     :collision(hit) => hit.when.to_float()
-    :long_stride(_) => 0.5
+    :long_stride(stride) => F64(stride.leg.start + stride.leg.end) / 2.0
   }
 }
 
 pub fn Trouble.marchers(self) -> List<Size> {
   match self {
     :collision(hit) => [hit.first, hit.second]
-    :long_stride(marcher) => [marcher]
+    :long_stride(stride) => [stride.marcher]
   }
 }
 
@@ -72,7 +73,7 @@ fn Chart.next_move(self, set: Formation, limits: Limits, earlier: Chart) -> Froz
   seats = set.seats()
   is_opening = @moves.is_empty()
   starts = if @moves.last() is some(last) {
-    last.legs.map(leg => leg.to)
+    last.courses.map(way => way.to)
   } else {
     in_order(@roster, seats)
   }
@@ -88,17 +89,15 @@ fn Chart.next_move(self, set: Formation, limits: Limits, earlier: Chart) -> Froz
     matching.best_matching(marchers, spots)
   }
 
-  legs = List.filled_by(choice.size, m => {
+  counts = set.counts
+  courses = List.filled_by(choice.size, m => {
     to = seats[choice[m]].at
-    Leg { from: if is_opening { to } else { starts[m] }, to }
+    Course.straight(if is_opening { to } else { starts[m] }, to, counts)
   })
 
-  counts = set.counts
-  same = earlier.moves.first_where(
-    known => known.legs == legs and known.counts == counts and known.limits == limits
-  )
-  troubles = if same is some(known) { known.troubles } else { troubles_in(legs, counts, limits) }
-  Frozen.of(Move { marchers, spots, seats, counts, limits, choice, legs, troubles })
+  same = earlier.moves.first_where(known => known.courses == courses and known.limits == limits)
+  troubles = if same is some(known) { known.troubles } else { troubles_in(courses, limits) }
+  Frozen.of(Move { marchers, spots, seats, counts, limits, choice, courses, troubles })
 }
 
 // The opening set has no move before it, so it's matched from each section's spots in number order.
@@ -116,20 +115,20 @@ fn Chart.spot_for(self, seat: Seat) -> Spot {
   Spot { section: seat.section, at: seat.at, pinned }
 }
 
-fn troubles_in(legs: [Leg], counts: Counts, limits: Limits) -> List<Trouble> {
-  claim lists_just_the_trouble(result, legs, counts, limits)
+fn troubles_in(courses: [Course], limits: Limits) -> List<Trouble> {
+  claim lists_just_the_trouble(result, courses, limits)
 
-  hits = trouble.collisions(legs, limits.clearance).map(hit => Trouble.collision(hit))
+  hits = trouble.collisions(courses, limits.clearance).map(hit => Trouble.collision(hit))
   strides =
-    trouble.long_strides(legs, counts, limits.longest_stride).map(m => Trouble.long_stride(m))
-  (hits + strides).sorted_by(found => found.progress())
+    trouble.long_strides(courses, limits.longest_stride).map(stride => Trouble.long_stride(stride))
+  (hits + strides).sorted_by(found => found.count())
 }
 
 pub fn Move.seat_of(self, marcher: Size) -> Seat { @seats[@choice[marcher]] }
 
 // In steps.
 pub fn Move.total_travel(self) -> F64 {
-  F64(@legs.sum(leg => leg.from.distance(leg.to))) / 1e6 / F64(field.step)
+  F64(@courses.sum(way => way.from.distance(way.to))) / 1e6 / F64(field.step)
 }
 
 // Returns the sets, from `first` on, where anyone stands somewhere else than they did `before`.
@@ -138,7 +137,7 @@ pub fn Chart.rematched_sets(self, before: Chart, first: Size) -> List<Size> {
   var sets = List<Size>()
   for set in first..@moves.size {
     was = before.moves[set + before.moves.size - @moves.size]
-    if was.legs.map(leg => leg.to) != @moves[set].legs.map(leg => leg.to) { sets.push(set) }
+    if was.courses.map(way => way.to) != @moves[set].courses.map(way => way.to) { sets.push(set) }
   }
 
   sets

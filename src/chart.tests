@@ -2,7 +2,7 @@ import graph
 import ./demo
 import ./samples { duet, line }
 
-fn places(chart: Chart, set: Size) -> List<Int> { chart.moves[set].legs.map(leg => leg.to.x) }
+fn places(chart: Chart, set: Size) -> List<Int> { chart.moves[set].courses.map(way => way.to.x) }
 
 fn pin_first_to_far_end(show: Show, set: Size) -> Show {
   show.after(:in_set(set, :pin(show.sets[set].seats()[1], Label { section: 'T', number: 1 })))
@@ -18,7 +18,7 @@ test "a pin that makes two paths cross is honored, flagged, and rematches the la
   plain = duet([line(0, 0, 20, 0), line(0, 24, 20, 24), line(0, 48, 20, 48)])
   chart = Chart.of(pin_first_to_far_end(plain, 1))
   expect places(chart, 1) == [20, 0]
-  expect chart.moves[1].troubles.map(found => found.progress()) == [0.5]
+  expect chart.moves[1].troubles.map(found => found.count()) == [4.0]
   expect chart.rematched_sets(Chart.of(plain), 2) == [2]
 }
 
@@ -34,15 +34,16 @@ test "marchers who stand too close in the opening set are flagged" {
 // Watches the move at many instants, as a person in the stands would.
 fn expect_troubles_flagged(move: Move) {
   flagged = move.troubles.map(found => found.marchers())
-  for b, leg in move.legs {
-    if leg.stride_inches(move.counts) > F64(move.limits.longest_stride) + 1e-9 {
+  for b, way in move.courses {
+    if way.legs.any(leg => leg.stride_inches() > F64(move.limits.longest_stride) + 1e-9) {
       expect flagged.has([b])
     }
 
     for a in 0..b {
       if flagged.has([a, b]) { continue }
       for instant in 0..=23 {
-        ((ax, ay), (bx, by)) = (move.legs[a].at(F64(instant) / 23.0), leg.at(F64(instant) / 23.0))
+        count = F64(instant * move.counts) / 23.0
+        ((ax, ay), (bx, by)) = (move.courses[a].at(count), way.at(count))
         expect (ax - bx).hypot(ay - by) > F64(move.limits.clearance) - 1e-9
       }
     }
@@ -53,14 +54,14 @@ fn expect_rules_hold(show: Show, chart: Chart) {
   for index, set in show.sets {
     move = chart.moves[index]
     expect move.counts == set.counts and move.limits == show.settings.limits
-    expect move.legs.map(leg => (leg.to.x, leg.to.y)).sorted()
+    expect move.courses.map(way => (way.to.x, way.to.y)).sorted()
       == set.seats().map(seat => (seat.at.x, seat.at.y)).sorted()
     for m, label in chart.roster {
       seat = move.seat_of(m)
-      expect seat.section == label.section and seat.at == move.legs[m].to
+      expect seat.section == label.section and seat.at == move.courses[m].to
       expect (seat.pinned == label) == set.pinned().has(label)
       if index > 0 {
-        expect move.legs[m].from == chart.moves[index - 1].legs[m].to
+        expect move.courses[m].from == chart.moves[index - 1].courses[m].to
       }
     }
   }
@@ -133,7 +134,7 @@ fn expect_best_places(starts: [Point], ends: [Point], wanted: [Place]) {
   expect (travel - shortest_travel(starts, wanted)).abs() < 0.0004 * F64(starts.size)
 }
 
-fn least_gap(a: Leg, b: Leg) -> F64 {
+fn least_gap(a: Course, b: Course) -> F64 {
   (x, y) = (F64(a.from.x - b.from.x), F64(a.from.y - b.from.y))
   (dx, dy) = (F64(a.to.x - b.to.x) - x, F64(a.to.y - b.to.y) - y)
   speed = dx * dx + dy * dy
@@ -145,20 +146,20 @@ fn least_gap(a: Leg, b: Leg) -> F64 {
 // 1e-9 is for rounding: on quarter steps, nothing is that near a limit without being on it.
 fn expect_exact_troubles(move: Move, counts: Counts, limits: Limits) {
   var wanted = List<List<Size>>()
-  for b, leg in move.legs {
-    inches = length(leg.from, leg.to) / 4.0 * 22.5 / F64(counts)
+  for b, way in move.courses {
+    inches = length(way.from, way.to) / 4.0 * 22.5 / F64(counts)
     if inches > F64(limits.longest_stride) + 1e-9 { wanted.push([b]) }
     for a in 0..b {
-      if least_gap(move.legs[a], leg) < F64(limits.clearance) - 1e-9 { wanted.push([a, b]) }
+      if least_gap(move.courses[a], way) < F64(limits.clearance) - 1e-9 { wanted.push([a, b]) }
     }
   }
 
   expect move.troubles.map(found => found.marchers()).sorted() == wanted.sorted()
-  expect move.troubles.map(found => found.progress()).is_sorted()
+  expect move.troubles.map(found => found.count()).is_sorted()
   for found in move.troubles {
     :collision(hit) = found else continue
-    (a, b) = (move.legs[hit.first], move.legs[hit.second])
-    ((ax, ay), (bx, by)) = (a.at(found.progress()), b.at(found.progress()))
+    (a, b) = (move.courses[hit.first], move.courses[hit.second])
+    ((ax, ay), (bx, by)) = (a.at(found.count()), b.at(found.count()))
     expect ((ax - bx).hypot(ay - by) - least_gap(a, b)).abs() < 1e-9
   }
 }
@@ -170,9 +171,9 @@ fn expect_like_model(show: Show, chart: Chart) {
     // The opening set is matched from the section's spots, in number order.
     var starts = places_for(show.sets[0], section.letter).map(place => place.at)
     for index, set in show.sets {
-      legs = chart.moves[index].legs[first..first + section.size]
-      ends = legs.map(leg => leg.to)
-      expect legs.map(leg => leg.from) == if index == 0 { ends } else { starts }
+      courses = chart.moves[index].courses[first..first + section.size]
+      ends = courses.map(way => way.to)
+      expect courses.map(way => way.from) == if index == 0 { ends } else { starts }
       expect_best_places(starts, ends, places_for(set, section.letter))
       starts = ends
     }

@@ -22,14 +22,16 @@ spec fn Move.is_into(self, set: Formation, limits: Limits, roster: [Label]) -> B
     and @seats == set.seats()
     and set.has_seats(@seats)
     and @marchers.size == roster.size
-    and @legs.size == roster.size
+    and @courses.size == roster.size
     and @choice.size == roster.size
     and @spots.size == @seats.size
     and every s in 0..@seats.size { stands_for(@spots[s], @seats[s], roster) }
     and every m in 0..roster.size {
       @marchers[m].section == roster[m].section
         and @choice[m] < @seats.size
-        and @legs[m].to == @seats[@choice[m]].at
+        and @courses[m].to == @seats[@choice[m]].at
+        and @courses[m].counts == set.counts
+        and not @courses[m].has_route()
     }
 }
 
@@ -41,27 +43,29 @@ spec fn stands_for(spot: Spot, seat: Seat, roster: [Label]) -> Bool {
 }
 
 spec fn Move.is_opening(self, roster: [Label]) -> Bool {
-  every leg in @legs { leg.from == leg.to }
+  every way in @courses { way.from == way.to }
     and every m in 0..@marchers.size { in_order(roster, @seats).get(m) == @marchers[m].at }
 }
 
 // Everyone is matched from, and steps off from, where the move before left them.
 spec fn Move.follows(self, before: Move) -> Bool {
-  @legs.size <= before.legs.size and @legs.size == @marchers.size and every m in 0..@legs.size {
-    @marchers[m].at == before.legs[m].to and @legs[m].from == before.legs[m].to
-  }
+  @courses.size <= before.courses.size
+    and @courses.size == @marchers.size
+    and every m in 0..@courses.size {
+      @marchers[m].at == before.courses[m].to and @courses[m].from == before.courses[m].to
+    }
 }
 
-spec fn lists_just_the_trouble(found: [Trouble], legs: [Leg], counts: Int, limits: Limits) -> Bool {
-  every b in 0..legs.size {
+spec fn lists_just_the_trouble(found: [Trouble], courses: [Course], limits: Limits) -> Bool {
+  every b in 0..courses.size {
     every a in 0..b {
-      lists_pair(found, a, b) or trouble.stay_clear(legs[a], legs[b], limits.clearance)
+      lists_pair(found, a, b) or trouble.stay_clear(courses[a], courses[b], limits.clearance)
     }
   }
-    and every m in 0..legs.size {
-      if trouble.overstrides(legs[m], counts, limits.longest_stride) { found.has(:long_stride(m)) }
+    and every m in 0..courses.size {
+      lists_stride(found, m) or trouble.is_marchable(courses[m], limits.longest_stride)
     }
-    and every each_one in found { is_real(each_one, legs, counts, limits) }
+    and every each_one in found { is_real(each_one, courses, limits) }
 }
 
 spec fn lists_pair(found: [Trouble], first: Int, second: Int) -> Bool {
@@ -70,10 +74,14 @@ spec fn lists_pair(found: [Trouble], first: Int, second: Int) -> Bool {
   }
 }
 
-spec fn is_real(found: Trouble, legs: [Leg], counts: Int, limits: Limits) -> Bool {
+spec fn lists_stride(found: [Trouble], marcher: Int) -> Bool {
+  any listed in found { listed is :long_stride(stride) and stride.marcher == marcher }
+}
+
+spec fn is_real(found: Trouble, courses: [Course], limits: Limits) -> Bool {
   match found {
-    :collision(hit) => trouble.is_real(hit, legs, limits.clearance)
-    :long_stride(m) => m < legs.size and trouble.overstrides(legs[m], counts, limits.longest_stride)
+    :collision(hit) => trouble.is_real(hit, courses, limits.clearance)
+    :long_stride(stride) => trouble.is_real_stride(stride, courses, limits.longest_stride)
   }
 }
 
@@ -83,7 +91,7 @@ pub proof fn everyone_has_their_own_spot(show: Show, chart: Chart, set: Size, ma
 
   spec move = chart.moves[set].value
   spec seat = move.seats[move.choice[marcher]]
-  claim move.legs[marcher].to == seat.at and seat.section == chart.roster[marcher].section
+  claim move.courses[marcher].to == seat.at and seat.section == chart.roster[marcher].section
   claim show.sets[set].shapes[seat.shape].is_source_of(seat)
   claim every other in 0..chart.roster.size {
     other == marcher or move.choice[other] != move.choice[marcher]
@@ -143,5 +151,5 @@ proof fn same_move(show: Show, a: Chart, b: Chart, set: Int) {
   prove x.marchers == y.marchers
   prove x.spots == y.spots
   prove x.choice == y.choice
-  prove x.legs == y.legs
+  prove x.courses == y.courses
 }

@@ -68,7 +68,7 @@ fn color_of(app: App, letter: Char) -> tui.Color {
 // a pair are too close.
 fn is_happening(app: App, found: Trouble) -> Bool {
   move = app.move()
-  counts_away = (found.progress() - app.playhead.progress(app.show())).abs() * F64(move.counts)
+  counts_away = (found.count() - app.playhead.count()).abs()
   if counts_away <= 1.0 { return true }
 
   :collision(hit) = found else return false
@@ -111,12 +111,12 @@ fn followed(app: App) -> List<Size> {
 }
 
 fn draw_paths(edit frame: Frame, view: Viewport, app: App) {
-  legs = app.move().legs
+  courses = app.move().courses
   if app.shows_paths {
-    sketch.draw(edit frame, view, legs.map(leg => leg.ends()), Style { color: :numbered(108) })
+    sketch.draw(edit frame, view, courses.map(way => way.trace()), Style { color: :numbered(108) })
   }
 
-  sketch.draw(edit frame, view, followed(app).map(m => legs[m].ends()), Style {
+  sketch.draw(edit frame, view, followed(app).map(m => courses[m].trace()), Style {
     color: :numbered(231),
   })
 }

@@ -39,7 +39,7 @@ fn Cell.is_marcher(self) -> Bool { "FTD#23456789▘▝▀▖▌▞▛▗▚▐�
 data Sign { cell: (Int, Int), glyph: Char, is_collision: Bool, must_show: Bool }
 
 fn sign_for(app: App, view: Viewport, found: Trouble) -> Sign {
-  places = found.marchers().map(m => app.move().legs[m].at(found.progress()))
+  places = found.marchers().map(m => app.move().courses[m].at(found.count()))
   (a, b) = (places[0], places[places.size - 1])
   (column, row) = view.cell((a.0 + b.0) / 2.0, (a.1 + b.1) / 2.0)
   is_collision = places.size == 2
@@ -57,8 +57,7 @@ fn sign_for(app: App, view: Viewport, found: Trouble) -> Sign {
     '!'
   }
 
-  counts = F64(app.move().counts)
-  is_near_in_time = (app.playhead.progress(app.show()) - found.progress()).abs() * counts <= 1.0
+  is_near_in_time = (app.playhead.count() - found.count()).abs() <= 1.0
   now = found.marchers().map(m => app.place_of(m))
   is_too_close = now is [p, q] and (p.0 - q.0).hypot(p.1 - q.1) < F64(app.move().limits.clearance)
   Sign {
@@ -95,7 +94,7 @@ fn expect_marks_right(app: App, size: (Size, Size)) {
   picture = Picture(app, size)
   view = picture.view
   signs = app.move().troubles.map(found => sign_for(app, view, found)).group_by(sign => sign.cell)
-  crowds = List.filled_by(app.move().legs.size, m => m).group_by(m => {
+  crowds = List.filled_by(app.move().courses.size, m => m).group_by(m => {
     (x, y) = app.place_of(m)
     view.cell(x, y)
   })

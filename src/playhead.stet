@@ -39,10 +39,8 @@ pub fn Playhead.time(self, show: Show) -> Int {
   (arrival_count(show, @set) - counts_into(show, @set)) * ticks_per_count + @ticks
 }
 
-// How much of the move is done, from 0 to 1.
-pub fn Playhead.progress(self, show: Show) -> F64 {
-  if @set == 0 { 1.0 } else { F64(@ticks) / F64(counts_into(show, @set) * ticks_per_count) }
-}
+// How many counts of the move are done.
+pub fn Playhead.count(self) -> F64 { F64(@ticks) / F64(ticks_per_count) }
 
 pub fn Playhead.is_on_set(self, show: Show) -> Bool { self == Playhead.on_set(show, @set) }
 

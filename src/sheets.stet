@@ -29,7 +29,7 @@ pub fn sheet(title: Str, show: Show, chart: Chart, marcher: Size) -> Text {
     """
 
   for set, move in chart.moves {
-    spot = move.legs[marcher].to
+    spot = move.courses[marcher].to
     pace = if set == 0 {
       "opening"
     } else {
@@ -45,17 +45,17 @@ pub fn sheet(title: Str, show: Show, chart: Chart, marcher: Size) -> Text {
 
 // Marchers give a stride as the steps that it takes to cover five yards, or 180 inches.
 fn move_text(move: Move, marcher: Size) -> Text {
-  leg = move.legs[marcher]
+  way = move.courses[marcher]
   counts = move.counts.with_noun("count", "counts")
-  if leg.from == leg.to { return "hold {counts}" }
-  "move {counts} at {(180.0 / leg.stride_inches(move.counts)).to_fixed(1)} to 5"
+  if way.from == way.to { return "hold {counts}" }
+  "move {counts} at {(180.0 / way.legs[0].stride_inches()).to_fixed(1)} to 5"
 }
 
 fn cautions(chart: Chart, move: Move, marcher: Size) -> List<Text> {
   move.troubles.filter_map(found => match found {
     :collision(hit) if hit.first == marcher => some("Too close to {chart.roster[hit.second]}")
     :collision(hit) if hit.second == marcher => some("Too close to {chart.roster[hit.first]}")
-    :long_stride(m) if m == marcher => some("The stride is too long")
+    :long_stride(stride) if stride.marcher == marcher => some("The stride is too long")
     else => none
   })
 }

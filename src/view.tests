@@ -247,7 +247,7 @@ test "a marcher is pinned to the spot that the director picks, until that's lift
   var director = director_after("np")
   expect director.screen.contains("Pin F4 to which spot?")
   director.press("\t\t" + enter)
-  expect director.app.move().legs[3].to == director.app.move().seats[5].at
+  expect director.app.move().courses[3].to == director.app.move().seats[5].at
   director.press("g")
   expect director.screen.contains("F4 (pinned)")
   director.press("P")
