@@ -16,7 +16,7 @@ pub fn is_name(text: Str) -> Bool {
 pub data Section is Json { letter: Letter, name: Name, size: Headcount }
 
 // One marcher, such as T3. Numbers start at 1 in each section.
-pub data Label { section: Letter, number: Headcount }
+pub data Label is Json { section: Letter, number: Headcount }
 
 pub Label is Shown {
   fn text(self) -> Text { "{@section}{@number}" }

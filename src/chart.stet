@@ -92,7 +92,7 @@ fn Chart.next_move(self, set: Formation, limits: Limits, earlier: Chart) -> Froz
   counts = set.counts
   courses = List.filled_by(choice.size, m => {
     to = seats[choice[m]].at
-    Course.straight(if is_opening { to } else { starts[m] }, to, counts)
+    Course(if is_opening { to } else { starts[m] }, to, counts, set.route_of(@roster[m]))
   })
 
   same = earlier.moves.first_where(known => known.courses == courses and known.limits == limits)

@@ -1,5 +1,7 @@
 import graph
+import random
 import ./demo
+import ./route { Route }
 import ./samples { duet, line }
 
 fn places(chart: Chart, set: Size) -> List<Int> { chart.moves[set].courses.map(way => way.to.x) }
@@ -134,33 +136,76 @@ fn expect_best_places(starts: [Point], ends: [Point], wanted: [Place]) {
   expect (travel - shortest_travel(starts, wanted)).abs() < 0.0004 * F64(starts.size)
 }
 
-fn least_gap(a: Course, b: Course) -> F64 {
-  (x, y) = (F64(a.from.x - b.from.x), F64(a.from.y - b.from.y))
-  (dx, dy) = (F64(a.to.x - b.to.x) - x, F64(a.to.y - b.to.y) - y)
-  speed = dx * dx + dy * dy
-  when = if speed == 0.0 { 0.0 } else { (-(x * dx + y * dy) / speed).clamp(0.0, 1.0) }
-  (x + dx * when).hypot(y + dy * when)
+// The counts on which a route has its marcher at a known place, in order.
+fn stops(way: Course) -> List<(Int, Point)> {
+  var known: List<(Int, Point)> = [(0, way.from), (way.route.wait, way.from)]
+  if way.route.bend is some(turn) { known.push((turn.count, turn.at)) }
+  known.append([(way.route.arrival, way.to), (way.counts, way.to)])
+  known.dedup()
+  known
+}
+
+fn places_by_count(way: Course) -> List<(F64, F64)> {
+  known = stops(way)
+  List.filled_by(way.counts + 1, count => {
+    next = known.find_where(stop => stop.0 >= max(count, 1)) else panic("it's within the move")
+    ((start, from), (end, to)) = (known[next - 1], known[next])
+    share = F64(count - start) / F64(end - start)
+    (F64(from.x) + F64(to.x - from.x) * share, F64(from.y) + F64(to.y - from.y) * share)
+  })
+}
+
+// Returns the least gap, and when it first comes. Within one count, everyone goes straight.
+fn closest(a: [(F64, F64)], b: [(F64, F64)]) -> (F64, F64) {
+  var best = (F64.infinity(), 0.0)
+  for count in 0..a.size - 1 {
+    (x, y) = (a[count].0 - b[count].0, a[count].1 - b[count].1)
+    (dx, dy) = (a[count + 1].0 - b[count + 1].0 - x, a[count + 1].1 - b[count + 1].1 - y)
+    speed = dx * dx + dy * dy
+    when = if speed < 1e-18 { 0.0 } else { (-(x * dx + y * dy) / speed).clamp(0.0, 1.0) }
+    gap = ((x + dx * when).powi(2) + (y + dy * when).powi(2)).sqrt()
+    if gap < best.0 - 1e-11 { best = (gap, F64(count) + when) }
+  }
+
+  best
+}
+
+// In inches.
+fn longest_stride(walk: [(F64, F64)]) -> F64 {
+  strides =
+    List.filled_by(walk.size - 1, i => (walk[i + 1].0 - walk[i].0).hypot(walk[i + 1].1 - walk[i].1))
+  (strides.max() else panic("a move has a count")) / 4.0 * 22.5
 }
 
 // Each pair and each stride is flagged once if it's over its limit, and otherwise not at all. The
 // 1e-9 is for rounding: on quarter steps, nothing is that near a limit without being on it.
-fn expect_exact_troubles(move: Move, counts: Counts, limits: Limits) {
+fn expect_exact_troubles(move: Move, limits: Limits) {
+  walks = move.courses.map(places_by_count)
   var wanted = List<List<Size>>()
-  for b, way in move.courses {
-    inches = length(way.from, way.to) / 4.0 * 22.5 / F64(counts)
-    if inches > F64(limits.longest_stride) + 1e-9 { wanted.push([b]) }
+  for b, walk in walks {
+    if longest_stride(walk) > F64(limits.longest_stride) + 1e-9 { wanted.push([b]) }
     for a in 0..b {
-      if least_gap(move.courses[a], way) < F64(limits.clearance) - 1e-9 { wanted.push([a, b]) }
+      if closest(walks[a], walk).0 < F64(limits.clearance) - 1e-9 { wanted.push([a, b]) }
     }
   }
 
   expect move.troubles.map(found => found.marchers()).sorted() == wanted.sorted()
   expect move.troubles.map(found => found.count()).is_sorted()
   for found in move.troubles {
-    :collision(hit) = found else continue
-    (a, b) = (move.courses[hit.first], move.courses[hit.second])
-    ((ax, ay), (bx, by)) = (a.at(found.count()), b.at(found.count()))
-    expect ((ax - bx).hypot(ay - by) - least_gap(a, b)).abs() < 1e-9
+    error = match found {
+      :collision(hit) => found.count() - closest(walks[hit.first], walks[hit.second]).1
+      :long_stride(stride) => stride.leg.stride_inches() - longest_stride(walks[stride.marcher])
+    }
+
+    expect error.abs() < 1e-9
+  }
+}
+
+fn expect_routes_followed(move: Move, set: Formation, roster: [Label]) {
+  routes = Map.of(set.routes, given => (given.marcher, given.route))
+  for m, way in move.courses {
+    expect way.counts == set.counts
+    expect way.route == (routes.get(roster[m]) else Route { arrival: set.counts })
   }
 }
 
@@ -187,7 +232,8 @@ fn expect_like_model(show: Show, chart: Chart) {
 
   expect chart.roster.size == first
   for index, set in show.sets {
-    expect_exact_troubles(chart.moves[index].value, set.counts, show.settings.limits)
+    expect_routes_followed(chart.moves[index].value, set, chart.roster)
+    expect_exact_troubles(chart.moves[index].value, show.settings.limits)
   }
 }
 
@@ -201,4 +247,13 @@ test "after any edits, every move is the shortest, and just its troubles are fla
 
 test "the demo's moves are the shortest, and just their troubles are flagged" {
   expect_like_model(demo.demo_show(), Chart.of(demo.demo_show()))
+}
+
+test "so they are on a crowded field with routes, which change nobody's spot" (seed: u32) {
+  var rng = random.new(seed)
+  plain = samples.crowded_show(edit rng)
+  routed = samples.with_routes(edit rng, plain)
+  chart = Chart.of(routed)
+  expect_like_model(routed, chart)
+  expect chart.rematched_sets(Chart.of(plain), 0).is_empty()
 }

@@ -16,6 +16,7 @@ pub spec fn Chart.is_for(self, show: Show) -> Bool {
 }
 
 // It was matched for this band and this set's spots and pins, and ends where the matching says.
+// Each marcher gets there by their route.
 spec fn Move.is_into(self, set: Formation, limits: Limits, roster: [Label]) -> Bool {
   @counts == set.counts
     and @limits == limits
@@ -31,7 +32,7 @@ spec fn Move.is_into(self, set: Formation, limits: Limits, roster: [Label]) -> B
         and @choice[m] < @seats.size
         and @courses[m].to == @seats[@choice[m]].at
         and @courses[m].counts == set.counts
-        and not @courses[m].has_route()
+        and @courses[m].route == set.route_of(roster[m])
     }
 }
 

@@ -46,12 +46,14 @@ pub fn App.rest_on(edit self, set: Size) {
   if @sections().is_empty() { @section = none }
 }
 
-// From this set on, `after` ends as `before` did. A change to the band touches every set, and its
-// title says so.
+// From this set on, `after` ends as `before` did, apart from routes. A change to the band touches
+// every set, and its title says so.
 fn first_untouched_set(before: Show, after: Show) -> Size {
   added = after.sets.size - before.sets.size
   for set in reverse 0..after.sets.size {
-    if before.sets.get(set - added) != after.sets[set] { return set + 1 }
+    if before.sets.get(set - added)?.without_routes() != after.sets[set].without_routes() {
+      return set + 1
+    }
   }
 
   0

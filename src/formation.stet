@@ -1,4 +1,5 @@
-// One set of the show: its shapes, which sections stand in them, and who is pinned where.
+// One set of the show: its shapes, which sections stand in them, who is pinned where, and who has a
+// route there.
 //
 // A formation always has exactly one spot for each marcher, and its spots depend on nothing outside
 // it.
@@ -8,10 +9,17 @@ import json { Json }
 import ./band { Headcount, Label, Letter, Refusal, Section }
 import ./field { Point }
 import ./outline { Outline }
-import ./route { Counts }
+import ./route { Counts, Route }
 
-// `counts` is the length of the move into this set. The opening set doesn't use it.
-pub data Formation is Json { counts: Counts = 16, shapes: List<Shape> = [] }
+// `counts` is the length of the move into this set. The opening set doesn't use it, and has no
+// `routes`. Those are kept in order of label, so that equal sets compare as equal.
+pub data Formation is Json {
+  counts: Counts = 16,
+  shapes: List<Shape> = [],
+  routes: List<Routing> = [],
+}
+
+pub data Routing { marcher: Label, route: Route }
 
 // The parts follow one another along the outline.
 pub data Shape { outline: Outline, parts: List<Part> = [] }
@@ -35,6 +43,7 @@ pub type Change =
   | pin(Seat, marcher: Label)
   | unpin(marcher: Label)
   | set_counts(Counts)
+  | set_routes(List<Routing>)  // A plain route clears the one that its marcher had.
 
 pub fn Shape.size(self) -> Size { @parts.sum(part => part.count) }
 
@@ -107,6 +116,12 @@ pub fn Formation.without_pins(self) -> Formation {
   plain
 }
 
+pub fn Formation.without_routes(self) -> Formation { Formation { ..self, routes: [] } }
+
+pub fn Formation.route_of(self, marcher: Label) -> Route {
+  @routes.first_where(given => given.marcher == marcher)?.route else Route.plain(@counts)
+}
+
 // Fails unless the band can be matched to this formation.
 pub fn Formation.check(self, sections: [Section]) {
   claim if succeeds { @is_sound(sections) }
@@ -131,6 +146,26 @@ pub fn Formation.check(self, sections: [Section]) {
   }
 
   if has_repeats(@pinned()) { fail Refusal { reason: "a marcher is pinned to two spots" } }
+  @check_routes(sections)
+}
+
+fn Formation.check_routes(self, sections: [Section]) {
+  claim if succeeds {
+    every given in @routes { given.route.fits(@counts) }
+  }
+
+  for given in @routes {
+    Routing { marcher, route } = given
+    if not sections.any(each => each.letter == marcher.section and marcher.number <= each.size) {
+      fail Refusal { reason: "{marcher} has a route, but isn't in the band" }
+    }
+
+    if not route.fits(@counts) { fail Refusal { reason: "{marcher} {route.misfit(@counts)}" } }
+  }
+
+  if has_repeats(@routes.map(given => given.marcher)) {
+    fail Refusal { reason: "a marcher has two routes" }
+  }
 }
 
 fn Part.check(self, sections: [Section]) {
@@ -188,8 +223,22 @@ fn Formation.alter(edit self, change: Change) {
     :push(shape, section) => @transfer(section, shape, @other_home(shape, section), 1)
     :pin(seat, marcher) => @pin(seat, marcher)
     :unpin(marcher) => @unpin(marcher)
-    :set_counts(counts) => @counts = counts
+    :set_counts(counts) => @set_counts(counts)
+    :set_routes(routes) => @set_routes(routes)
   }
+}
+
+fn Formation.set_counts(edit self, counts: Counts) {
+  for edit given in @routes { given.route = given.route.retimed(@counts, counts) }
+  @routes.retain(given => given.route != Route.plain(counts))
+  @counts = counts
+}
+
+fn Formation.set_routes(edit self, routes: [Routing]) {
+  marchers = Set.of(routes.map(given => given.marcher))
+  @routes.retain(given => not marchers.has(given.marcher))
+  @routes.append(routes.filter(given => given.route != Route.plain(@counts)))
+  @routes.sort_by(given => (given.marcher.section, given.marcher.number))
 }
 
 fn Formation.remove_deserted(edit self, were_used: [Bool]) {
@@ -312,6 +361,7 @@ fn Shape.unpin(edit self, marcher: Label) {
 pub fn Formation.resize_section(edit self, section: Letter, size: Size) {
   claim if (old self).spots_for(section) > 0 { @has_respaced_only(old self, section) }
 
+  @routes.retain(given => given.marcher.section != section or given.marcher.number <= size)
   for marcher in @pinned() {
     invariant @differs_only_in(old self, section)
     invariant every i in 0..@shapes.size {

@@ -37,9 +37,11 @@ pub spec fn Part.is_seated(self, shape: Int, seats: [Seat]) -> Bool {
   }
 }
 
-// Each section has a spot for each of its marchers, and each pin has a spot to itself.
+// Each section has a spot for each of its marchers, each pin has a spot to itself, and each route
+// fits the move.
 pub spec fn Formation.is_sound(self, sections: [Section]) -> Bool {
   every section in sections { @spots_for(section.letter) == section.size }
+    and every given in @routes { given.route.fits(@counts) }
     and every shape in @shapes {
       every part in shape.parts { part.has_sound_pins() }
     }

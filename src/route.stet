@@ -20,3 +20,27 @@ pub fn Route.fits(self, counts: Counts) -> Bool {
     none => true
   }
 }
+
+// Why a route doesn't fit, in words that follow the marcher's name.
+pub fn Route.misfit(self, counts: Counts) -> Text {
+  require not @fits(counts)
+
+  if @arrival > counts {
+    return "can't arrive on {@arrival}, since the move ends on {counts}"
+  }
+
+  if @bend is some(bend) and @wait < @arrival {
+    if bend.count <= @wait { return "can't wait {@wait} and bend on {bend.count}" }
+    return "can't bend on {bend.count} and arrive on {@arrival}"
+  }
+
+  "can't wait {@wait} and arrive on {@arrival}"
+}
+
+// The route once its move takes `counts` and not `before`. It's cleared if it no longer fits.
+pub fn Route.retimed(self, before: Counts, counts: Counts) -> Route {
+  claim result.fits(counts)
+
+  kept = Route { ..self, arrival: if @arrival == before { counts } else { @arrival } }
+  if kept.fits(counts) { kept } else { Route.plain(counts) }
+}

@@ -1,9 +1,10 @@
 // Shows and edits for tests.
 import random
-import ./band { Section }
+import ./band { Label, Section }
 import ./field { Point }
-import ./formation { Change, Formation, Part, Shape }
+import ./formation { Change, Formation, Part, Routing, Shape }
 import ./outline { Kind, Outline }
+import ./route { Bend, Count, Counts, Route }
 import ./show { Edit, Settings, Show }
 import ./trouble { Limits }
 
@@ -20,6 +21,35 @@ pub fn duet(lines: [Outline]) -> Show {
   }
 }
 
+pub const a1 = Label { section: 'A', number: 1 }
+pub const b1 = Label { section: 'B', number: 1 }
+
+// In steps, from the 50 and the front sideline.
+pub fn at(x: Int, y: Int) -> Point { Point { x: x * field.step, y: y * field.step } }
+
+pub fn dot(place: Point) -> Outline { Outline { kind: :line, start: place, end: place } }
+
+// In 16 counts, A1 goes along the front hash from (-4, 28) to (4, 28), and B1 goes as given.
+pub fn crossing(from: Point, to: Point) -> Show {
+  ends: List<(Point, Point)> = [(at(-4, 28), from), (at(4, 28), to)]
+  Show {
+    sections: "AB".char_list().map(letter => Section { letter, name: "Section {letter}", size: 1 }),
+    sets: ends.map(((a, b)) => Formation {
+      shapes: [
+        Shape { outline: dot(a), parts: [Part { section: 'A', count: 1 }] },
+        Shape { outline: dot(b), parts: [Part { section: 'B', count: 1 }] },
+      ],
+    }),
+  }
+}
+
+pub fn bend(x: Int, y: Int, count: Count) -> Bend { Bend { at: at(x, y), count } }
+
+// Gives a route for the move into set 2.
+pub fn give(marcher: Label, route: Route) -> Edit {
+  :in_set(1, :set_routes([Routing { marcher, route }]))
+}
+
 fn any_point(edit rng: random.Rng) -> Point { Point { x: rng.below(120) - 60, y: rng.below(120) } }
 
 fn any_outline(edit rng: random.Rng) -> Outline {
@@ -29,6 +59,28 @@ fn any_outline(edit rng: random.Rng) -> Outline {
     start: any_point(edit rng),
     end: any_point(edit rng),
   }
+}
+
+fn any_route(edit rng: random.Rng, counts: Counts) -> Route {
+  wait = rng.below(counts) * rng.below(2)
+  arrival = counts - rng.below(counts - wait) * rng.below(2)
+  if arrival - wait < 2 or rng.below(3) == 0 { return Route { wait, arrival } }
+  count = wait + 1 + rng.below(arrival - wait - 1)
+  Route { wait, bend: Bend { at: any_point(edit rng), count }, arrival }
+}
+
+// Routes for about one marcher in three.
+fn any_routes(edit rng: random.Rng, show: Show, set: Formation) -> Change {
+  chosen = band.roster(show.sections).filter(_ => rng.below(3) == 0)
+  :set_routes(chosen.map(marcher => Routing { marcher, route: any_route(edit rng, set.counts) }))
+}
+
+pub fn with_routes(edit rng: random.Rng, take show: Show) -> Show {
+  for set in 1..show.sets.size {
+    show = show.after(:in_set(set, any_routes(edit rng, show, show.sets[set])))
+  }
+
+  show
 }
 
 fn any_change(edit rng: random.Rng, show: Show, set: Formation) -> Change {

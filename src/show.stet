@@ -62,6 +62,7 @@ pub fn Show.check(self) {
   claim if succeeds { @is_sound() }
 
   if @sets.is_empty() { fail Refusal { reason: "a show needs at least one set" } }
+  if not @sets[0].routes.is_empty() { fail Refusal { reason: "the opening set has no routes" } }
   if @sections.is_empty() { fail Refusal { reason: "a band needs at least one section" } }
   if formation.has_repeats(@sections.map(section => section.letter)) {
     fail Refusal { reason: "two sections have the same letter" }
@@ -81,11 +82,13 @@ pub fn Show.after(self, change: Edit) -> Show {
   }
 
   claim if succeeds and change is :copy_set(copied) {
-    identical(result.sets.without(copied + 1), @sets)
+    identical(result.sets.without(copied + 1), @sets) and result.sets[copied + 1].routes.is_empty()
   }
 
+  // Whichever set now opens the show has no routes.
   claim if succeeds and change is :remove_set(removed) {
-    identical(result.sets, @sets.without(removed))
+    identical(result.sets[1..], @sets.without(removed)[1..])
+      and result.sets[0] == @sets.without(removed)[0].without_routes()
   }
 
   claim if succeeds and change is :configure(_) | :rename_section(_, _) {
@@ -122,8 +125,11 @@ pub fn Show.after(self, change: Edit) -> Show {
   var next = copy self
   match change {
     :in_set(set, step) => next.sets[set].apply(step)
-    :copy_set(set) => next.sets.insert(set + 1, @sets[set].without_pins())
-    :remove_set(set) => _ = next.sets.remove(set)
+    :copy_set(set) => next.sets.insert(set + 1, @sets[set].without_pins().without_routes())
+    :remove_set(set) => {
+      _ = next.sets.remove(set)
+      if edit next.sets.first() is some(opening) { opening.routes.clear() }
+    }
     :add_section(name) => next.add_section(name)
     :rename_section(section, name) => next.sections[section].name = name
     :resize_section(section, size) => next.resize_section(section, size)
@@ -169,6 +175,7 @@ spec fn Show.has_added(self, before: Show, name: Str) -> Bool {
 
 spec fn has_new_shape(set: Formation, before: Formation, section: Letter) -> Bool {
   set.counts == before.counts
+    and set.routes == before.routes
     and set.shapes.last() is some(added)
     and set.shapes == before.shapes + [added]
     and every part in added.parts { part.section == section }

@@ -1,7 +1,8 @@
 import sim
 import system { FakeDisk }
 import ./chart { Chart }
-import ./samples { duet, line }
+import ./route { Route }
+import ./samples { a1, at, b1, crossing, duet, give, line }
 
 with Fs, Disk, FileInfo, FileControl = FakeDisk.new()
 
@@ -36,6 +37,25 @@ test "a file that was edited by hand is refused if it isn't a show" {
   expect reason_after_replacing(`"x":20`, `"x":385`).contains("must be -384 to 384")
   expect reason_after_replacing(`"counts":8`, `"counts":0`).contains("must be 1 to 9999")
   expect reason_after_replacing("Trumpets", `\u001b[2J`).contains("printable")
+}
+
+test "a show that was saved before there were routes opens, with none" {
+  show = duet([line(0, 0, 20, 0), line(8, 8, 90, 40)])
+  older = json.encode(show).replace(`,"routes":[]`, "")
+  expect not older.contains("routes") and decode(older) == show
+}
+
+test "a file is refused if its routes couldn't be marched" {
+  early = Route { arrival: 8 }
+  show = crossing(at(0, 24), at(0, 32)).after(give(a1, early)).after(give(b1, early))
+  (part, replacement) = each(
+    (`"number":1`, `"number":2`),
+    (`"section":"B","number"`, `"section":"A","number"`),
+    (`"arrival":8`, `"arrival":17`),
+    (`"wait":0`, `"wait":8`),
+  )
+
+  expect decode(json.encode(show).replace(part, replacement)) fails Refusal { .. }
 }
 
 test "a title is the file's name" {
