@@ -63,6 +63,8 @@ pub fn Course.has_route(self) -> Bool { @route != Route.plain(@counts) }
 
 pub fn Leg.counts(self) -> Counts { @end - @start }
 
+pub fn Leg.is_hold(self) -> Bool { @from == @to }
+
 pub fn Leg.is_faster_than(self, other: Leg) -> Bool {
   @from.squared_distance(@to) * other.counts().pow(2)
     > other.from.squared_distance(other.to) * @counts().pow(2)

@@ -108,7 +108,7 @@ pub fn any_edit(edit rng: random.Rng, show: Show) -> Edit {
   set = rng.below(show.sets.size)
   section = rng.below(show.sections.size)
   limits = Limits { clearance: 1 + rng.below(8), longest_stride: 20 + rng.below(20) }
-  match rng.below(31) {
+  match rng.below(37) {
     0..=2 => :copy_set(set)
     3 => :remove_set(set)
     4 => :add_section("Guard")
@@ -116,6 +116,7 @@ pub fn any_edit(edit rng: random.Rng, show: Show) -> Edit {
     7 => :remove_section(section)
     8 => :configure(Settings { limits, hashes: field.Hashes.all[rng.below(2)] })
     9 => :rename_section(section, "Pit")
+    10..=15 => :in_set(set, any_routes(edit rng, show, show.sets[set]))
     else => :in_set(set, any_change(edit rng, show, show.sets[set]))
   }
 }
@@ -142,7 +143,7 @@ pub fn crowded_show(edit rng: random.Rng) -> Show {
 // Makes random edits, and calls `check` with the show before and after each one that's accepted.
 pub fn edit_at_random<E>(seed: u32, check: fn(Show, Edit, Show) fails E) {
   var rng = random.new(seed), current = duet([line(0, 0, 40, 0)])
-  for _ in 0..60 {
+  for _ in 0..72 {
     change = any_edit(edit rng, current)
     next = current.after(change) catch _ { continue }
     check(current, change, next)

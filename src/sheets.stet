@@ -2,6 +2,8 @@
 import io
 import ./band { Headcount }
 import ./chart { Chart, Move }
+import ./course { Course, Leg }
+import ./field { Hashes, Point }
 import ./place { Place }
 import ./playhead
 import ./show { Show }
@@ -30,25 +32,58 @@ pub fn sheet(title: Str, show: Show, chart: Chart, marcher: Size) -> Text {
 
   for set, move in chart.moves {
     spot = move.courses[marcher].to
+    legs = legs_to_learn(move.courses[marcher])
     pace = if set == 0 {
       "opening"
     } else {
-      "{move_text(move.value, marcher)}, to count {playhead.arrival_count(show, set)}"
+      how = if legs is [only] { leg_text(only) } else { "{move.counts} counts by the route below" }
+      "{how}, to count {playhead.arrival_count(show, set)}"
     }
 
     text.add("\nSet {set + 1}: {pace}\n  {spot.side_to_side()}\n  {spot.front_to_back(hashes)}\n")
+    if legs.size > 1 { text.add(route_text(legs, spot, hashes)) }
     for caution in cautions(chart, move.value, marcher) { text.add("  ! {caution}\n") }
   }
 
   text
 }
 
+// One hold after another is just a longer hold.
+fn legs_to_learn(way: Course) -> List<Leg> {
+  var legs = List<Leg>()
+  for leg in way.legs {
+    if edit legs.last() is some(last) and last.is_hold() and leg.is_hold() {
+      last = Leg { ..last, end: leg.end }
+    } else {
+      legs.push(leg)
+    }
+  }
+
+  legs
+}
+
+fn route_text(legs: [Leg], spot: Point, hashes: Hashes) -> Text {
+  var text = ""
+  for index, leg in legs {
+    goal = if leg.is_hold() {
+      ""
+    } else if leg.to == spot {
+      ", to your spot"
+    } else {
+      ", to the bend\n       {leg.to.side_to_side()}\n       {leg.to.front_to_back(hashes)}"
+    }
+
+    text.add("  {index + 1}. {leg_text(leg)}{goal}\n")
+  }
+
+  text
+}
+
 // Marchers give a stride as the steps that it takes to cover five yards, or 180 inches.
-fn move_text(move: Move, marcher: Size) -> Text {
-  way = move.courses[marcher]
-  counts = move.counts.with_noun("count", "counts")
-  if way.from == way.to { return "hold {counts}" }
-  "move {counts} at {(180.0 / way.legs[0].stride_inches()).to_fixed(1)} to 5"
+fn leg_text(leg: Leg) -> Text {
+  counts = leg.counts().with_noun("count", "counts")
+  if leg.is_hold() { return "hold {counts}" }
+  "move {counts} at {(180.0 / leg.stride_inches()).to_fixed(1)} to 5"
 }
 
 fn cautions(chart: Chart, move: Move, marcher: Size) -> List<Text> {

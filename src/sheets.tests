@@ -5,7 +5,9 @@ import ./band { Label }
 import ./demo
 import ./field
 import ./pacing { follow_across, follow_back }
-import ./samples { duet, line }
+import ./playhead { Playhead, ticks_per_count }
+import ./route { Route }
+import ./samples { a1, at, b1, bend, crossing, duet, give, line }
 import ./view
 
 test "a sheet gives each set's spot, the way there, and what to watch for" {
@@ -42,6 +44,33 @@ test "a sheet gives each set's spot, the way there, and what to watch for" {
     """
 }
 
+fn second_set(show: Show, marcher: Size) -> Text {
+  sheet("Fall", show, Chart.of(show), marcher).split_text("\n\n").get(2)
+    else panic("it has two sets")
+}
+
+test "a sheet gives each hold and leg of a route in order, and where the bend is" {
+  route = Route { wait: 2, bend: bend(0, 31, 8), arrival: 15 }
+  expect second_set(crossing(at(0, 28), at(0, 28)).after(give(a1, route)), 0) == """
+    Set 2: 16 counts by the route below, to count 16
+      Side 2: 4 steps outside the 50
+      On the front hash
+      1. hold 2 counts
+      2. move 6 counts at 9.6 to 5, to the bend
+           On the 50
+           3 steps behind the front hash
+      3. move 7 counts at 11.2 to 5, to your spot
+      4. hold 1 count
+
+    """
+}
+
+test "someone who waits and then goes nowhere just holds" {
+  plain = crossing(at(0, 20), at(0, 20))
+  expect second_set(plain.after(give(b1, Route { wait: 4, arrival: 12 })), 1)
+    == second_set(plain, 1)
+}
+
 test "only a marcher's file counts as a sheet" {
   expect is_sheet_name("T12.txt")
   expect not is_sheet_name(each("", "T.txt", "Tips.txt", "é1.txt", "T1.txt.bak"))
@@ -54,7 +83,14 @@ test "only a marcher's file counts as a sheet" {
 // The rest sets whole sheets beside the screen, and reads both as text.
 
 // One set on one marcher's sheet.
-data Entry { label: Text, heading: Text, across: Text, back: Text, cautions: List<Text> }
+data Entry {
+  label: Text,
+  heading: Text,
+  across: Text,
+  back: Text,
+  route: List<Text>,
+  cautions: List<Text>,
+}
 
 fn read_sheet(app: App, marcher: Size) -> List<Entry> {
   paragraphs =
@@ -66,7 +102,8 @@ fn read_sheet(app: App, marcher: Size) -> List<Entry> {
       heading: lines[0],
       across: lines[1],
       back: lines[2],
-      cautions: copy lines[3..],
+      route: lines[3..].filter(text => not text.starts_with("!")),
+      cautions: lines[3..].filter(text => text.starts_with("!")),
     }
   })
 }
@@ -98,9 +135,11 @@ fn Screen.text_at(self, cell: (Int, Int), width: Size) -> Text {
 }
 
 // In steps from the 50 and the front sideline, going by where the screen has the hashes.
-fn Screen.steps_to(self, entry: Entry) -> (F64, F64) {
+fn Screen.steps_to(self, entry: Entry) -> (F64, F64) { @pace_off(entry.across, entry.back) }
+
+fn Screen.pace_off(self, across: Str, back: Str) -> (F64, F64) {
   hash = F64(@front - @front_hash) / F64(@front - @back) * 84.0
-  (follow_across(entry.across), follow_back(entry.back, hash.round()))
+  (follow_across(across), follow_back(back, hash.round()))
 }
 
 fn Screen.cell_at(self, steps: (F64, F64)) -> (Int, Int) {
@@ -116,14 +155,15 @@ fn Screen.name_at(self, cell: (Int, Int)) -> Text {
 }
 
 // Every marcher is where their sheet leads, and no marcher is anywhere else.
-fn expect_marchers_at(screen: Screen, entries: [Entry]) {
-  crowds = entries.group_by(entry => screen.cell_at(screen.steps_to(entry)))
+fn expect_marchers_at(screen: Screen, entries: [Entry], places: [(F64, F64)]) {
+  crowds = List.filled_by(entries.size, m => m).group_by(m => screen.cell_at(places[m]))
   for cell, here in crowds {
     shown = screen.text_at(cell, 1)
     if shown == "✕" or shown == "!" {
       expect entries.any(entry => not entry.cautions.is_empty())
     } else if here is [alone] {
-      expect screen.name_at(cell) == alone.label or screen.name_at(cell) == alone.label[..1]
+      label = entries[alone].label
+      expect screen.name_at(cell) == label or screen.name_at(cell) == label[..1]
     } else {
       follows_marcher = crowds.get((cell.0 - 1, cell.1)) is some([_])
       expect shown == if here.size > 9 or follows_marcher { "#" } else { "{here.size}" }
@@ -137,24 +177,58 @@ fn expect_marchers_at(screen: Screen, entries: [Entry]) {
   }
 }
 
-fn expect_heading(heading: Str, show: Show, set: Size, from: (F64, F64), to: (F64, F64)) {
-  if set == 0 {
-    expect heading == "Set 1: opening"
-    return
-  }
-
-  counts = show.sets[set].counts
+// Follows "hold 2 counts" or "move 6 counts at 9.6 to 5", and adds where each count leaves them.
+fn march(edit places: List<(F64, F64)>, order: Str, to: (F64, F64)) {
+  from = places[places.size - 1]
+  counts = order.words().get(1)?.to_int() else panic("it gives its counts")
   length = "{counts} {if counts == 1 { "count" } else { "counts" }}"
-  ending = ", to count {show.sets[1..set + 1].sum(each => each.counts)}"
   if from == to {
-    expect heading == "Set {set + 1}: hold {length}{ending}"
-    return
+    expect order == "hold {length}"
+  } else {
+    // Five yards are 8 steps, and the pace is given to one decimal place.
+    pace = order.trim_prefix("move {length} at ").trim_suffix(" to 5")
+    exact = 8.0 * F64(counts) / (to.0 - from.0).hypot(to.1 - from.1)
+    expect pace.to_float() is some(given) and (given - exact).abs() < 0.05 + 1e-9
   }
 
-  // Five yards are 8 steps, and the pace is given to one decimal place.
-  pace = heading.trim_prefix("Set {set + 1}: move {length} at ").trim_suffix(" to 5{ending}")
-  exact = 8.0 * F64(counts) / (to.0 - from.0).hypot(to.1 - from.1)
-  expect pace.to_float() is some(given) and (given - exact).abs() < 0.05 + 1e-9
+  for count in 1..=counts {
+    share = F64(count) / F64(counts)
+    places.push((from.0 + (to.0 - from.0) * share, from.1 + (to.1 - from.1) * share))
+  }
+}
+
+// Where a marcher who follows their sheet is on each count of the move into this set, from 0.
+fn follow(screen: Screen, entries: [Entry], show: Show, set: Size) -> List<(F64, F64)> {
+  (entry, spot) = (entries[set], screen.steps_to(entries[set]))
+  if set == 0 {
+    expect entry.heading == "Set 1: opening" and entry.route.is_empty()
+    return [spot]
+  }
+
+  var places: List<(F64, F64)> = [screen.steps_to(entries[set - 1])]
+  counts = show.sets[set].counts
+  ending = ", to count {show.sets[1..set + 1].sum(each => each.counts)}"
+  how = entry.heading.strip_prefix("Set {set + 1}: ")?.strip_suffix(ending)
+    else panic("the heading is wrong")
+  if entry.route.is_empty() {
+    march(edit places, how, spot)
+  } else {
+    expect how == "{counts} counts by the route below"
+  }
+
+  for index, text in entry.route {
+    (order, goal) = (text.cut_text(". ").1 else continue).cut_text(", to ")
+    to = match goal {
+      some("your spot") => spot
+      some("the bend") => screen.pace_off(entry.route[index + 1], entry.route[index + 2])
+      else => places[places.size - 1]
+    }
+
+    march(edit places, order, to)
+  }
+
+  expect places.size == counts + 1 and places[counts] == spot
+  places
 }
 
 fn expected_cautions(chart: Chart, set: Size, marcher: Size) -> List<Text> {
@@ -172,13 +246,21 @@ fn expect_sheets_match_screen(show: Show) {
   for set in 0..show.sets.size {
     app.rest_on(set)
     screen = Screen(edit app)
-    expect_marchers_at(screen, all.map(entries => entries[set]))
-    for m, entries in all {
-      // A cell is half a step wide, so this checks the rest, down to the quarter step.
-      (from, to) = (screen.steps_to(entries[max(set - 1, 0)]), screen.steps_to(entries[set]))
-      expect app.place_of(m) == (4.0 * to.0, 4.0 * to.1)
-      expect_heading(entries[set].heading, show, set, from, to)
-      expect entries[set].cautions == expected_cautions(app.chart(), set, m)
+    entries = all.map(theirs => theirs[set])
+    walks = all.map(theirs => follow(screen, theirs, show, set))
+    for m, entry in entries {
+      expect entry.cautions == expected_cautions(app.chart(), set, m)
+    }
+
+    last = walks[0].size - 1
+    expect_marchers_at(screen, entries, walks.map(walk => walk[last]))
+    for count in 0..=last {
+      app.seek(Playhead { set, ticks: count * ticks_per_count })
+      places = walks.map(walk => walk[count])
+      if count == last / 2 { expect_marchers_at(Screen(edit app), entries, places) }
+
+      // A cell is half a step wide, so this checks the rest.
+      for m, (x, y) in places { expect app.place_of(m) == (4.0 * x, 4.0 * y) }
     }
   }
 }
@@ -192,6 +274,12 @@ test "after any edits, every sheet leads to where the screen shows its marcher" 
 test "so it does on a crowded field, with either hashes" (seed: u32) {
   var rng = random.new(seed)
   expect_sheets_match_screen(samples.crowded_show(edit rng))
+}
+
+test "so it does on every count of their routes" (seed: u32) {
+  var rng = random.new(seed)
+  plain = samples.crowded_show(edit rng)
+  expect_sheets_match_screen(samples.with_routes(edit rng, plain))
 }
 
 test "so it does in the demo, and all around the edge of the field" {
@@ -214,6 +302,7 @@ test "the yard numbers and the back hash are where a sheet would lead" {
     heading: "",
     across: "Side {side}: on the {yards}",
     back: "On the back hash",
+    route: [],
     cautions: [],
   }
 
