@@ -7,6 +7,7 @@ import ./crowd { Look }
 import ./document { Document }
 import ./field { Point }
 import ./formation { Change, Seat, Shape }
+import ./losses { Losses }
 import ./outline { Files, Kind, Outline }
 import ./playhead { Playhead }
 import ./route { Counts }

@@ -1,10 +1,11 @@
 // The open show, with its history and its chart. Every edit goes through here.
+import ./bends
 import ./chart { Chart }
 import ./history { History }
 import ./show { Edit, Show }
 
-// `title` says what the edit that led here did, and `set` is where to see it.
-pub data Version { show: Frozen<Show>, title: Text, set: Size }
+// `change` is the edit that led here, `title` says what it did, and `set` is where to see it.
+pub data Version { show: Frozen<Show>, change: Edit? = none, title: Text, set: Size }
 
 pub type Document { pub readonly history: History<Version>, pub readonly chart: Frozen<Chart> }
   // The chart is never that of another version.
@@ -26,9 +27,19 @@ pub fn Document.show(self) -> read Show {
 
 // Returns false if the edit changes nothing, and then there's nothing to undo.
 pub fn Document.apply(edit self, change: Edit, title: Str, set: Size) -> Bool {
-  // The show becomes the edited one, unless the edit is refused.
+  // The show becomes the edited one, less its stale bends, unless the edit is refused.
   claim succeeds == ((old self).show().after(change) returns _)
-  claim if succeeds { @show() == (old self).show().after(change) }
+  claim if succeeds {
+    @show().differs_only_in_routes((old self).show().after(change)) and @show().is_sound()
+  }
+
+  claim if succeeds {
+    edited = (old self).show().after(change)
+    @show()
+      == bends.drop_stale(edited, change, old @chart.value, Chart.of(edited, old @chart.value))
+  }
+
+  claim if succeeds and change is :restore(kept) { @show() == kept.value }
   claim if succeeds { result == (@show() != (old self).show()) }
 
   // An edit either leaves everything alone, or adds one version after those that led up to it.
@@ -42,10 +53,12 @@ pub fn Document.apply(edit self, change: Edit, title: Str, set: Size) -> Bool {
       )
   }
 
-  next = @show().after(change)
+  edited = @show().after(change)
+  rematched = Chart.of(edited, @chart.value)
+  next = bends.drop_stale(edited, change, @chart.value, rematched)
   if next == @show() { return false }
-  @history.record(Version { show: Frozen.of(next), title, set })
-  rechart(edit @chart, @history)
+  @chart = Frozen.of(if next == edited { rematched } else { Chart.of(next, rematched) })
+  @history.record(Version { show: Frozen.of(next), change, title, set })
   true
 }
 

@@ -18,12 +18,19 @@ pub fn App.commit(edit self, change: Edit, title: Str, set: Size) -> Bool {
 
   @rest_on(set)
   released = released_pins(change, before.show.value, @show())
-  @announce(if has_changed { title } else { "Nothing changed" }, before, released)
+  lost = Losses.of(change, before.show.value, @show())
+  @announce(if has_changed { title } else { "Nothing changed" }, before, lost, released)
   true
 }
 
 // Says what was done, and warns of what it did elsewhere.
-fn App.announce(edit self, done: Str, before: Snapshot, released: Int = 0) {
+fn App.announce(
+  edit self,
+  done: Str,
+  before: Snapshot,
+  lost: Losses = Losses {},
+  released: Int = 0,
+) {
   var report = "{done}."
   first = first_untouched_set(before.show.value, @show())
   rematched = @chart().rematched_sets(before.chart.value, first)
@@ -32,7 +39,27 @@ fn App.announce(edit self, done: Str, before: Snapshot, released: Int = 0) {
   }
 
   if released > 0 { report.add(" Released {released.with_noun("pin", "pins")}.") }
-  if rematched.is_empty() and released == 0 { @tell(report) } else { @warn(report) }
+  report.add(losses_text(lost))
+  if report == "{done}." { @tell(report) } else { @warn(report) }
+}
+
+fn losses_text(lost: Losses) -> Text {
+  var text = ""
+  if lost.with_removed_set > 0 {
+    text.add(" Its {lost.with_removed_set.with_noun("route", "routes")} went with it.")
+  }
+
+  if not lost.bends.is_empty() {
+    text.add(" Dropped {lost.bends.size.with_noun("bend", "bends")} in {sets_text(lost.bends)}.")
+  }
+
+  if not lost.routes.is_empty() {
+    text.add(
+      " Cleared {lost.routes.size.with_noun("route", "routes")} in {sets_text(lost.routes)}."
+    )
+  }
+
+  text
 }
 
 pub fn App.change_set(edit self, change: Change, title: Str) -> Bool {
@@ -65,11 +92,11 @@ fn released_pins(change: Edit, before: Show, after: Show) -> Int {
   before.sets.sum(set => set.pinned().size) - after.sets.sum(set => set.pinned().size)
 }
 
-// As in "set 3" or "sets 2, 4-7".
+// As in "set 3" or "sets 2, 4-7". The sets are in order, and may repeat.
 fn sets_text(sets: [Size]) -> Text {
   var runs = List<(Size, Size)>()
   for set in sets {
-    if edit runs.last() is some(run) and run.1 + 1 == set {
+    if edit runs.last() is some(run) and set <= run.1 + 1 {
       run.1 = set
     } else {
       runs.push((set, set))
@@ -82,9 +109,10 @@ fn sets_text(sets: [Size]) -> Text {
     "{first + 1}-{last + 1}"
   })
 
-  "{if sets.size == 1 { "set" } else { "sets" }} {numbers.join(", ")}"
+  "{if sets.first() == sets.last() { "set" } else { "sets" }} {numbers.join(", ")}"
 }
 
+expect sets_text([2, 2]) == "set 3"
 expect sets_text([2]) == "set 3" and sets_text([1, 3, 4, 5]) == "sets 2, 4-6"
 
 pub fn App.undo(edit self) {
@@ -98,7 +126,8 @@ pub fn App.redo(edit self) {
   before = @snapshot()
   redone = @document.redo() else return @warn("There's nothing to redo.")
   @rest_on(redone.set)
-  @announce("Redone: {redone.title}", before)
+  change = redone.change else panic("only the first version has no edit")
+  @announce("Redone: {redone.title}", before, Losses.of(change, before.show.value, @show()))
 }
 
 pub fn App.restore(edit self, work: Frozen<Show>) {

@@ -1,6 +1,7 @@
 // Shows and edits for tests.
 import random
 import ./band { Label, Section }
+import ./document { Document }
 import ./field { Point }
 import ./formation { Change, Formation, Part, Routing, Shape }
 import ./outline { Kind, Outline }
@@ -142,11 +143,11 @@ pub fn crowded_show(edit rng: random.Rng) -> Show {
 
 // Makes random edits, and calls `check` with the show before and after each one that's accepted.
 pub fn edit_at_random<E>(seed: u32, check: fn(Show, Edit, Show) fails E) {
-  var rng = random.new(seed), current = duet([line(0, 0, 40, 0)])
+  var rng = random.new(seed), open = Document.new(duet([line(0, 0, 40, 0)]))
   for _ in 0..72 {
-    change = any_edit(edit rng, current)
-    next = current.after(change) catch _ { continue }
-    check(current, change, next)
-    current = next
+    before = copy open.show()
+    change = any_edit(edit rng, before)
+    _ = open.apply(change, "", 0) catch _ { continue }
+    check(before, change, open.show())
   }
 }

@@ -26,6 +26,17 @@ pub type Edit =
   | configure(Settings)
   | restore(Frozen<Show>)
 
+// Where the set that's now at this position was before the edit, or none if the edit brought it.
+pub fn Edit.earlier_position(self, set: Size) -> Size? {
+  match self {
+    :restore(_) => none
+    :copy_set(copied) if set == copied + 1 => none
+    :copy_set(copied) if set > copied => set - 1
+    :remove_set(removed) if set >= removed => set + 1
+    else => set
+  }
+}
+
 const new_section_size = 8
 
 const usual_sections = [
@@ -57,6 +68,15 @@ pub spec fn Show.is_sound(self) -> Bool {
     and every set in @sets { set.is_sound(@sections) }
 }
 
+pub spec fn Show.differs_only_in_routes(self, other: Show) -> Bool {
+  @sections == other.sections
+    and @settings == other.settings
+    and @sets.size == other.sets.size
+    and every i in 0..@sets.size {
+      @sets[i].counts == other.sets[i].counts and @sets[i].shapes == other.sets[i].shapes
+    }
+}
+
 // Fails unless the show can be charted.
 pub fn Show.check(self) {
   claim if succeeds { @is_sound() }
@@ -74,6 +94,7 @@ pub fn Show.check(self) {
 }
 
 // Returns the show with this edit made. The positions in the edit must be ones that the show has.
+// It leaves stale bends for Document to drop, since that has the charts.
 pub fn Show.after(self, change: Edit) -> Show {
   claim if succeeds { result.check() returns _ and result.is_sound() }
   claim if succeeds and change is :in_set(changed, _) {
