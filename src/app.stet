@@ -1,16 +1,16 @@
 // The state of the interface, and what the director can do to it. There are no ports here.
-part drawing, editing, pinning, setup
+part drawing, editing, pinning, routing, setup
 
-import ./band { Headcount, Letter, Name, Section }
+import ./band { Headcount, Label, Letter, Name, Section }
 import ./chart { Chart, Move }
 import ./crowd { Look }
 import ./document { Document }
 import ./field { Point }
-import ./formation { Change, Seat, Shape }
+import ./formation { Change, Routing, Seat, Shape }
 import ./losses { Losses }
 import ./outline { Files, Kind, Outline }
 import ./playhead { Playhead }
-import ./route { Counts }
+import ./route { Count, Counts, Route }
 import ./show { Edit, Show, Tempo }
 import ./trouble { Clearance, Inches }
 import ./trouble_spots { TroubleSpot }
@@ -22,6 +22,7 @@ pub type Mode =
   | browsing
   | drawing(Draft)
   | pinning(marcher: Size)
+  | timing(Timing, typed: Text)
   | reading_sheet(marcher: Size)
   | setting_up
   | naming(section: Size?, typed: Text)

@@ -104,7 +104,13 @@ fn hint(app: App) -> Text {
       who = "{app.chart().roster[marcher]}{if app.is_pinned(marcher) { " (pinned)" } else { "" }}"
       "{who} · ? help · n new set · l a c b shapes · s spread · space play"
     }
-    :reading_sheet(_) | :setting_up | :naming(_, _) | :reading_help | :quitting | :offering(_) => ""
+    :timing(_, _)
+      | :reading_sheet(_)
+      | :setting_up
+      | :naming(_, _)
+      | :reading_help
+      | :quitting
+      | :offering(_) => ""
     :pinning(marcher) =>
       "Pin {app.chart().roster[marcher]} to which spot? Enter pin · Tab next spot · Esc cancel"
     :drawing(draft) =>

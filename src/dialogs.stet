@@ -1,7 +1,7 @@
 // The boxes that open over the field. While one is open, it takes every key.
 import extra/term_ui as ui
 import extra/tui { Key, Run, Style }
-import ./app { App }
+import ./app { App, Timing }
 import ./keys { Command }
 import ./sheets
 
@@ -10,6 +10,7 @@ pub fn show(edit app: App) {
     :reading_sheet(marcher) => read_sheet(edit app, marcher)
     :setting_up => set_up(edit app)
     :naming(_, _) => name_section(edit app)
+    :timing(timing, _) => ask_for_timing(edit app, timing)
     :reading_help => read_help(edit app)
     :quitting => confirm_quit(edit app)
     :offering(kept_at) => offer_work(edit app, kept_at)
@@ -76,6 +77,19 @@ fn name_section(edit app: App) {
     is_entered = edit app.mode is :naming(_, typed) and ui.text_input("name", edit typed)
     if is_entered and copy app.mode is :naming(section, name) { app.name_section(section, name) }
     if ui.is_pressed(:escape, help: "cancel") { app.mode = :setting_up }
+    ui.key_help()
+  })
+}
+
+fn ask_for_timing(edit app: App, timing: Timing) {
+  question = if timing is :wait { "Wait how many counts?" } else { "Arrive on which count?" }
+  ui.dialog("timing", question, () => {
+    ui.text(
+      "For {app.section_title()}, in a move of {app.move().counts.with_noun("count", "counts")}."
+    )
+    is_entered = edit app.mode is :timing(_, typed) and ui.text_input("count", edit typed)
+    if is_entered and copy app.mode is :timing(_, count) { app.set_timing(timing, count) }
+    if ui.is_pressed(:escape, help: "cancel") { app.mode = :browsing }
     ui.key_help()
   })
 }

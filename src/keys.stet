@@ -36,6 +36,10 @@ pub table Command   | key: Key   | help: Str {
   push              | :char('[') | "one fewer of it here"
   pin               | :char('p') | "pin the nearest marcher"
   unpin             | :char('P') | "unpin them"
+  clear_route       | :char('R') | "clear that marcher's route"
+  set_wait          | :char('h') | "the section's wait (hold)"
+  set_arrival       | :char('A') | "the section's arrival"
+  clear_routes      | :char('C') | "clear the section's routes"
   add_set           | :char('n') | "add a set after this one"
   remove_set        | :char('D') | "delete this set"
   more_counts       | :char('+') | "one more count"
@@ -76,8 +80,13 @@ pub fn press(edit app: App, key: Key, mods: Mods, now: Duration) -> Bool {
       :escape => app.mode = :browsing
       else => run_if_harmless(edit app, command, now)
     }
-    :reading_sheet(_) | :setting_up | :naming(_, _) | :reading_help | :quitting | :offering(_) =>
-      return false
+    :timing(_, _)
+      | :reading_sheet(_)
+      | :setting_up
+      | :naming(_, _)
+      | :reading_help
+      | :quitting
+      | :offering(_) => return false
     :pinning(marcher) => match key {
       :enter | :char('p') => app.confirm_pin(marcher)
       :tab => app.next_pin_target(marcher)
@@ -140,6 +149,10 @@ fn run(edit app: App, command: Command, now: Duration) {
     :push => app.split(:push)
     :pin => app.start_pinning()
     :unpin => app.unpin()
+    :clear_route => app.clear_route()
+    :set_wait => app.ask_for_timing(:wait)
+    :set_arrival => app.ask_for_timing(:arrival)
+    :clear_routes => app.clear_routes()
     :add_set => app.add_set()
     :remove_set => app.remove_set()
     :more_counts => app.add_counts(1)

@@ -4,7 +4,8 @@ import ./demo
 import ./band { Label }
 import ./field
 import ./formation { Formation, Part, Pin, Shape }
-import ./samples { duet, line }
+import ./route { Route }
+import ./samples { at, crossing, duet, line }
 import ./sheets
 import ./show { Settings, Show }
 import ./trouble { Limits }
@@ -374,7 +375,7 @@ test "the help has every command" {
 const all_keys = List.filled(4, [up, down, left, right, enter].map(key => "{key}"))
     .flat_map(keys => keys)
   + [far_right, escape, escape, "\t", "\x1b[H", "\x1b[F"].map(key => "{key}")
-  + "0124gzZvotT ,.<>lacbmexfFksssS[]ppPnnD+-}uUiB?".char_list().map(key => "{key}")
+  + "0124gzZvotT ,.<>lacbmexfFksssS[]ppPRhACnnD+-}uUiB?".char_list().map(key => "{key}")
 
 test "whatever is typed, on any screen, edits stay in their set and can all be undone" (seed: u32) {
   var rng = random.new(seed), director = Director(troubled_show())
@@ -423,4 +424,52 @@ test "the chosen section is named, however many there are" {
   more = each(0, 4, 19)
   typed = "B" + "aGuard\r".repeat(more) + "aPit\rB" + "k".repeat(7 + more)
   expect screen_after(typed).lines()[21].contains("Pit")
+}
+
+// In the move into set 2.
+fn Director.route(self, marcher: Size) -> Route { @app.chart().moves[1].courses[marcher].route }
+
+fn Director.troubles(self) -> Size { @app.chart().moves.sum(move => move.troubles.size) }
+
+test "an early arrival and a wait cure a crossing, and one that doesn't fit is refused whole" {
+  var director = Director(crossing(at(0, 24), at(0, 32)))
+  director.press("t")
+  expect director.screen.contains("1 of 1: A1 and B1 are 0.00 steps apart on count 8")
+  director.press("1A8\r2h8\r<....")
+  expect director.troubles() == 0 and director.screen.contains("count 4/16")
+  expect director.app.place_of(0) == (0.0, 112.0) and director.app.place_of(1) == (0.0, 96.0)
+  director.press("i")
+  expect director.shows("1. move 8 counts at 8.0 to 5", "2. hold 8 counts")
+  director.press(right)
+  expect director.shows("1. hold 8 counts", "2. move 8 counts at 8.0 to 5")
+
+  director.press(enter + "1A6\r")
+  expect director.troubles() == 0
+  director.press("A5\rt")
+  expect director.shows("1 of 1: A1 needs 36.0-inch strides", "count 2.50/16")
+  director.press("0h5\r")
+  expect director.screen.contains("Can't do that: in set 2, A1 can't wait 5 and arrive on 5.")
+  expect director.route(0) == Route { arrival: 5 } and director.route(1).wait == 8
+}
+
+test "the band's routes are set or cleared in one edit, or a section's, or a marcher's" {
+  var director = Director(crossing(at(0, 24), at(0, 32)))
+  director.press(">h2\rA12\r")
+  timed = Route { wait: 2, arrival: 12 }
+  (typed, kept) = each(("C", [false, false]), ("2C", [true, false]), (right + "R", [false, true]))
+  director.press(typed)
+  expect director.app.move().courses.map(way => way.has_route()) == kept
+  director.press("u")
+  expect director.route(0) == timed and director.route(1) == timed
+}
+
+test "a count that the move doesn't have changes nothing" {
+  director = director_after(
+    "n" + each("h", "A") + each("", "x", "-1", "2.5", "17", "99999999999999999999") + enter
+  )
+  expect director.app.document.history.position == 1 and director.app.notice?.is_warning == true
+}
+
+test "no key gives the opening set a route" {
+  expect screen_after(each("R", "h", "A", "C")).contains("The opening set has no routes")
 }
