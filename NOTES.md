@@ -40,7 +40,7 @@ None.
 - Changing the band is the one edit that moves spots in every set, and the program says so. Other sections' spots move only in a shape that they share with the changed one. A section that shrinks loses its highest numbers. A new one starts with 8 marchers, who wait in an end zone.
 - Two spots may fall on the same place. That's flagged as a collision, and not refused. Keys there act on a marcher who is pinned, or else on the first. To choose another, find them from their sheet.
 - A pair who stand too close in a set are flagged in the moves both into and out of it.
-- A trouble's mark stays for its whole move, where the pair are closest or midway along the leg that's too long, and its marchers take its color. A marcher in the mark's cell hides it, except within a count of that moment or while the pair are too close. No marcher hides an arrow. Where marks share a cell, a collision's is shown. A shape that's being placed, or a pin's target, is drawn over everything.
+- A trouble's mark stays for its whole move, where the pair are closest or midway along the leg that's too long, and its marchers take its color. A marcher in the mark's cell hides it, except within a count of that moment or while the pair are too close. No marcher hides an arrow. Where marks share a cell, a collision's is shown. A shape or a bend that's being placed, or a pin's target, is drawn over everything.
 - From a set, `t` goes to the first trouble of the move into that set, and `T` to its last. If that move has none, they go to the nearest one after or before it. Both wrap around at the ends of the show.
 - There can be 26 sections, one for each letter, of 999 marchers each. A move takes 1 to 9,999 counts, the show's one tempo is 1 to 999, the clearance is ¼ to 8 steps, and the longest stride 1 to 99 inches.
 - Undo goes back to when the file was opened, and its history isn't saved. An edit after an undo ends redo.

@@ -9,8 +9,8 @@ import ./field { Point }
 import ./formation { Change, Routing, Seat, Shape }
 import ./losses { Losses }
 import ./outline { Files, Kind, Outline }
-import ./playhead { Playhead }
-import ./route { Count, Counts, Route }
+import ./playhead { Playhead, ticks_per_count }
+import ./route { Bend, Count, Counts, Route }
 import ./show { Edit, Show, Tempo }
 import ./trouble { Clearance, Inches }
 import ./trouble_spots { TroubleSpot }
@@ -22,6 +22,7 @@ pub type Mode =
   | browsing
   | drawing(Draft)
   | pinning(marcher: Size)
+  | routing(RouteDraft)
   | timing(Timing, typed: Text)
   | reading_sheet(marcher: Size)
   | setting_up
@@ -122,6 +123,7 @@ pub fn App.move_cursor(edit self, right: Int, back: Int) {
   }
 
   if edit @mode is :drawing(draft) and not draft.drag(@cursor, to) { return }
+  if edit @mode is :routing(routing) and edit routing.route.bend is some(bend) { bend.at = to }
   @cursor = to
   (@picked_shape, @picked_marcher) = (none, none)
 }

@@ -1,6 +1,6 @@
 // The rows of text above and below the field.
 import extra/tui { Frame, Run, Style }
-import ./app { App }
+import ./app { App, RouteDraft, RouteField }
 import ./crowd
 import ./field
 import ./field_view
@@ -113,9 +113,20 @@ fn hint(app: App) -> Text {
       | :offering(_) => ""
     :pinning(marcher) =>
       "Pin {app.chart().roster[marcher]} to which spot? Enter pin · Tab next spot · Esc cancel"
+    :routing(draft) => "{app.chart().roster[draft.marcher]}: {draft_text(draft)} · 0-9 + - · Tab next · b bend · Enter · Esc"
     :drawing(draft) =>
       "{spacing(draft.outline, app.draft_size(draft))} · Enter done · Tab other handle · Esc cancel"
   }
+}
+
+// As in "wait 2, bend [8], arrive 14".
+fn draft_text(draft: RouteDraft) -> Text {
+  bend = draft.route.bend.map(each => " bend {focused(draft, :bend, each.count)},") else ""
+  "wait {focused(draft, :wait, draft.route.wait)},{bend} arrive {focused(draft, :arrival, draft.route.arrival)}"
+}
+
+fn focused(draft: RouteDraft, which: RouteField, count: Int) -> Text {
+  if draft.focus == which { "[{count}]" } else { "{count}" }
 }
 
 // As in "line of 8, 2.00 steps apart".

@@ -14,7 +14,7 @@ pub fn show(edit app: App) {
     :reading_help => read_help(edit app)
     :quitting => confirm_quit(edit app)
     :offering(kept_at) => offer_work(edit app, kept_at)
-    :browsing | :drawing(_) | :pinning(_) => {}
+    :browsing | :drawing(_) | :pinning(_) | :routing(_) => {}
   }
 }
 

@@ -1,6 +1,6 @@
 // Draws the field, and everything on it.
 import extra/tui { Frame, Style }
-import ./app { App, Draft }
+import ./app { App, Draft, RouteDraft }
 import ./chart { Trouble }
 import ./crowd { Figure }
 import ./sketch
@@ -12,12 +12,15 @@ import ./viewport { Viewport }
 // on top gives way to a marcher in its cell.
 data Mark { glyph: Text, style: Style, rank: (Bool, Bool), is_on_top: Bool }
 
+const placing_style = Style { color: :numbered(51), bold: true }
+
 pub fn draw(edit frame: Frame, app: App) {
   if frame.rows < 3 or frame.columns < 2 { return }
   view = Viewport.new(frame.columns, frame.rows - 1, app.zoom, app.cursor)
   turf.draw(edit frame, view, app.show().settings.hashes)
   if app.playhead.is_on_set(app.show()) { draw_guides(edit frame, view, app) }
   draw_paths(edit frame, view, app)
+  if app.mode is :routing(routing) { draw_draft_path(edit frame, view, app, routing) }
 
   marks = marks_by_cell(app, view)
   draw_marks(edit frame, view, marks, on_top: false)
@@ -26,7 +29,11 @@ pub fn draw(edit frame: Frame, app: App) {
   if app.mode is :drawing(draft) { draw_draft(edit frame, view, app, draft) }
   if app.mode is :pinning(marcher) {
     target = view.cell_of(app.pin_target(marcher).at)
-    turf.paint(edit frame, view, target, "◎", Style { color: :numbered(51), bold: true })
+    turf.paint(edit frame, view, target, "◎", placing_style)
+  }
+
+  if app.mode is :routing(routing) and routing.route.bend is some(bend) {
+    turf.paint(edit frame, view, view.cell_of(bend.at), "◇", placing_style)
   }
 
   frame.cursor = view.cell_of(app.cursor)
@@ -103,9 +110,16 @@ fn draw_draft(edit frame: Frame, view: Viewport, app: App, draft: Draft) {
   }
 }
 
+fn draw_draft_path(edit frame: Frame, view: Viewport, app: App, draft: RouteDraft) {
+  way = app.move().courses[draft.marcher]
+  corners = [way.from, draft.route.bend?.at else way.from, way.to]
+  sketch.draw(edit frame, view, [corners.map(at => (F64(at.x), F64(at.y)))], placing_style)
+}
+
 // The marchers whom the director is looking at.
 fn followed(app: App) -> List<Size> {
   if app.mode is :pinning(marcher) { return [marcher] }
+  if app.mode is :routing(draft) { return [draft.marcher] }
   if app.visiting is some(spot) { return spot.trouble(app.chart()).marchers() }
   if app.is_playing() or app.mode is :drawing(_) { [] } else { [app.nearest_marcher()] }
 }

@@ -36,6 +36,7 @@ pub table Command   | key: Key   | help: Str {
   push              | :char('[') | "one fewer of it here"
   pin               | :char('p') | "pin the nearest marcher"
   unpin             | :char('P') | "unpin them"
+  set_route         | :char('r') | "route the nearest marcher"
   clear_route       | :char('R') | "clear that marcher's route"
   set_wait          | :char('h') | "the section's wait (hold)"
   set_arrival       | :char('A') | "the section's arrival"
@@ -67,7 +68,12 @@ pub fn press(edit app: App, key: Key, mods: Mods, now: Duration) -> Bool {
 
   if mods != :plain { return false }
   if key is :char(char) and char.to_digit(10) is some(number) {
-    app.choose_section(number)
+    if edit app.mode is :routing(draft) {
+      draft = draft.with_digit(number)
+    } else {
+      app.choose_section(number)
+    }
+
     return true
   }
 
@@ -87,6 +93,16 @@ pub fn press(edit app: App, key: Key, mods: Mods, now: Duration) -> Bool {
       | :reading_help
       | :quitting
       | :offering(_) => return false
+    :routing(draft) => match key {
+      :enter | :char('r') => app.confirm_route(draft)
+      :tab => app.mode = :routing(draft.next_focus())
+      :char('+') => app.mode = :routing(draft.plus(1))
+      :char('-') => app.mode = :routing(draft.plus(-1))
+      :backspace => app.mode = :routing(draft.without_digit())
+      :char('b') => app.toggle_bend(draft)
+      :escape => app.mode = :browsing
+      else => run_if_harmless(edit app, command, now)
+    }
     :pinning(marcher) => match key {
       :enter | :char('p') => app.confirm_pin(marcher)
       :tab => app.next_pin_target(marcher)
@@ -149,6 +165,7 @@ fn run(edit app: App, command: Command, now: Duration) {
     :push => app.split(:push)
     :pin => app.start_pinning()
     :unpin => app.unpin()
+    :set_route => app.start_routing()
     :clear_route => app.clear_route()
     :set_wait => app.ask_for_timing(:wait)
     :set_arrival => app.ask_for_timing(:arrival)

@@ -59,3 +59,83 @@ fn App.clear_routes_of(edit self, marchers: [Label], what: Str) {
   routes = marchers.map(marcher => Routing { marcher, route: Route.plain(@move().counts) })
   _ = @change_set(:set_routes(routes), "Cleared {what} in set {@playhead.set + 1}")
 }
+
+pub type RouteField = wait | bend | arrival
+
+// One marcher's route while it's being set, when it needn't fit. Keys change the count in `focus`,
+// and any bend follows the cursor. A digit starts a new number, unless it follows another.
+pub data RouteDraft {
+  marcher: Size,
+  route: Route,
+  focus: RouteField = :wait,
+  is_typing: Bool = false,
+}
+
+// The playhead stays where it is, so that a bend can be placed around those who are in the way.
+pub fn App.start_routing(edit self) {
+  if not @allows_routes() { return }
+  marcher = @nearest_marcher()
+  route = @move().courses[marcher].route
+  @seek(@playhead)
+  if route.bend is some(bend) { @cursor = bend.at }
+  @mode = :routing(RouteDraft { marcher, route })
+}
+
+fn RouteDraft.count(self) -> Count {
+  match @focus {
+    :wait => @route.wait
+    :bend => @route.bend?.count else panic("only a bend that's there has the focus")
+    :arrival => @route.arrival
+  }
+}
+
+// A number that no move has is ignored.
+fn RouteDraft.with_count(self, wanted: Int, is_typing: Bool) -> RouteDraft {
+  count = Count.of(wanted) else return self
+  route = match @focus {
+    :wait => Route { ..@route, wait: count }
+    :bend => Route { ..@route, bend: @route.bend.map(bend => Bend { ..bend, count }) }
+    :arrival => Route { ..@route, arrival: count }
+  }
+
+  RouteDraft { ..self, route, is_typing }
+}
+
+pub fn RouteDraft.plus(self, more: Int) -> RouteDraft {
+  @with_count(@count() + more, is_typing: false)
+}
+
+pub fn RouteDraft.with_digit(self, digit: Int) -> RouteDraft {
+  @with_count(if @is_typing { 10 * @count() + digit } else { digit }, is_typing: true)
+}
+
+pub fn RouteDraft.without_digit(self) -> RouteDraft { @with_count(@count() / 10, is_typing: true) }
+
+pub fn RouteDraft.next_focus(self) -> RouteDraft {
+  focus: RouteField = match @focus {
+    :wait if @route.bend is not none => :bend
+    :wait | :bend => :arrival
+    :arrival => :wait
+  }
+
+  RouteDraft { ..self, focus, is_typing: false }
+}
+
+// A new bend is at the cursor. It's on the count that's shown if that fits, and otherwise halfway.
+pub fn App.toggle_bend(edit self, draft: RouteDraft) {
+  var route = draft.route
+  now = (@playhead.ticks + ticks_per_count / 2) / ticks_per_count
+  count = if route.wait < now < route.arrival { now } else { (route.wait + route.arrival) / 2 }
+  route.bend = if route.bend is none { Bend { at: @cursor, count } } else { none }
+  focus: RouteField = if route.bend is none { :wait } else { :bend }
+  @mode = :routing(RouteDraft { ..draft, route, focus, is_typing: false })
+}
+
+// A route that's refused stays as a draft, so that it can be mended.
+pub fn App.confirm_route(edit self, draft: RouteDraft) {
+  marcher = @chart().roster[draft.marcher]
+  change: Change = :set_routes([Routing { marcher, route: draft.route }])
+  if @change_set(change, "Set {marcher}'s route in set {@playhead.set + 1}") {
+    @go_to_marcher(draft.marcher)
+  }
+}

@@ -5,7 +5,7 @@ import ./band { Label }
 import ./field
 import ./formation { Formation, Part, Pin, Shape }
 import ./route { Route }
-import ./samples { at, crossing, duet, line }
+import ./samples { at, bend, crossing, duet, line }
 import ./sheets
 import ./show { Settings, Show }
 import ./trouble { Limits }
@@ -375,7 +375,15 @@ test "the help has every command" {
 const all_keys = List.filled(4, [up, down, left, right, enter].map(key => "{key}"))
     .flat_map(keys => keys)
   + [far_right, escape, escape, "\t", "\x1b[H", "\x1b[F"].map(key => "{key}")
-  + "0124gzZvotT ,.<>lacbmexfFksssS[]ppPRhACnnD+-}uUiB?".char_list().map(key => "{key}")
+  + "0124gzZvotT ,.<>lacbmexfFksssS[]ppPrrRhACnnD+-}uUiB?".char_list().map(key => "{key}")
+
+// An edit to one set may drop bends in others.
+fn without_bends(take set: Formation) -> Formation {
+  for edit given in set.routes { given.route.bend = none }
+  plain = Route.plain(set.counts)
+  set.routes.retain(given => given.route != plain)
+  set
+}
 
 test "whatever is typed, on any screen, edits stay in their set and can all be undone" (seed: u32) {
   var rng = random.new(seed), director = Director(troubled_show())
@@ -391,7 +399,7 @@ test "whatever is typed, on any screen, edits stay in their set and can all be u
     is_edit = director.app.document.history.position > position and key != "U"
     if is_edit and after.sections == before.sections and after.sets.size == before.sets.size {
       for other in 0..after.sets.size {
-        expect other == set or after.sets[other] == before.sets[other]
+        expect other == set or without_bends(after.sets[other]) == without_bends(before.sets[other])
       }
     }
   }
@@ -471,5 +479,37 @@ test "a count that the move doesn't have changes nothing" {
 }
 
 test "no key gives the opening set a route" {
-  expect screen_after(each("R", "h", "A", "C")).contains("The opening set has no routes")
+  expect screen_after(each("r", "R", "h", "A", "C")).contains("The opening set has no routes")
+}
+
+test "a bend is placed with the cursor, and takes a marcher around someone who stands" {
+  var director = Director(crossing(at(0, 28), at(0, 28)))
+  director.press("trbg" + up.repeat(3))
+  expect director.shows("A1: wait 0, bend [8], arrive 16", "◇")
+  director.press(enter)
+  expect director.route(0) == Route { bend: bend(0, 31, 8), arrival: 16 }
+  expect director.troubles() == 0 and director.screen.contains("travel 8.0 steps")
+  director.press("i")
+  expect director.screen.count("move 8 counts at 12.8 to 5") == 2
+  expect director.shows("On the 50", "3 steps behind the front hash")
+
+  director.press(enter + "r\t3\rt")
+  expect director.screen.contains("1 of 1: A1 needs 37.5-inch strides")
+  director.press("r\t8" + down + down + "\rt")
+  expect director.screen.contains("1 of 1: A1 and B1 are 0.97 steps apart between counts 7 and 8")
+}
+
+test "a whole route is one edit, which can be mended if it's refused, or canceled" {
+  var director = Director(crossing(at(0, 28), at(0, 28)))
+  director.press("tr9b8\t159\x7f-" + enter)
+  expect director.screen.contains("A1 can't wait 9 and bend on 8")
+  director.press("\t1+" + enter)
+  whole = Route { wait: 2, bend: bend(0, 28, 8), arrival: 14 }
+  expect director.route(0) == whole and director.app.document.history.position == 1
+
+  director.press("r5" + up + escape)
+  director.press("")
+  expect director.route(0) == whole and director.app.mode is :browsing
+  director.press(far_right + "rb" + enter)
+  expect director.route(0) == Route { wait: 2, arrival: 14 }
 }
