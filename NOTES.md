@@ -22,6 +22,7 @@ None.
 - A route is a wait, an arrival and at most one bend, in whole counts from the move's start: 0 ≤ wait < bend's count < arrival ≤ the move's counts. A bend is on a quarter step of the field. Each leg is straight, at an even pace, and before and after them the marcher stands still, and can be hit. Someone whose spot doesn't change may have a route too. The opening set has none.
 - No wait, no bend and an arrival on the last count is the same as no route.
 - Setting a section's or the band's wait or arrival keeps the rest of each route. An edit that doesn't fit somebody is refused whole, and names one of them.
+- A new bend starts at the cursor, on the count that's shown, or halfway if that wouldn't fit.
 - Matching and the travel figure go by straight distance, whatever the routes.
 - A pair is listed once in a move, where they're closest. A marcher's stride is listed once, for their worst leg, and each leg is judged by its own counts. Ties go to the earliest.
 - A wait and an arrival stay with their marcher. A bend is dropped when any edit changes where that marcher starts or ends that move, even by rematching. Restored work keeps its own bends.

@@ -6,6 +6,7 @@ import ./field
 import ./field_view
 import ./outline { Outline }
 import ./playhead { Playhead, ticks_per_count }
+import ./route { Route }
 import ./trouble_spots
 
 const faint = Style { dim: true }
@@ -87,6 +88,18 @@ pub fn whereabouts(app: App) -> Text {
   "{app.cursor.side_to_side()} · {app.cursor.front_to_back(app.show().settings.hashes)}"
 }
 
+// Where the nearest marcher bends. A show with any bend keeps this row even when it's blank, so
+// that the field doesn't change size as the cursor moves.
+pub fn bend_row(app: App) -> Text? {
+  if not app.show().sets.any(set => set.routes.any(given => given.route.bend is not none)) {
+    return none
+  }
+
+  if app.mode is not :browsing { return "" }
+  bend = app.move().courses[app.nearest_marcher()].route.bend else return ""
+  "◇ {bend.at.side_to_side()} · {bend.at.front_to_back(app.show().settings.hashes)}"
+}
+
 pub fn message(app: App) -> List<Run> {
   notice = app.notice else return [Run { text: hint(app), style: faint }]
   [
@@ -102,6 +115,8 @@ fn hint(app: App) -> Text {
     :browsing => {
       marcher = app.nearest_marcher()
       who = "{app.chart().roster[marcher]}{if app.is_pinned(marcher) { " (pinned)" } else { "" }}"
+      way = app.move().courses[marcher]
+      if way.has_route() { return "{who} {route_text(way.route)} · r change · R clear" }
       "{who} · ? help · n new set · l a c b shapes · s spread · space play"
     }
     :timing(_, _)
@@ -117,6 +132,13 @@ fn hint(app: App) -> Text {
     :drawing(draft) =>
       "{spacing(draft.outline, app.draft_size(draft))} · Enter done · Tab other handle · Esc cancel"
   }
+}
+
+// As in "waits 2, bends on 8, arrives on 14".
+fn route_text(route: Route) -> Text {
+  wait = if route.wait > 0 { "waits {route.wait}, " } else { "" }
+  bend = route.bend.map(each => "bends on {each.count}, ") else ""
+  "{wait}{bend}arrives on {route.arrival}"
 }
 
 // As in "wait 2, bend [8], arrive 14".

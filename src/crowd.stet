@@ -16,6 +16,7 @@ pub data Figure {
   label: Label,
   color: Color,
   is_pinned: Bool = false,
+  has_route: Bool = false,
   emphasis: Emphasis = :plain,
 }
 
@@ -34,12 +35,17 @@ fn look_at_scale(look: Look, scale: F64) -> Look {
   if scale <= 2.0 { :labels } else if scale <= 4.0 { :letters } else { :blocks }
 }
 
-fn Figure.style(self) -> Style {
-  match @emphasis {
-    :plain => Style { color: @color, bold: true }
-    :chosen => Style { color: @color, background: :numbered(16), bold: true }
-    :overstriding => stride_style
-    :colliding => collision_style
+// A route shows as blue. That's the background, unless a trouble has taken it.
+fn Figure.style(self, has_route: Bool) -> Style {
+  match (@emphasis, has_route) {
+    (:plain, false) => Style { color: @color, bold: true }
+    (:plain, true) => Style { color: @color, background: :numbered(20), bold: true }
+    (:chosen, false) => Style { color: @color, background: :numbered(16), bold: true }
+    (:chosen, true) => Style { color: @color, background: :numbered(18), bold: true }
+    (:overstriding, false) => stride_style
+    (:overstriding, true) => Style { ..stride_style, color: :numbered(21) }
+    (:colliding, false) => collision_style
+    (:colliding, true) => Style { ..collision_style, color: :numbered(81) }
   }
 }
 
@@ -71,7 +77,11 @@ pub fn draw(
       "{leader.label.section}"
     }
 
-    style = Style { ..leader.style(), underline: sharing.any(figure => figure.is_pinned) }
+    style = Style {
+      ..leader.style(has_route: sharing.any(figure => figure.has_route)),
+      underline: sharing.any(figure => figure.is_pinned),
+    }
+
     turf.paint(edit frame, view, (column, row), text, style)
   }
 }

@@ -99,6 +99,7 @@ const help_introduction = """
   section, and 0 the whole band. To make a move: press n, choose a section,
   place a shape with l, a, c or b and Enter, and press s. Red ✕ is a
   collision, yellow ! is a long stride, and a pinned marcher is underlined.
+  One with a route is blue, and ◇ is their bend.
   """
 
 // Two columns, so that it nearly fits the smallest usual terminal.

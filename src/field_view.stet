@@ -49,6 +49,7 @@ fn figures(app: App) -> List<Figure> {
       label: roster[m],
       color: color_of(app, roster[m].section),
       is_pinned: app.is_pinned(m),
+      has_route: app.move().courses[m].has_route(),
     }
   })
 
@@ -130,9 +131,11 @@ fn draw_paths(edit frame: Frame, view: Viewport, app: App) {
     sketch.draw(edit frame, view, courses.map(way => way.trace()), Style { color: :numbered(108) })
   }
 
-  sketch.draw(edit frame, view, followed(app).map(m => courses[m].trace()), Style {
-    color: :numbered(231),
-  })
+  style = Style { color: :numbered(231) }
+  sketch.draw(edit frame, view, followed(app).map(m => courses[m].trace()), style)
+  for bend in followed(app).filter_map(m => courses[m].route.bend) {
+    turf.paint(edit frame, view, view.cell_of(bend.at), "◇", style)
+  }
 }
 
 // Marks stay for the whole move, so no frame can miss one. A trouble that's out of view gets an

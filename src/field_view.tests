@@ -4,7 +4,8 @@ import ./chart { Move }
 import ./field
 import ./formation { Formation, Part, Shape }
 import ./playhead { Playhead, ticks_per_count }
-import ./samples { duet, line }
+import ./route { Route }
+import ./samples { a1, at, bend, crossing, duet, give, line }
 import ./show { Show }
 
 data Cell { glyph: Char, style: Style }
@@ -119,10 +120,15 @@ fn expect_marks_right(app: App, size: (Size, Size)) {
   }
 }
 
+fn crowded_app(edit rng: random.Rng) -> App {
+  plain = samples.crowded_show(edit rng)
+  App.new(if each(false, true) { samples.with_routes(edit rng, plain) } else { plain })
+}
+
 test "on a crowded field, every trouble has its mark and nothing else does, at any zoom" (
   seed: u32,
 ) {
-  var rng = random.new(seed), app = App.new(samples.crowded_show(edit rng))
+  var rng = random.new(seed), app = crowded_app(edit rng)
   size = [(80, 20), (200, 46), (30, 8)][rng.below(3)]
   for zoom in 0..=3 {
     (app.zoom, app.look) = (zoom, crowd.Look.all[rng.below(4)])
@@ -137,7 +143,7 @@ test "on a crowded field, every trouble has its mark and nothing else does, at a
 }
 
 test "the trouble that the director jumps to is marked, however crowded it is there" (seed: u32) {
-  var rng = random.new(seed), app = App.new(samples.crowded_show(edit rng))
+  var rng = random.new(seed), app = crowded_app(edit rng)
   spots = trouble_spots.all(app.chart())
   for spot in spots {
     app.visit_trouble(1)
@@ -194,4 +200,31 @@ test "a marcher at the edge of the view doesn't hide the arrow to a trouble beyo
   var app = past_the_flutes(field.Point { x: -380, y: 0 }, field.Point { x: -380, y: 224 })
   app.zoom = each(1..=3)
   expect text_of(app).contains("←")
+}
+
+test "a marcher with a route looks different, in any look, whether or not they're in trouble" {
+  var plain = crossing(at(0, 20), each(at(0, 20), at(4, 28)))
+  plain.settings.limits.longest_stride = each(1, 30)
+  (look, cursor) = (each(crowd.Look.all), each(at(-4, 28), at(0, 20)))
+  styles = [plain, plain.after(give(a1, Route { wait: 1, arrival: 16 }))].map(show => {
+    var app = App.new(show)
+    (app.look, app.cursor, app.zoom) = (look, cursor, 1)
+    app.seek(Playhead { set: 1 })
+    picture = Picture(app, (80, 20))
+    [at(-4, 28), at(0, 20)].map(place => picture.at(picture.view.cell_of(place)).style)
+  })
+
+  expect styles[0][0] != styles[1][0] and styles[0][1] == styles[1][1]
+}
+
+test "a path is drawn by way of its bend" {
+  route = Route { bend: bend(0, 36, 8), arrival: 16 }
+  var app = App.new(crossing(at(0, 20), at(0, 20)).after(give(a1, route)))
+  app.rest_on(1)
+  (app.shows_paths, app.cursor) = each((true, at(0, 20)), (false, at(4, 28)))
+  picture = Picture(app, (200, 46))
+  dotted = [at(-2, 32), at(2, 32), at(-2, 28)].map(
+    place => picture.at(picture.view.cell_of(place)).glyph is '⠁'..='⣿'
+  )
+  expect dotted == [true, true, false]
 }

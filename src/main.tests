@@ -7,7 +7,7 @@ import server/scenarios {
   write_file, main_host,
 }
 import ./keys
-import ./samples { duet, line }
+import ./samples { at, crossing, duet, line }
 
 fn with_machine(scene: fn()) { scenarios.run(main, autostart: false, scene) }
 
@@ -241,6 +241,26 @@ test "restoring is one edit, and once it's saved nothing is asked" with scenario
     quit(app, "wq")
     expect_no_question("fall.json", "fall ■ Set 1/5")
     expect kept_shows().is_empty()
+  })
+}
+
+test "routes come back after a save, and after kill -9" with scenarios {
+  with_machine(() => {
+    write_file("fall.json", storage.encode(crossing(at(0, 24), at(0, 32))))
+    first = start("fall.json")
+    press(first, ">1A8\r2h8\r", "a wait of 8")
+    second = if each(true, false) {
+      quit(first, "wq")
+      start("fall.json")
+    } else {
+      wait(5s)
+      kill(first)
+      start_and_answer("fall.json", "r", "Restored")
+    }
+
+    press(second, ">", "A1 arrives on 8")
+    press(second, "\x1b[A", "B1 waits 8, arrives on 16")
+    press(second, "t", "No collisions")
   })
 }
 

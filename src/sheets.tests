@@ -2,6 +2,7 @@ import random
 import extra/term_ui as ui
 import ./app { App }
 import ./band { Label }
+import ./bars
 import ./demo
 import ./field
 import ./pacing { follow_across, follow_back }
@@ -119,7 +120,7 @@ data Screen {
 
 // At this size, the whole field fits with two columns to a step, and marchers have their labels.
 fn Screen.new(edit app: App) -> Screen {
-  var session = ui.Session.new((385, 91))
+  var session = ui.Session.new((385, if bars.bend_row(app) is none { 91 } else { 92 }))
   frame = session.render((edit provider) => with ui.View = edit provider { view.screen(edit app) })
   rows = frame.text().lines().map(text => text.pad_end(400).char_list())
   front = rows.find_where(row => row.has('┴')) else panic("there's no front sideline")

@@ -32,6 +32,7 @@ pub fn screen(edit app: App) {
   ui.canvas(height: :fixed(1), (edit frame) => frame.put_row(0, 0, bars.legend(app, frame.columns)))
   ui.label(bars.whereabouts(app))
   ui.styled_text(bars.message(app))
+  if bars.bend_row(app) is some(text) { ui.label(text) }
   dialogs.show(edit app)
   if app.standing_warning is some(warning) { banner(warning) }
   if app.has_quit { ui.quit() }

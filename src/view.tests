@@ -5,7 +5,7 @@ import ./band { Label }
 import ./field
 import ./formation { Formation, Part, Pin, Shape }
 import ./route { Route }
-import ./samples { at, bend, crossing, duet, line }
+import ./samples { a1, at, bend, crossing, duet, give, line }
 import ./sheets
 import ./show { Settings, Show }
 import ./trouble { Limits }
@@ -512,4 +512,17 @@ test "a whole route is one edit, which can be mended if it's refused, or cancele
   expect director.route(0) == whole and director.app.mode is :browsing
   director.press(far_right + "rb" + enter)
   expect director.route(0) == Route { wait: 2, arrival: 14 }
+}
+
+test "the nearest marcher's route can be read, and the field keeps its size for anyone else" {
+  route = Route { wait: 2, bend: bend(0, 36, 8), arrival: 14 }
+  var director = Director(crossing(at(0, 20), at(0, 20)).after(give(a1, route)))
+  director.press(">")
+  lines = director.screen.lines().map(text => "{text}")
+  expect lines[22].starts_with("A1 waits 2, bends on 8, arrives on 14")
+  expect lines[23] == "◇ On the 50 · 8 steps behind the front hash"
+  expect director.screen.count("◇") == 2
+
+  director.press(down.repeat(4))
+  expect director.screen.lines()[22].starts_with("B1 · ") and not director.screen.contains("◇")
 }
