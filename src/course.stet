@@ -59,6 +59,8 @@ fn legs_of(from: Point, to: Point, counts: Counts, route: Route) -> List<Leg> {
   legs
 }
 
+pub fn Course.with_route(self, route: Route) -> Course { Course(@from, @to, @counts, route) }
+
 pub fn Course.has_route(self) -> Bool { @route != Route.plain(@counts) }
 
 pub fn Leg.counts(self) -> Counts { @end - @start }

@@ -5,8 +5,6 @@ fn path(x: field.X, y: field.Y, to_x: field.X, to_y: field.Y, counts: Counts = 1
   Course.straight(Point { x, y }, Point { x: to_x, y: to_y }, counts)
 }
 
-fn routed(way: Course, route: Route) -> Course { Course(way.from, way.to, way.counts, route) }
-
 fn bend(x: field.X, y: field.Y, count: Count) -> Bend { Bend { at: Point { x, y }, count } }
 
 fn hit_times(courses: [Course]) -> List<F64> {
@@ -46,28 +44,30 @@ test "6 to 5 can be marched, and anything longer can't" {
 test "a marcher can be hit while they wait, or once they've arrived" {
   across = path(-16, 0, 16, 0, 16)
   expect hit_times([across, path(0, 0, 0, 32, 16)]).is_empty()
-  expect hit_times([across, routed(path(0, 0, 0, 32, 16), Route { wait: 9, arrival: 16 })]) == [8.0]
-  expect hit_times([across, routed(path(0, 32, 0, 0, 16), Route { arrival: 7 })]) == [8.0]
+  expect hit_times([across, path(0, 0, 0, 32, 16).with_route(Route { wait: 9, arrival: 16 })])
+    == [8.0]
+  expect hit_times([across, path(0, 32, 0, 0, 16).with_route(Route { arrival: 7 })]) == [8.0]
 }
 
 test "a pair who meet twice are listed where they're closest, and the earlier time if that's a tie" {
   standing = path(0, 2, 0, 2, 16)
   out_and_back = Route { bend: bend(16, 0, 6), arrival: 16 }
-  expect hit_times([standing, routed(path(-16, 0, -16, 0, 16), out_and_back)]) == [3.0]
-  expect hit_times([standing, routed(path(-16, 0, -16, 4, 16), out_and_back)]) == [11.0]
+  expect hit_times([standing, path(-16, 0, -16, 0, 16).with_route(out_and_back)]) == [3.0]
+  expect hit_times([standing, path(-16, 0, -16, 4, 16).with_route(out_and_back)]) == [11.0]
 }
 
 test "the longest routes don't overflow, even in the longest move" {
-  there = routed(path(-384, 0, 384, 336, 9999), Route { bend: bend(383, 336, 9998), arrival: 9999 })
-  back = routed(path(384, 336, -384, 9, 9999), Route { wait: 2, arrival: 9999 })
+  there =
+    path(-384, 0, 384, 336, 9999).with_route(Route { bend: bend(383, 336, 9998), arrival: 9999 })
+  back = path(384, 336, -384, 9, 9999).with_route(Route { wait: 2, arrival: 9999 })
   (wait, count) = each((1, 9822), (9998, 9998))
-  late = routed(path(-384, 336, 384, 330, 9999), Route { wait, arrival: 9999 })
+  late = path(-384, 336, 384, 330, 9999).with_route(Route { wait, arrival: 9999 })
   expect close_pass(there, back, 32) is some(when) and 4990.0 < when.to_float() < 5020.0
   expect close_pass(there, late, 32) is some(last) and last.part / last.whole == count
 }
 
 test "each leg is judged by its own counts, and a marcher is listed once, for the worst" {
   (count, start) = each((1, 0), (2, 0), (3, 3))
-  way = routed(path(-16, 0, 16, 0, 16), Route { bend: bend(0, 12, count), arrival: 4 })
+  way = path(-16, 0, 16, 0, 16).with_route(Route { bend: bend(0, 12, count), arrival: 4 })
   expect long_strides([way], 30).map(stride => stride.leg.start) == [start]
 }
