@@ -65,7 +65,7 @@ spec fn legs_stay_clear(a: Leg, b: Leg, clearance: Int) -> Bool {
 }
 
 // Returns the first moment at which the two are closest, if that's too close.
-pub fn close_pass(a: Course, b: Course, clearance: Clearance) -> Instant? {
+fn close_pass(a: Course, b: Course, clearance: Clearance) -> Instant? {
   claim if result is some(when) { is_close_at(a, b, clearance, when) }
   claim (result is none) == stay_clear(a, b, clearance)
 
@@ -79,6 +79,17 @@ pub fn close_pass(a: Course, b: Course, clearance: Clearance) -> Instant? {
   }
 
   closest?.when
+}
+
+pub fn collide(a: Course, b: Course, clearance: Clearance) -> Bool {
+  claim result == not stay_clear(a, b, clearance)
+
+  close_pass(a, b, clearance) is not none
+}
+
+// Whether they're too close in the set at either end of the move, which no route can cure.
+pub fn stand_too_close(a: Course, b: Course, clearance: Clearance) -> Bool {
+  min(a.from.squared_distance(b.from), a.to.squared_distance(b.to)) < clearance * clearance
 }
 
 // The cross products wouldn't fit in an i128.
