@@ -14,6 +14,7 @@ import ./route { Bend, Count, Counts, Route }
 import ./show { Edit, Show, Tempo }
 import ./trouble { Clearance, Inches }
 import ./trouble_spots { TroubleSpot }
+import ./untangling
 import ./viewport { Zoom }
 
 pub data Notice { text: Text, is_warning: Bool }

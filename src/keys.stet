@@ -41,6 +41,7 @@ pub table Command   | key: Key   | help: Str {
   set_wait          | :char('h') | "the section's wait (hold)"
   set_arrival       | :char('A') | "the section's arrival"
   clear_routes      | :char('C') | "clear the section's routes"
+  untangle          | :char('X') | "untangle this move"
   add_set           | :char('n') | "add a set after this one"
   remove_set        | :char('D') | "delete this set"
   more_counts       | :char('+') | "one more count"
@@ -170,6 +171,7 @@ fn run(edit app: App, command: Command, now: Duration) {
     :set_wait => app.ask_for_timing(:wait)
     :set_arrival => app.ask_for_timing(:arrival)
     :clear_routes => app.clear_routes()
+    :untangle => app.untangle()
     :add_set => app.add_set()
     :remove_set => app.remove_set()
     :more_counts => app.add_counts(1)

@@ -60,6 +60,28 @@ fn App.clear_routes_of(edit self, marchers: [Label], what: Str) {
   _ = @change_set(:set_routes(routes), "Cleared {what} in set {@playhead.set + 1}")
 }
 
+pub fn App.untangle(edit self) {
+  if not @allows_routes() { return }
+  (move, roster) = (@move(), @chart().roster)
+  courses = untangling.untangle(move.courses, move.limits)
+  clearance = move.limits.clearance
+  left = trouble.collisions(courses, clearance)
+  cured = move.troubles.count(found => found is :collision(_)) - left.size
+  standing =
+    left.count(hit => trouble.stand_too_close(courses[hit.first], courses[hit.second], clearance))
+  report = untangling_report(cured, left.size, standing)
+  if cured == 0 { return @warn("{report}.") }
+
+  routes = List.filled_by(roster.size, m => Routing { marcher: roster[m], route: courses[m].route })
+  _ = @change_set(:set_routes(routes), report)
+}
+
+fn untangling_report(cured: Int, left: Int, standing: Int) -> Text {
+  pairs = standing.with_noun("is a pair", "are pairs")
+  remaining = "{left.with_noun("remains", "remain")}, of which {pairs} who stand too close in a set"
+  "Cured {cured.with_noun("collision", "collisions")}. {if left == 0 { "None remain" } else { remaining }}"
+}
+
 pub type RouteField = wait | bend | arrival
 
 // One marcher's route while it's being set, when it needn't fit. Keys change the count in `focus`,

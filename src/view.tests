@@ -375,7 +375,7 @@ test "the help has every command" {
 const all_keys = List.filled(4, [up, down, left, right, enter].map(key => "{key}"))
     .flat_map(keys => keys)
   + [far_right, escape, escape, "\t", "\x1b[H", "\x1b[F"].map(key => "{key}")
-  + "0124gzZvotT ,.<>lacbmexfFksssS[]ppPrrRhACnnD+-}uUiB?".char_list().map(key => "{key}")
+  + "0124gzZvotT ,.<>lacbmexfFksssS[]ppPrrRhACXnnD+-}uUiB?".char_list().map(key => "{key}")
 
 // An edit to one set may drop bends in others.
 fn without_bends(take set: Formation) -> Formation {
@@ -479,7 +479,7 @@ test "a count that the move doesn't have changes nothing" {
 }
 
 test "no key gives the opening set a route" {
-  expect screen_after(each("r", "R", "h", "A", "C")).contains("The opening set has no routes")
+  expect screen_after(each("r", "R", "h", "A", "C", "X")).contains("The opening set has no routes")
 }
 
 test "a bend is placed with the cursor, and takes a marcher around someone who stands" {
@@ -525,4 +525,37 @@ test "the nearest marcher's route can be read, and the field keeps its size for 
 
   director.press(down.repeat(4))
   expect director.screen.lines()[22].starts_with("B1 · ") and not director.screen.contains("◇")
+}
+
+test "someone who waits can be hit, and untangling leaves their route as it was set" {
+  var director = Director(crossing(at(0, 28), at(0, 36)))
+  expect director.troubles() == 0
+  director.press(">2h8\rt")
+  expect director.screen.contains("A1 and B1 are 0.00 steps apart on count 8")
+  director.press("X")
+  expect director.screen.contains("Cured 1 collision. None remain.") and director.troubles() == 0
+  expect director.route(0) != Route.plain(16) and director.route(0).bend is none
+  expect director.route(1) == Route { wait: 8, arrival: 16 }
+}
+
+test "untangling can't part a pair who stand too close, says so, and leaves nothing to undo" {
+  beside = field.Point { x: 16, y: 114 }
+  var director = Director(crossing(beside, beside))
+  director.press(">X")
+  expect director.screen.contains(
+    "Cured 0 collisions. 1 remains, of which 1 is a pair who stand too close in a"
+  )
+  director.press("u")
+  expect director.screen.contains("There's nothing to undo.")
+}
+
+test "untangling cures the demo by timing alone, in one edit that moves no spot" {
+  var director = Director(demo.demo_show())
+  before = copy director.app.chart()
+  director.press(">X")
+  expect director.screen.contains("Cured 4 collisions.") and director.troubles() == 0
+  expect director.app.move().courses.all(way => way.route.bend is none)
+  expect director.app.chart().rematched_sets(before, 0).is_empty()
+  director.press("u")
+  expect director.troubles() == 4 and director.app.show() == demo.demo_show()
 }
