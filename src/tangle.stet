@@ -15,6 +15,9 @@ table Cure | listing_work: Int {
   bend     | 50_000
 }
 
+// A hit takes longer to deal with than a miss.
+const hit_work = 16
+
 // When two marchers are rerouted together, each one tries this many courses.
 const shortlist_size = 150
 
@@ -37,13 +40,16 @@ pub fn propose(before: [Course], limits: Limits, work: Int) -> List<Course> {
     rivals: rivals_in(before, limits),
     courses: copy before,
     suspects: List.filled_by(before.size, m => m),
-    work_left: work,
+    work_left: 0,
   }
 
-  // Bends are only tried when timing can do no more.
-  while tangle.cure_by(:timing) or tangle.cure_by(:bend) or tangle.take_back_unneeded() {}
+  // Timing goes first, but has only its share of the work, or in a bad tangle it would use it all.
+  for (cure, tenths) in [(Cure.timing, 2), (:bend, 4), (:timing, 1), (:bend, 2)] {
+    tangle.work_left += work / 10 * tenths
+    while tangle.cure_by(cure) or tangle.take_back_unneeded() {}
+  }
 
-  tangle.work_left = work / 4
+  tangle.work_left += work / 10
   while tangle.take_back_unneeded() or tangle.replace_bends() {}
   tangle.courses
 }
@@ -102,8 +108,7 @@ fn Tangle.reroute_pair(edit self, a: Size, b: Size, cure: Cure) -> Bool {
   (ways_for_a, ways_for_b) = (@shortlist(a, b, cure), @shortlist(b, a, cure))
   for one in ways_for_a {
     for other in ways_for_b {
-      @work_left -= work_to_compare(one, other)
-      if trouble.collide(one, other, @limits.clearance) { continue }
+      if collide(one, other, @limits, edit @work_left) { continue }
       (@courses[a], @courses[b]) = (one, other)
       return true
     }
@@ -191,8 +196,12 @@ fn Tangle.hits_on(edit self, m: Size, way: Course, at_most: Int, ignoring: Size?
 }
 
 fn Tangle.hits(edit self, way: Course, other: Size) -> Bool {
-  @work_left -= work_to_compare(way, @courses[other])
-  trouble.collide(way, @courses[other], @limits.clearance)
+  collide(way, @courses[other], @limits, edit @work_left)
 }
 
-fn work_to_compare(a: Course, b: Course) -> Int { a.legs.size + b.legs.size - 1 }
+fn collide(a: Course, b: Course, limits: Limits, edit work_left: Int) -> Bool {
+  is_hit = trouble.collide(a, b, limits.clearance)
+  work_left -= a.legs.size + b.legs.size - 1
+  if is_hit { work_left -= hit_work }
+  is_hit
+}

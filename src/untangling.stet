@@ -7,7 +7,7 @@ import ./tangle
 import ./trouble { Clearance, Limits, collide, stay_clear }
 
 // The search counts its work, and doesn't watch the clock, so that a show always gets the same
-// answer. This much takes about three seconds.
+// answer. With 300 marchers, this much takes up to three seconds.
 const usual_work = 200_000_000
 
 // Rule 11 of NOTES.md.
