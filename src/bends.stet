@@ -10,7 +10,7 @@ import ./show { Edit, Show }
 // `edited` is what `change` made of the show whose chart was `before`, and `after` is its chart.
 pub fn drop_stale(edited: Show, change: Edit, before: Chart, after: Chart) -> Show {
   claim result.differs_only_in_routes(edited)
-  claim if edited.is_sound() { result.is_sound() }
+  claim if edited.check() returns _ { result.check() returns _ and result.is_sound() }
   claim if change is :restore(_) { result == edited }
 
   sets = List.filled_by(edited.sets.size, set => {
@@ -23,7 +23,10 @@ pub fn drop_stale(edited: Show, change: Edit, before: Chart, after: Chart) -> Sh
     straightened(edited.sets[set], moved)
   })
 
-  Show { sections: edited.sections, settings: edited.settings, sets }
+  next = Show { sections: edited.sections, settings: edited.settings, sets }
+  if next == edited { return edited }
+  next.check() catch _ { panic("a route still fits without its bend") }
+  next
 }
 
 // Where the marcher starts and ends the move into this set.

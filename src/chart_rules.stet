@@ -154,3 +154,22 @@ proof fn same_move(show: Show, a: Chart, b: Chart, set: Int) {
   prove x.choice == y.choice
   prove x.courses == y.courses
 }
+
+// Rule 10: whatever the routes, every set has the same spots and pins, and the same marchers on
+// them.
+pub proof fn routes_move_nobody(show: Show, rerouted: Show, a: Chart, b: Chart, set: Int) {
+  require rerouted.differs_only_in_routes(show), a.is_for(show), b.is_for(rerouted)
+  require 0 <= set < show.sets.size
+  decreases set
+
+  spec x = a.moves[set].value
+  spec y = b.moves[set].value
+  claim x.seats == y.seats and x.choice == y.choice
+  claim every m in 0..a.roster.size { x.courses[m].to == y.courses[m].to }
+
+  if set > 0 { routes_move_nobody(show, rerouted, a, b, set - 1) }
+  prove x.seats == y.seats
+  prove x.marchers == y.marchers
+  prove x.spots == y.spots
+  prove x.choice == y.choice
+}

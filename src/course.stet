@@ -43,6 +43,14 @@ fn legs_of(from: Point, to: Point, counts: Counts, route: Route) -> List<Leg> {
     any leg in result { leg.end == bend.count and leg.to == bend.at }
   }
 
+  // They turn or change their pace on no other count.
+  claim every leg in result {
+    leg.end == route.wait
+      or route.bend?.count == leg.end
+      or leg.end == route.arrival
+      or leg.end == counts
+  }
+
   var legs = List<Leg>()
   if route.wait > 0 { legs.push(Leg { from, to: from, start: 0, end: route.wait }) }
   if route.bend is some(bend) {

@@ -30,7 +30,9 @@ pub fn Document.apply(edit self, change: Edit, title: Str, set: Size) -> Bool {
   // The show becomes the edited one, less its stale bends, unless the edit is refused.
   claim succeeds == ((old self).show().after(change) returns _)
   claim if succeeds {
-    @show().differs_only_in_routes((old self).show().after(change)) and @show().is_sound()
+    @show().differs_only_in_routes((old self).show().after(change))
+      and @show().check() returns _
+      and @show().is_sound()
   }
 
   claim if succeeds {

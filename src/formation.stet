@@ -190,6 +190,8 @@ pub fn has_repeats<T: Key + Copy + Owned>(items: [T]) -> Bool {
 
 // This may leave the formation half changed or invalid, so Show runs it on a copy, and checks that.
 pub fn Formation.apply(edit self, change: Change) {
+  claim if change is :set_routes(_) { @counts == old @counts and @shapes == old @shapes }
+
   were_used = @shapes.map(shape => shape.size() > 0)
   @alter(change)
   if change is :spread(_, _) | :share(_, _) | :pull(_, _) | :push(_, _) {

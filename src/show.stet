@@ -102,6 +102,7 @@ pub fn Show.after(self, change: Edit) -> Show {
       and every i in 0..@sets.size { i == changed or identical(result.sets[i], @sets[i]) }
   }
 
+  claim if succeeds and change is :in_set(_, :set_routes(_)) { result.differs_only_in_routes(self) }
   claim if succeeds and change is :copy_set(copied) {
     identical(result.sets.without(copied + 1), @sets) and result.sets[copied + 1].routes.is_empty()
   }

@@ -42,15 +42,23 @@ spec fn y_at(leg: Leg, t: Instant) -> Int {
 
 spec fn square(n: Int) -> Int { n * n }
 
+spec fn is_shorter(x: Int, y: Int, limit: Int) -> Bool {
+  opaque
+  square(x) + square(y) < square(limit)
+}
+
 spec fn are_legs_close_at(a: Leg, b: Leg, clearance: Int, t: Instant) -> Bool {
   is_between(t, a.start, a.end)
     and is_between(t, b.start, b.end)
-    and square(x_at(a, t) * length(b) - x_at(b, t) * length(a))
-        + square(y_at(a, t) * length(b) - y_at(b, t) * length(a))
-      < square(clearance * length(a) * length(b) * t.whole)
+    and is_shorter(
+      x_at(a, t) * length(b) - x_at(b, t) * length(a),
+      y_at(a, t) * length(b) - y_at(b, t) * length(a),
+      clearance * length(a) * length(b) * t.whole,
+    )
 }
 
 pub spec fn is_close_at(a: Course, b: Course, clearance: Int, t: Instant) -> Bool {
+  opaque
   any one in a.legs {
     any other in b.legs { are_legs_close_at(one, other, clearance, t) }
   }
@@ -104,7 +112,29 @@ fn pass_between(a: Leg, b: Leg, clearance: Clearance) -> Pass? {
 
   (first, last) = (max(a.start, b.start), min(a.end, b.end))
   if first > last { return none }
-  drift_between(a, b).nearest_within(clearance * a.counts() * b.counts(), first, last)
+  (drift, radius) = (drift_between(a, b), clearance * a.counts() * b.counts())
+  prove every t: Instant {
+    are_legs_close_at(a, b, clearance, t)
+      == (is_between(t, first, last) and drift.is_within(radius, t))
+  } by {
+    drift_gives_gap(a, b, clearance, drift, radius, t)
+  }
+
+  drift.nearest_within(radius, first, last)
+}
+
+proof fn drift_gives_gap(a: Leg, b: Leg, clearance: Int, drift: Drift, radius: Int, t: Instant) {
+  require drift == drift_between(a, b), radius == clearance * length(a) * length(b)
+  claim are_legs_close_at(a, b, clearance, t)
+    == (is_between(t, max(a.start, b.start), min(a.end, b.end)) and drift.is_within(radius, t))
+
+  spec across = x_at(a, t) * length(b) - x_at(b, t) * length(a)
+  spec back = y_at(a, t) * length(b) - y_at(b, t) * length(a)
+  prove drift.x * t.whole + drift.dx * t.part == across
+  prove drift.y * t.whole + drift.dy * t.part == back
+  prove radius * t.whole == clearance * length(a) * length(b) * t.whole
+  prove is_between(t, max(a.start, b.start), min(a.end, b.end))
+    == (is_between(t, a.start, a.end) and is_between(t, b.start, b.end))
 }
 
 // To keep them whole, lengths are multiplied by the counts of both legs.
@@ -124,7 +154,7 @@ spec fn Drift.is_within(self, radius: Int, t: Instant) -> Bool {
 }
 
 spec fn is_within(x: Int, y: Int, dx: Int, dy: Int, radius: Int, part: Int, whole: Int) -> Bool {
-  square(x * whole + dx * part) + square(y * whole + dy * part) < square(radius * whole)
+  is_shorter(x * whole + dx * part, y * whole + dy * part, radius * whole)
 }
 
 fn Drift.nearest_within(self, radius: Int, first: Count, last: Count) -> Pass? {
