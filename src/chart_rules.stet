@@ -125,9 +125,7 @@ pub proof fn every_pin_is_honored(
   if move.seats.find_where(
     seat => seat.shape == shape and seat.spot == pin.spot and part.has_seat(seat)
   ) is some(s) {
-    prove move.seats[s].pinned == Label { section: part.section, number: pin.marcher }
     prove stands_for(move.spots[s], move.seats[s], chart.roster)
-    if move.spots[s].pinned is some(m) { prove move.choice[m] == s }
   }
 }
 

@@ -60,10 +60,6 @@ pub fn Formation.seats(self) -> List<Seat> {
   for index, shape in @shapes {
     invariant seats.size == @shapes[..index].sum(done => done.parts.sum(part => part.count))
 
-    invariant every done in 0..index {
-      every part in @shapes[done].parts { part.is_seated(done, seats) }
-    }
-
     seats.append(shape.seats(index))
   }
 
@@ -374,7 +370,6 @@ pub fn Formation.resize_section(edit self, section: Letter, size: Size) {
   }
 
   var counts = @allocation(section)
-  prove counts.size == @shapes.size
   prove every i, shape in @shapes { shape.holds(section) == (counts[i] > 0) }
   prove if (old self).spots_for(section) > 0 {
     any shape in old @shapes { shape.holds(section) }

@@ -132,9 +132,6 @@ proof fn drift_gives_gap(a: Leg, b: Leg, clearance: Int, drift: Drift, radius: I
   spec back = y_at(a, t) * length(b) - y_at(b, t) * length(a)
   prove drift.x * t.whole + drift.dx * t.part == across
   prove drift.y * t.whole + drift.dy * t.part == back
-  prove radius * t.whole == clearance * length(a) * length(b) * t.whole
-  prove is_between(t, max(a.start, b.start), min(a.end, b.end))
-    == (is_between(t, a.start, a.end) and is_between(t, b.start, b.end))
 }
 
 // To keep them whole, lengths are multiplied by the counts of both legs.
