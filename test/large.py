@@ -1,6 +1,7 @@
 #!/usr/bin/env python3
 # Plays a director's session on a pseudo-terminal, with a band of 300 and a show of 60 sets. The
-# shapes are random, so there are far more troubles than a real show would have.
+# shapes are random, so there are far more troubles than a real show would have. Then it
+# untangles a move in which all 300 meet at one point.
 import fcntl, json, os, pty, random, re, select, struct, subprocess, termios, time
 
 random.seed(1)
@@ -16,6 +17,14 @@ def shape(letter):
     return {"outline": outline, "parts": [{"section": letter, "count": 30}]}
 
 
+def pinned_block(facing):
+    start, end = ({"x": 80 * side, "y": 168 + 80 * side} for side in (-facing, facing))
+    pins = [{"marcher": spot + 1, "spot": spot} for spot in range(30)]
+    parts = [{"section": letter, "count": 30, "pins": pins} for letter in LETTERS]
+    outline = {"kind": {"block": 20}, "start": start, "end": end}
+    return {"counts": 64, "shapes": [{"outline": outline, "parts": parts}]}
+
+
 def wait_for(text):
     seen, deadline = b"", time.monotonic() + 60
     while text.encode() not in re.sub(rb"\x1b\[[0-9;?]*[a-zA-Z]", b"", seen):
@@ -28,7 +37,9 @@ def press(keys, expected):
     began = time.monotonic()
     os.write(terminal, keys.encode() + b"\x0c")  # Ctrl-L has the whole screen sent again.
     wait_for(expected)
-    print(f"{keys!r}: {time.monotonic() - began:.2f} s")
+    seconds = time.monotonic() - began
+    print(f"{keys!r}: {seconds:.2f} s")
+    return seconds
 
 
 def start():
@@ -84,9 +95,21 @@ try:
     press("w", "Saved.")
     assert len(load()["sets"]) == 61 and os.listdir("recovered/fall/big") == []
 
-    press("q", "")
+    press(">>>X", "Cured ")
+    press("Ch1\r", "Gave the whole band a wait of 1 in set 4")
+
+    press("wq", "")
     while program.poll() is None and select.select([terminal], [], [], 1)[0]:
         os.read(terminal, 1 << 16)
     assert program.wait(30) == 0
+    assert len(load()["sets"][3]["routes"]) == 300
+
+    with open("fall/big.json", "w") as file:
+        json.dump({"sections": sections, "sets": [pinned_block(1), pinned_block(-1)]}, file)
+
+    program = start()
+    wait_for("Set 1/2")
+    assert press(">X", "Cured ") < 10
+    press("u", "✕ 44850")
 finally:
     program.kill()
