@@ -559,3 +559,9 @@ test "untangling cures the demo by timing alone, in one edit that moves no spot"
   director.press("u")
   expect director.troubles() == 4 and director.app.show() == demo.demo_show()
 }
+
+test "README.md's early arrival cures the demo's first collision" {
+  var director = Director(demo.demo_show())
+  director.press("t" + left + "r\t14" + enter + "g")
+  expect director.shows("T2 arrives on 14", " ✕ 3 ") and director.troubles() == 3
+}
