@@ -15,6 +15,8 @@ None.
 9. However the program stops, I lose at most the last five seconds of edits, unless I was warned, and I'm offered the rest when I next open that show.
 10. A route never changes a spot, a pin, or who stands where, in any set.
 11. Untangling never makes things worse: no pair collides that didn't, no route that it gives has too long a stride, and existing routes stay.
+12. When I add a set that goes back, every marcher's spot in it is exactly their spot in the set that I named.
+13. Going back changes nothing in the sets before the new one.
 
 ## Other rules
 - The field is the usual 8-to-5 chart: 8 steps to 5 yards, and 84 steps from sideline to sideline. Every spot is on a quarter step, inside the sidelines and end lines.
@@ -35,7 +37,8 @@ None.
 - Too close is under 1 step between two marchers' centers, and too long is over 30 inches a count (6 to 5). Each show can change both.
 - Among matchings that are equally short, the one with the most even moves is chosen.
 - In the opening set, each section fills its spots in number order. A pin there displaces the others as little as it can.
-- A new set is a copy of the one before it, without its pins or routes.
+- A set that `n` adds is a copy of the one before it, without its pins or routes.
+- Going back adds a set after the current one, with the shapes of any set from the first to the current one, and a move of 16 counts. Everyone is pinned in it, since otherwise rule 2 could send them to each other's spots. Those are ordinary pins, and the set keeps no link to the named one: if that's later changed or rematched, this one doesn't follow.
 - Sections that share a shape follow one another along it, in the order that they joined. When marchers join or leave a shape, all of it is respaced. A shape that everyone has left is removed. One can't be removed by hand while it's some section's only shape.
 - A pin is to the section's nth spot in a shape, so it follows the shape when that's moved or respaced. If the spot or the marcher goes, the pin is released, and the program says so.
 - Changing the band is the one edit that moves spots in every set, and the program says so. Other sections' spots move only in a shape that they share with the changed one. A section that shrinks loses its highest numbers. A new one starts with 8 marchers, who wait in an end zone.
