@@ -17,8 +17,8 @@ fn App.make(edit self, change: Edit) {
 fn earlier_position(change: Edit, set: Size) -> Size? {
   match change {
     :in_set(edited, _) if set == edited => none
-    :copy_set(copied) if set == copied + 1 => none
-    :copy_set(copied) if set > copied => set - 1
+    :copy_set(after) | :insert_set(after, _) if set == after + 1 => none
+    :copy_set(after) | :insert_set(after, _) if set > after => set - 1
     :remove_set(removed) if set >= removed => set + 1
     else => set
   }
@@ -73,6 +73,11 @@ fn expect_pins_reported(change: Edit, before: Show, after: Show, report: Str) {
     position = earlier_position(change, set)
     if position is none and change is :copy_set(_) {
       expect formation.pinned().is_empty()
+      continue
+    }
+
+    if position is none and change is :insert_set(_, _) {
+      expect Set.of(formation.pinned()) == Set.of(band.roster(after.sections))
       continue
     }
 

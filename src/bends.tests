@@ -95,7 +95,7 @@ fn expect_told(report: Str, verb: Str, sets: [Int]) {
 
 fn expect_like_model(change: Edit, before: App, after: App) {
   var origins = List.filled_by(before.show().sets.size, set => some(set))
-  if change is :copy_set(set) { origins.insert(set + 1, none) }
+  if change is :copy_set(set) | :insert_set(set, _) { origins.insert(set + 1, none) }
   if change is :remove_set(set) { _ = origins.remove(set) }
 
   var unbent = List<Int>(), cleared = List<Int>()

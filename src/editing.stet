@@ -88,7 +88,13 @@ fn first_untouched_set(before: Show, after: Show) -> Size {
 
 // Counts the pins that went with their spots, and not those that the director asked to remove.
 fn released_pins(change: Edit, before: Show, after: Show) -> Int {
-  if change is :remove_set(_) | :restore(_) | :in_set(_, :unpin(_) | :pin(_, _)) { return 0 }
+  if change is :insert_set(_, _)
+      | :remove_set(_)
+      | :restore(_)
+      | :in_set(_, :unpin(_) | :pin(_, _)) {
+    return 0
+  }
+
   before.sets.sum(set => set.pinned().size) - after.sets.sum(set => set.pinned().size)
 }
 

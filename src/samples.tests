@@ -1,10 +1,12 @@
 // Shows and edits for tests.
 import random
 import ./band { Label, Section }
+import ./chart { Chart }
 import ./document { Document }
 import ./field { Point }
 import ./formation { Change, Formation, Part, Routing, Shape }
 import ./outline { Kind, Outline }
+import ./reprise
 import ./route { Bend, Count, Counts, Route }
 import ./show { Edit, Settings, Show }
 import ./trouble { Limits }
@@ -105,11 +107,11 @@ fn any_change(edit rng: random.Rng, show: Show, set: Formation) -> Change {
 }
 
 // An edit that the interface could ask for, though it may be refused.
-pub fn any_edit(edit rng: random.Rng, show: Show) -> Edit {
+pub fn any_edit(edit rng: random.Rng, show: Show, chart: Chart) -> Edit {
   set = rng.below(show.sets.size)
   section = rng.below(show.sections.size)
   limits = Limits { clearance: 1 + rng.below(8), longest_stride: 20 + rng.below(20) }
-  match rng.below(37) {
+  match rng.below(38) {
     0..=2 => :copy_set(set)
     3 => :remove_set(set)
     4 => :add_section("Guard")
@@ -118,6 +120,7 @@ pub fn any_edit(edit rng: random.Rng, show: Show) -> Edit {
     8 => :configure(Settings { limits, hashes: field.Hashes.all[rng.below(2)] })
     9 => :rename_section(section, "Pit")
     10..=15 => :in_set(set, any_routes(edit rng, show, show.sets[set]))
+    16 => reprise.go_back(show, chart, set, rng.below(set + 1))
     else => :in_set(set, any_change(edit rng, show, show.sets[set]))
   }
 }
@@ -146,7 +149,7 @@ pub fn edit_at_random<E>(seed: u32, check: fn(Show, Edit, Show) fails E) {
   var rng = random.new(seed), open = Document.new(duet([line(0, 0, 40, 0)]))
   for _ in 0..72 {
     before = copy open.show()
-    change = any_edit(edit rng, before)
+    change = any_edit(edit rng, before, open.chart.value)
     _ = open.apply(change, "", 0) catch _ { continue }
     check(before, change, open.show())
   }

@@ -18,6 +18,7 @@ pub Show is Json { is_saved = true }
 pub type Edit =
   | in_set(set: Size, Change)
   | copy_set(set: Size)
+  | insert_set(after: Size, Formation)
   | remove_set(set: Size)
   | add_section(Name)
   | rename_section(section: Size, Name)
@@ -30,8 +31,8 @@ pub type Edit =
 pub fn Edit.earlier_position(self, set: Size) -> Size? {
   match self {
     :restore(_) => none
-    :copy_set(copied) if set == copied + 1 => none
-    :copy_set(copied) if set > copied => set - 1
+    :copy_set(after) | :insert_set(after, _) if set == after + 1 => none
+    :copy_set(after) | :insert_set(after, _) if set > after => set - 1
     :remove_set(removed) if set >= removed => set + 1
     else => set
   }
@@ -107,6 +108,10 @@ pub fn Show.after(self, change: Edit) -> Show {
     identical(result.sets.without(copied + 1), @sets) and result.sets[copied + 1].routes.is_empty()
   }
 
+  claim if succeeds and change is :insert_set(after, added) {
+    identical(result.sets.without(after + 1), @sets) and identical(result.sets[after + 1], added)
+  }
+
   // Whichever set now opens the show has no routes.
   claim if succeeds and change is :remove_set(removed) {
     identical(result.sets[1..], @sets.without(removed)[1..])
@@ -132,7 +137,12 @@ pub fn Show.after(self, change: Edit) -> Show {
     result.sections == @sections.with_item_at(index, Section { ..@sections[index], name })
   }
 
-  claim if succeeds and change is :in_set(_, _) | :copy_set(_) | :remove_set(_) | :configure(_) {
+  claim if succeeds
+      and change is :in_set(_, _)
+        | :copy_set(_)
+        | :insert_set(_, _)
+        | :remove_set(_)
+        | :configure(_) {
     result.sections == @sections
   }
 
@@ -148,6 +158,7 @@ pub fn Show.after(self, change: Edit) -> Show {
   match change {
     :in_set(set, step) => next.sets[set].apply(step)
     :copy_set(set) => next.sets.insert(set + 1, @sets[set].without_pins().without_routes())
+    :insert_set(set, added) => next.sets.insert(set + 1, added)
     :remove_set(set) => {
       _ = next.sets.remove(set)
       if edit next.sets.first() is some(opening) { opening.routes.clear() }
