@@ -10,6 +10,7 @@ import ./formation { Change, Routing, Seat, Shape }
 import ./losses { Losses }
 import ./outline { Files, Kind, Outline }
 import ./playhead { Playhead, ticks_per_count }
+import ./reprise
 import ./route { Bend, Count, Counts, Route }
 import ./show { Edit, Show, Tempo }
 import ./trouble { Clearance, Inches }
@@ -25,6 +26,7 @@ pub type Mode =
   | pinning(marcher: Size)
   | routing(RouteDraft)
   | timing(Timing, typed: Text)
+  | going_back(typed: Text)
   | reading_sheet(marcher: Size)
   | setting_up
   | naming(section: Size?, typed: Text)

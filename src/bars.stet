@@ -120,6 +120,7 @@ fn hint(app: App) -> Text {
       "{who} · ? help · n new set · l a c b shapes · s spread · space play"
     }
     :timing(_, _)
+      | :going_back(_)
       | :reading_sheet(_)
       | :setting_up
       | :naming(_, _)

@@ -11,6 +11,7 @@ pub fn show(edit app: App) {
     :setting_up => set_up(edit app)
     :naming(_, _) => name_section(edit app)
     :timing(timing, _) => ask_for_timing(edit app, timing)
+    :going_back(_) => ask_for_set(edit app)
     :reading_help => read_help(edit app)
     :quitting => confirm_quit(edit app)
     :offering(kept_at) => offer_work(edit app, kept_at)
@@ -89,6 +90,16 @@ fn ask_for_timing(edit app: App, timing: Timing) {
     )
     is_entered = edit app.mode is :timing(_, typed) and ui.text_input("count", edit typed)
     if is_entered and copy app.mode is :timing(_, count) { app.set_timing(timing, count) }
+    if ui.is_pressed(:escape, help: "cancel") { app.mode = :browsing }
+    ui.key_help()
+  })
+}
+
+fn ask_for_set(edit app: App) {
+  ui.dialog("back", "Go back to which set?", () => {
+    ui.text("In a new set, after set {app.playhead.set + 1}.")
+    is_entered = edit app.mode is :going_back(typed) and ui.text_input("set", edit typed)
+    if is_entered and copy app.mode is :going_back(number) { app.go_back(number) }
     if ui.is_pressed(:escape, help: "cancel") { app.mode = :browsing }
     ui.key_help()
   })

@@ -145,6 +145,21 @@ pub fn App.add_set(edit self) {
   _ = @commit(:copy_set(set), "Added set {set + 2}, as a copy of set {set + 1}", set + 1)
 }
 
+// `typed` is the number of the set to go back to.
+pub fn App.go_back(edit self, typed: Str) {
+  @mode = :browsing
+  set = @playhead.set
+  if typed.trim().to_int() is some(number) and 1 <= number <= set + 1 {
+    _ = @commit(
+      reprise.go_back(@show(), @chart(), set, number - 1),
+      "Added set {set + 2}, which goes back to set {number}, with everyone pinned",
+      set + 1,
+    )
+  } else {
+    @warn("Can't go back to that: name a set from 1 up to this one, which is {set + 1}.")
+  }
+}
+
 pub fn App.remove_set(edit self) {
   set = @playhead.set
   _ = @commit(:remove_set(set), "Removed set {set + 1}", set)

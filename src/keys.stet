@@ -43,6 +43,7 @@ pub table Command   | key: Key   | help: Str {
   clear_routes      | :char('C') | "clear the section's routes"
   untangle          | :char('X') | "untangle this move"
   add_set           | :char('n') | "add a set after this one"
+  go_back           | :char('N') | "add a return to an earlier set"
   remove_set        | :char('D') | "delete this set"
   more_counts       | :char('+') | "one more count"
   fewer_counts      | :char('-') | "one count fewer"
@@ -88,6 +89,7 @@ pub fn press(edit app: App, key: Key, mods: Mods, now: Duration) -> Bool {
       else => run_if_harmless(edit app, command, now)
     }
     :timing(_, _)
+      | :going_back(_)
       | :reading_sheet(_)
       | :setting_up
       | :naming(_, _)
@@ -173,6 +175,7 @@ fn run(edit app: App, command: Command, now: Duration) {
     :clear_routes => app.clear_routes()
     :untangle => app.untangle()
     :add_set => app.add_set()
+    :go_back => app.open_dialog(:going_back(""))
     :remove_set => app.remove_set()
     :more_counts => app.add_counts(1)
     :fewer_counts => app.add_counts(-1)
