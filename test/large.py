@@ -98,6 +98,14 @@ try:
     press(">>>X", "Cured ")
     press("Ch1\r", "Gave the whole band a wait of 1 in set 4")
 
+    press("N2\r", "Added set 5, which goes back to set 2")
+    press("\x1b[FN47\r", "Added set 63, which goes back to set 47")
+    press("E", "Wrote 300 sheets")
+    for name in os.listdir("sheets/fall/big"):
+        with open(f"sheets/fall/big/{name}") as file:
+            spots = dict(re.findall(r"\nSet (\d+):.*\n(.*\n.*)", file.read()))
+        assert spots["5"] == spots["2"] and spots["63"] == spots["47"], name
+
     press("wq", "")
     while program.poll() is None and select.select([terminal], [], [], 1)[0]:
         os.read(terminal, 1 << 16)
