@@ -25,6 +25,7 @@ pub Label is Shown {
 // Lists everyone, section by section. Other lists of marchers are in this order.
 pub fn roster(sections: [Section]) -> List<Label> {
   claim result.size == sections.sum(section => section.size)
+  claim if sections.all_distinct(section => section.letter) { result.all_distinct(label => label) }
   claim every label: Label {
     result.has(label) == any section in sections {
       section.letter == label.section and label.number <= section.size

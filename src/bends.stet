@@ -13,6 +13,15 @@ pub fn drop_stale(edited: Show, change: Edit, before: Chart, after: Chart) -> Sh
   claim if edited.check() returns _ { result.check() returns _ and result.is_sound() }
   claim if change is :restore(_) { result == edited }
 
+  // A move that's as it was keeps its bends.
+  claim every set in 0..edited.sets.size {
+    if change.earlier_position(set) is some(was)
+        and before.roster == after.roster
+        and before.moves.get(was) == after.moves.get(set) {
+      result.sets[set] == edited.sets[set]
+    }
+  }
+
   sets = List.filled_by(edited.sets.size, set => {
     was = change.earlier_position(set) else return edited.sets[set]
     bending = edited.sets[set].routes.filter(given => given.route.bend is not none)
@@ -37,6 +46,8 @@ fn ends(chart: Chart, set: Size, marcher: Label) -> (Point, Point) {
 
 // These marchers keep their waits and arrivals.
 fn straightened(set: Formation, marchers: [Label]) -> Formation {
+  claim if marchers.is_empty() { result == set }
+
   routes = set.routes.filter_map(given => {
     if not marchers.has(given.marcher) { return some(given) }
     route = Route { ..given.route, bend: none }

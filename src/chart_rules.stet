@@ -135,16 +135,19 @@ pub proof fn a_show_has_one_chart(show: Show, a: Chart, b: Chart) {
   claim a == b
 
   prove every set in 0..show.sets.size { a.moves[set] == b.moves[set] } by {
-    same_move(show, a, b, set)
+    same_move(show, show, a, b, set)
   }
 }
 
-proof fn same_move(show: Show, a: Chart, b: Chart, set: Int) {
-  require a.is_for(show), b.is_for(show), 0 <= set < show.sets.size
+// A move doesn't depend on the sets after it.
+pub proof fn same_move(show: Show, other: Show, a: Chart, b: Chart, set: Int) {
+  require a.is_for(show), b.is_for(other), 0 <= set < min(show.sets.size, other.sets.size)
+  require show.sections == other.sections, show.settings == other.settings
+  require every i in 0..=set { show.sets[i] == other.sets[i] }
   decreases set
   claim a.moves[set] == b.moves[set]
 
-  if set > 0 { same_move(show, a, b, set - 1) }
+  if set > 0 { same_move(show, other, a, b, set - 1) }
   spec x = a.moves[set].value
   spec y = b.moves[set].value
   prove x.marchers == y.marchers

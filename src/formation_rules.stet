@@ -37,13 +37,14 @@ pub spec fn Part.is_seated(self, shape: Int, seats: [Seat]) -> Bool {
   }
 }
 
-// Each section has a spot for each of its marchers, each pin has a spot to itself, and each route
-// fits the move.
+// Each section has a spot for each of its marchers and at most one part in a shape, each pin has a
+// spot to itself, and each route fits the move.
 pub spec fn Formation.is_sound(self, sections: [Section]) -> Bool {
   every section in sections { @spots_for(section.letter) == section.size }
     and every given in @routes { given.route.fits(@counts) }
     and every shape in @shapes {
-      every part in shape.parts { part.has_sound_pins() }
+      shape.parts.all_distinct(part => part.section)
+        and every part in shape.parts { part.has_sound_pins() }
     }
 }
 
