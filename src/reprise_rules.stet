@@ -132,7 +132,6 @@ proof fn goes_to_own_spot(
   chart.everyone_has_their_own_spot(next, after, added, m)
   spec shape = next.sets[added].shapes[was.shape]
   prove differs_only_in_pins(shape, show.sets[named].shapes[was.shape])
-  prove shape.holds(was.section)
   if shape.parts.find_where(part => part.section == was.section) is some(nth) {
     spec pin = Pin { marcher: before.roster[m].number, spot: was.spot }
     chart.every_pin_is_honored(next, after, added, was.shape, shape.parts[nth], pin)
