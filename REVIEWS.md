@@ -43,3 +43,32 @@ All of it was in the built program, on a terminal.
 - `X` twice on 300 marchers, with 1 to 9,999 counts and the limits at both ends: at most 4.5 s on a busy machine.
 - Sizes beyond a real band's are slow, but work. One section of 999 in ten sets opens in 18 s, and 26 of them in two sets in 72 s, on the same busy machine.
 - 1,000 edits to 300 marchers in 60 sets stay quick. They take 120 MB, or 1.4 GB if everyone has a route in every move.
+
+## 2027-01-06, second review, at 469ee87
+One more bug, a minor one. I looked where the review above didn't, and didn't retry its three. The code hasn't changed since.
+
+### Bug
+**4. After a look at a sheet, `t` goes backward and `T` skips troubles.**
+- Input: in the demo, press `>`, `{` twice and `t` 14 times, for "Trouble 14 of 16: L7 needs 50.8-inch strides". Press `i` to read the sheet, Esc, and `t`.
+- Right: trouble 15, since nothing was edited and the playhead hasn't moved. SPEC.md says that "a key jumps to the next trouble spot". `T` there should give trouble 13.
+- Got: "Trouble 3 of 16". `T` gives trouble 2, and so skips eleven long strides. `t` does the same after `?` and Esc, or `r` and Esc. In the unedited demo, repeating `t`, `i` and Esc gives trouble 1 of 4 every time, so a director who reads the sheet at each trouble never reaches the second.
+
+### For the owner to decide
+No rule clearly forbids these, but they could hurt. I saw them all.
+- **`X` can turn a near miss into a direct hit, and only reports a cure.** "Never makes things worse" counts pairs, and not how close they come. In 16 counts, A1 and A2 go from a line (0, 20) to (-0.75, 20) to the same line 16 steps toward Side 2, while C1 goes from (8.5, 12) to (8.5, 29). `X` has A1 wait 1, so A2, who stayed 0.75 steps behind, now walks through A1, "0.00 steps apart". The pair is still flagged, but `X` just says that they "stand too close in a set". In 150 very crowded random moves, 105 flagged pairs came over a quarter step closer, and 18 of those didn't stand too close in either set.
+- **Work that was saved with `w` can be deleted as "unsaved work".** Edit fall.json, and press Ctrl-C twice. It prints "the unsaved show is in recovered/fall/….json". Open that file, add two sets, and save. Opening fall.json now offers that file, and `d` deletes it, as does restoring it and then "just quit". Nothing warns that it's no place to save.
+- **`W` overwrites newer work with no warning first.** Open one show in two copies. In the first, add three sets, save and quit. In the second, type `W`, as `w` is with Caps Lock on. It says only "Saved.", and the three sets are gone for good.
+- **`q` doesn't ask when the screen has the only copy.** Save, and then delete the file, or overwrite it from another copy. The header has no `*`, `q` quits at once, and nothing is kept.
+- **Trying fewer counts and going back loses an early arrival, without a word.** In the demo's set 2, give the band a wait of 1 and an arrival on 12. Press `{` and `}`. They now arrive on 16, and the messages only give the counts.
+- **Resizing unbalances a section that has two shapes.** The trumpets' rings in the demo's set 4 have 8 each. One trumpet fewer and then one more leaves 7 and 9, and eight more gives 16 and 8.
+- **Undoing `X` in the demo says "Undone: Cured 4 collisions. None remain.",** just as all four come back.
+
+### What I tried, and found sound
+All of it was in the built program, and the models were my own.
+- 3,000 random lines, arcs, circles and blocks, many of them tiny or on the field's edge, with both kinds of hashes. In the 1,903 that were accepted, every spot on the sheets was on a nearest quarter step. The others do run off the field.
+- 1,600 matchings of 2 to 7 marchers, with pins, opening sets included. Each honored its pins, and trying every other matching found none shorter.
+- Those 150 untanglings made no new pair collide, gave no bend where that marcher's timing alone would have done, and counted their cures rightly.
+- Playback keeps its tempo (16 counts at 120 took 8.03 s), and goes on through a resize. Pasted text, F4, and arrows with Ctrl or Alt make no stray edit. The help, a 60-set sheet and 26 sections all scroll at 80 by 24.
+- A save that runs out of room, a show's folder renamed, recovered/ deleted while in use, two copies saving, Ctrl-C at each question, and eight `--sheets` at once.
+- Shows with a byte-order mark or CRLF open. Those that are doubled or nested, or have an unknown or repeated name, are refused. File names that aren't UTF-8, or have a newline or 255 bytes, get their own sheets.
+- With 300 marchers, 1,000 sets open in 2.5 s. With 312,840 collisions in 60 sets, a key takes about 0.1 s.
