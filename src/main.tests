@@ -244,6 +244,31 @@ test "restoring is one edit, and once it's saved nothing is asked" with scenario
   })
 }
 
+// Kills a run that saved one set and added two, and restores those in another.
+fn restore_three_sets() -> HostProcess {
+  crashed = start("")
+  press(crashed, "wnn", "Set 3/3")
+  wait(5s)
+  kill(crashed)
+  start_and_answer("", "r", "Set 1/3")
+}
+
+test "work whose restore is undone outlasts saving and quitting" with scenarios {
+  with_machine(() => {
+    quit(restore_three_sets(), each("uq", "uwq", "unwq", "unqy", "unqn", "uUuq"))
+    _ = start_and_answer("", "r", "show* ■ Set 1/3")
+  })
+}
+
+test "work whose restore stands, or is redone, goes at a save or a quit" with scenarios {
+  with_machine(() => {
+    (typed, sets) = each(("uUwq", 3), ("qn", 1), ("uwUqn", 1))
+    quit(restore_three_sets(), typed)
+    expect sets_in("show.json") == sets and kept_shows().is_empty()
+    expect_no_question("", "Set 1/{sets}")
+  })
+}
+
 test "routes come back after a save, and after kill -9" with scenarios {
   with_machine(() => {
     write_file("fall.json", storage.encode(crossing(at(0, 24), at(0, 32))))
