@@ -403,6 +403,41 @@ test "work that a running copy has left for later is offered to another" with sc
   })
 }
 
+test "so is work whose restore it has undone, until that's redone" with scenarios {
+  with_machine(() => {
+    ann = restore_three_sets()
+    press(ann, "u", "Undone")
+    quit(start_and_answer("", "l", "for a later start"), "q")
+    press(ann, "U", "Redone")
+    expect_no_question("", "Set 1/1")
+    expect kept_shows().size == 1
+  })
+}
+
+test "redoing a restore doesn't take the work from a copy that has restored it since"
+    with scenarios {
+  with_machine(() => {
+    ann = restore_three_sets()
+    press(ann, "u", "Undone")
+    bob = start_and_answer("", "r", "Set 1/3")
+    quit(ann, "Uqn")
+    expect kept_shows().size == 1
+    quit(bob, "uq")
+    _ = start_and_answer("", "r", "Set 1/3")
+  })
+}
+
+test "redoing a restore keeps the work again, if another copy has discarded it" with scenarios {
+  with_machine(() => {
+    ann = restore_three_sets()
+    press(ann, "u", "Undone")
+    quit(start_and_answer("", "d", "Discarded"), "q")
+    press(ann, "U", "Redone")
+    kill(ann)
+    _ = start_and_answer("", "r", "Set 1/3")
+  })
+}
+
 test "copies that start and edit at once take nothing from one another" with scenarios {
   with_machine(() => {
     copies = simulate(only: [], () => {
@@ -489,17 +524,21 @@ fn Ledger.visit(edit self, path: Str, edit rng: random.Rng) {
     }
   }
 
+  // The restore is undone at position 0, and an edit there means that it can't be redone.
   var position = versions.size - 1
   expect shows_counts(app, versions[position])
-  for _ in 0..rng.below(5) {
-    key = "++}uuw"[rng.below(6)]
+  for _ in 0..rng.below(6) {
+    key = "++}uuuUw"[rng.below(8)]
     app.type_bytes([key])
     if key == 'u' {
       position = max(position - 1, 0)
+    } else if key == 'U' {
+      position = min(position + 1, versions.size - 1)
     } else if key == 'w' {
       @saved = versions[position]
-      if restored.take() is some(index) { _ = @left.remove(index) }
+      if position > 0 and restored.take() is some(index) { _ = @left.remove(index) }
     } else {
+      if position == 0 { restored = none }
       versions.truncate(position + 1)
       versions.push(versions[position] + if key == '+' { 1 } else { 4 })
       position += 1
@@ -509,6 +548,7 @@ fn Ledger.visit(edit self, path: Str, edit rng: random.Rng) {
   }
 
   shown = versions[position]
+  if position == 0 { restored = none }
   if rng.below(4) == 0 {
     app.type_text("qn")
     if restored is some(index) { _ = @left.remove(index) }
