@@ -17,6 +17,7 @@ None.
 11. Untangling never makes things worse: no pair collides that didn't, no route that it gives has too long a stride, and existing routes stay.
 12. When I add a set that goes back, every marcher's spot in it is exactly their spot in the set that I named.
 13. Going back changes nothing in the sets before the new one.
+14. Work that I haven't saved or chosen to throw away is never removed.
 
 ## Other rules
 - The field is the usual 8-to-5 chart: 8 steps to 5 yards, and 84 steps from sideline to sideline. Every spot is on a quarter step, inside the sidelines and end lines.
@@ -52,7 +53,8 @@ None.
 - Unsaved work is kept in recovered/ as each edit finishes. If it can't be, a warning stays on the screen, and the program tries again at each edit and every 2 seconds. Saving, undoing back to the saved show or "just quit" removes what this run kept.
 - A start offers only the newest work that differs from the show that was opened. Work that's the same stays on disk, and is offered if the show later differs. Work that can't be read is named in a warning at every start, and left alone. So is work in a read-only file, since it can't be locked against another copy.
 - Files that older versions left, such as recovered/fall-1799000000000.json, aren't offered. They're left alone, and open as shows.
-- Another running copy's work isn't offered, and nor is work that it's asking about or has restored.
-- Restoring replaces the whole show, even if its file has changed since. The restored work stays on disk, through undos too, until a save or a quit by `q` or its question. A signal, or a Ctrl-C that isn't answered, leaves it. So after more edits and another crash, it's offered again once the newer work is dealt with.
+- Another running copy's work isn't offered, and nor is work that it's asking about, or whose restore stands there.
+- Restoring replaces the whole show, even if its file has changed since. While the restore stands, the restored work stays on disk until a save or a quit by `q` or its question. A signal, or a Ctrl-C that isn't answered, leaves it. So after more edits and another crash, it's offered again once the newer work is dealt with.
+- While a restore is undone, its work is as if left for later: no save or quit removes it, and it's offered again, even to another copy. A redo takes it back, unless another copy then has it or has discarded it, in which case the redone show is kept like any other edit.
 - A save is refused if something else has changed the file, until the director presses `W`.
 - Sheets replace the ones in their show's folder, and those of marchers who have left are removed. A sheet is known by its name and by its line about Side 1, so notes added to one go with it. Any other file is left alone, unless it's empty and named like a sheet. If it has the name of a marcher in the band, no sheets are written until it's moved.

@@ -140,6 +140,12 @@ pub fn App.restore(edit self, work: Frozen<Show>) {
   _ = @commit(:restore(work), "Restored the unsaved work", 0)
 }
 
+// Whether a restore is among the edits that led to the show as it is now.
+pub fn App.has_standing_restore(self) -> Bool {
+  history = @document.history
+  history.versions[..history.position + 1].any(version => version.change is some(:restore(_)))
+}
+
 pub fn App.add_set(edit self) {
   set = @playhead.set
   _ = @commit(:copy_set(set), "Added set {set + 2}, as a copy of set {set + 1}", set + 1)

@@ -127,6 +127,15 @@ fn settle_offer(edit state: State, answer: Answer) {
   }
 }
 
+// While a restore is undone, its work is left for later, so a save or a quit doesn't remove it.
+fn follow_restore(edit state: State) {
+  if state.app.has_standing_restore() {
+    state.keeper.redo_restore()
+  } else {
+    state.keeper.undo_restore()
+  }
+}
+
 // This follows each edit at once. A timer wouldn't do, since the next edit can take many seconds.
 fn keep_unsaved_work(edit state: State, is_due: Bool) {
   unsaved = state.app.unsaved_work()
@@ -150,6 +159,7 @@ fn run_on_screen(edit state: State) -> ui.Ending {
       // This notices a signal, so that keys that are still waiting don't hold up the exit.
       if not tasks.yield_now() { return }
       view.screen(edit draft.app)
+      follow_restore(edit draft)
       serve_request(edit draft)
       is_at_stake = draft.last_unsaved is not none or draft.app.standing_warning is not none
       keep_unsaved_work(edit draft, is_due: is_at_stake and ui.every("keep", keeping_interval))

@@ -30,7 +30,13 @@ fn LockedFiles.release(edit self, name: Str) { _ = @by_name.swap_remove(name) }
 // What this run's file holds. After a failure there's no telling.
 type Contents = nothing | unknown | work(Frozen<Show>)
 
-pub type Keeper { folder: Path, name: Text, contents: Contents = :nothing, restored: Work? = none }
+pub type Keeper {
+  folder: Path,
+  name: Text,
+  contents: Contents = :nothing,
+  restored: Work? = none,
+  undone: Work? = none,  // It's been left for later, but a redo may restore it again.
+}
 
 pub fn Keeper.new(place: Place) -> Keeper {
   name = "{Clock.now().ms()}-{Random.below(1 << 32).hex(8)}.json"
@@ -127,6 +133,22 @@ fn Keeper.lock_and_read(self, name: Str) -> (Work, io.File) {
 pub fn Keeper.restore(edit self, work: Work) { @restored = work }
 
 pub fn leave_for_later(work: Work) { Locks.release(work.name) }
+
+pub fn Keeper.undo_restore(edit self) {
+  work = @restored.take() else return
+  leave_for_later(work)
+  @undone = work
+}
+
+// If another run has taken, changed or discarded the file meanwhile, it's no longer this one's to
+// rely on or to remove.
+pub fn Keeper.redo_restore(edit self) {
+  work = @undone.take() else return
+  (found, file) = @lock_and_read(work.name) catch _ { return }
+  if found.show != work.show { return }
+  Locks.hold(work.name, file)
+  @restore(work)
+}
 
 pub fn Keeper.discard(self, work: Work) { @remove(work.name) }
 
