@@ -72,9 +72,30 @@ test "two directors who save one file at once don't overwrite each other unaware
     expect becomes_true(5s, () => [ann, bob].all(app => screen(app).contains("aved")))
 
     (loser, sets) = if sets_in("show.json") == 2 { (bob, 3) } else { (ann, 2) }
-    expect screen(loser).contains("something else has changed the file")
+    expect screen(loser).contains(changed_elsewhere)
     press(loser, "W", "Saved.")
     expect sets_in("show.json") == sets
+  })
+}
+
+const changed_elsewhere = "something else has changed the file"
+
+test "W overwrites only the changes that it has warned of" with scenarios {
+  with_machine(() => {
+    write_file("show.json", storage.encode(Show.starter()))
+    (ann, bob) = (start(""), start(""))
+    press(ann, "nnnW", "Saved.")
+    press(bob, "W", changed_elsewhere)
+    expect sets_in("show.json") == 4
+
+    press(ann, "n", "Added set 5")
+    press(ann, "w", "Saved.")
+    press(bob, "g", "? help")
+    press(bob, "W", changed_elsewhere)
+    expect sets_in("show.json") == 5
+
+    press(bob, "W", "Saved.")
+    expect sets_in("show.json") == 1
   })
 }
 
@@ -89,7 +110,7 @@ test "saving on the way out doesn't overwrite someone else's file either" with s
     expect sets_in("show.json") == 3
 
     write_file("show.json", "someone else's")
-    press(app, "nqy", "something else has changed the file")
+    press(app, "nqy", changed_elsewhere)
     expect app.exit_code() is none and read_file("show.json") == "someone else's"
   })
 }
