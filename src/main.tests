@@ -99,6 +99,48 @@ test "W overwrites only the changes that it has warned of" with scenarios {
   })
 }
 
+// What a director knows of the show's file: the text that they last opened or saved, and any that
+// they've been warned of since.
+type Knowledge { shown: Show, seen: Text, warned_of: Text? = none }
+
+// Presses a key that saves. Someone else's change may only go if W follows a warning of it.
+fn Knowledge.try_saving(edit self, app: HostProcess, key: Str) {
+  (found, own) = (read_file("show.json"), storage.encode(@shown))
+  is_safe = found is none or found == @seen or found == own
+  app.type_text(key)
+  wait(1s)
+  if is_safe or (key == "W" and found == @warned_of) {
+    expect screen(app).contains("Saved.") and read_file("show.json") == own
+    (@seen, @warned_of) = (own, none)
+  } else {
+    expect screen(app).contains(changed_elsewhere) and read_file("show.json") == found
+    @warned_of = found
+  }
+}
+
+test "whoever changes the file and whenever, nobody overwrites that before they're warned of it"
+    with scenarios {
+  var rng = random.new(each(0..4))
+  first = duet([line(0, 0, 20, 0)])
+  var directors = List.filled(2, Knowledge { shown: first, seen: storage.encode(first) })
+  with_machine(() => {
+    write_file("show.json", storage.encode(first))
+    copies = [start(""), start("")]
+    for _ in 0..60 {
+      who = rng.below(2)
+      match rng.below(10) {
+        0 => write_file("show.json", ["notes", "", storage.encode(first)][rng.below(3)])
+        1 => main_host().edit_disk(disk => { _ = disk.files.swap_remove("show.json") })
+        2 | 3 => {
+          copies[who].type_text("n")
+          directors[who].shown = directors[who].shown.after(:copy_set(0))
+        }
+        else => directors[who].try_saving(copies[who], ["w", "W", "W"][rng.below(3)])
+      }
+    }
+  })
+}
+
 test "saving on the way out doesn't overwrite someone else's file either" with scenarios {
   with_machine(() => {
     app = start("")
