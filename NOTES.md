@@ -17,7 +17,7 @@ None.
 11. Untangling never makes things worse: no pair collides that didn't, no route that it gives has too long a stride, and existing routes stay.
 12. When I add a set that goes back, every marcher's spot in it is exactly their spot in the set that I named.
 13. Going back changes nothing in the sets before the new one.
-14. Work that I haven't saved or chosen to throw away is never removed.
+14. Work that I haven't saved or chosen to throw away is never removed, and changes to the show's file are never overwritten before I've been warned of them.
 
 ## Other rules
 - The field is the usual 8-to-5 chart: 8 steps to 5 yards, and 84 steps from sideline to sideline. Every spot is on a quarter step, inside the sidelines and end lines.
@@ -56,5 +56,5 @@ None.
 - Another running copy's work isn't offered, and nor is work that it's asking about, or whose restore stands there.
 - Restoring replaces the whole show, even if its file has changed since. While the restore stands, the restored work stays on disk until a save or a quit by `q` or its question. A signal, or a Ctrl-C that isn't answered, leaves it. So after more edits and another crash, it's offered again once the newer work is dealt with.
 - While a restore is undone, its work is as if left for later: no save or quit removes it, and it's offered again, even to another copy. A redo takes it back, unless another copy then has it or has discarded it, in which case the redone show is kept like any other edit.
-- A save is refused if something else has changed the file, until the director presses `W`.
+- A save is refused, with a warning, if something else has changed the file. `W` overwrites the file only if it still holds what the last such warning was about, and there's been no save since. Otherwise it acts as `w` does.
 - Sheets replace the ones in their show's folder, and those of marchers who have left are removed. A sheet is known by its name and by its line about Side 1, so notes added to one go with it. Any other file is left alone, unless it's empty and named like a sheet. If it has the name of a marcher in the band, no sheets are written until it's moved.

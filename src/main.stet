@@ -77,11 +77,13 @@ fn write_all_sheets(state: State) -> Text {
 
 fn save(edit state: State, is_forced: Bool) -> Bool {
   state.file.save(state.app.show(), is_forced) catch e {
-    state.app.warn(match e {
-      storage.ChangedElsewhere(_) =>
-        "Not saved: something else has changed the file. Press W to overwrite it."
-      io.Error(problem) => "Not saved: {problem}"
-    })
+    match e {
+      storage.ChangedElsewhere(change) => {
+        state.app.warn("Not saved: something else has changed the file. Press W to overwrite it.")
+        state.file.mark_warned(change)
+      }
+      io.Error(problem) => state.app.warn("Not saved: {problem}")
+    }
 
     return false
   }

@@ -4,10 +4,14 @@ import json
 import ./band { Refusal }
 import ./show { Show }
 
-// `contents` is what the file held when it was last read or written here.
-pub type ShowFile { path: Path, contents: Frozen<Text>? = none }
+pub type ShowFile {
+  path: Path,
+  contents: Frozen<Text>? = none,       // What the file held when it was last read or written here.
+  warned_of: ChangedElsewhere? = none,  // The last change that the director was warned of since.
+}
 
-pub data ChangedElsewhere {}
+// `found` is what the file held.
+pub data ChangedElsewhere { found: Frozen<List<u8>> }
 
 pub fn encode(show: Show) -> Text {
   claim json.means_as_saved(result, show)
@@ -38,19 +42,23 @@ pub fn open(path: Path) -> (ShowFile, Show?) {
   (ShowFile { path, contents: Frozen.of(text) }, saved)
 }
 
-// Unless it's forced, this won't replace what someone else has written in the meantime.
+// This won't replace what someone else has written in the meantime, unless it's forced and that's
+// just what the director was warned of.
 pub fn ShowFile.save(edit self, show: Show, is_forced: Bool) {
   text = encode(show)
   io.update(@path, found => {
-    if found is some(bytes) and not is_forced and not @is_known(bytes) and bytes != text.bytes {
-      fail ChangedElsewhere {}
+    if found is some(bytes) and not @is_known(bytes) and bytes != text.bytes {
+      change = ChangedElsewhere { found: Frozen.of(copy bytes) }
+      if not is_forced or @warned_of != change { fail change }
     }
 
     copy text.bytes
   })
 
-  @contents = Frozen.of(text)
+  (@contents, @warned_of) = (Frozen.of(text), none)
 }
+
+pub fn ShowFile.mark_warned(edit self, change: ChangedElsewhere) { @warned_of = change }
 
 fn ShowFile.is_known(self, bytes: [u8]) -> Bool {
   @contents is some(known) and known.value.bytes == bytes
