@@ -355,6 +355,22 @@ test "the director can read that a change to the band reached every set, however
   expect director.screen.contains("Undone: Removed Pit, and respaced their shapes in every set.")
 }
 
+// All that can be read, as one line.
+fn Director.words(self) -> Text { @screen.words().list().join(" ") }
+
+test "a change to the band names the sets where it rematched other sections" {
+  var director = Director(demo.demo_show())
+  for typed in ["B" + down.repeat(4) + each(right, "x"), "u", "U"] {
+    director.press(typed)
+    expect director.words().contains("in every set. Rematched sets 2-4 (same spots")
+  }
+}
+
+test "it names none where they only moved with their spots" {
+  director = director_after(each("", "n") + "B" + down.repeat(4) + right)
+  expect director.screen.contains("Flutes: now 9") and not director.screen.contains("Rematched")
+}
+
 test "whatever a key has opened or begun, Ctrl-C asks about unsaved edits" {
   typed = keys.Command.all.filter_map(command => if command.key is :char(char) and char != 'q' {
     some("{char}")
@@ -628,7 +644,7 @@ fn three_lines_with_detour() -> Show {
 test "going back drops a bend in the next move, and says so" {
   var director = Director(three_lines_with_detour())
   director.press(">N1" + enter)
-  expect director.screen.words().list().join(" ").contains("Dropped 1 bend in set 4.")
+  expect director.words().contains("Dropped 1 bend in set 4.")
   expect director.app.show().sets[3].route_of(a1) == Route { wait: 1, arrival: 8 }
   director.press("u")
   expect director.app.show() == three_lines_with_detour()
