@@ -37,6 +37,24 @@ fn sets_named_in(report: Str) -> List<Int> {
   })
 }
 
+fn App.spots_for(self, section: Letter, set: Size) -> List<Point> {
+  @show().sets[set].seats().filter(seat => seat.section == section).map(seat => seat.at)
+}
+
+fn App.spot_of(self, label: Label, set: Size) -> Point {
+  @chart().moves[set].courses[@chart().roster.find(label) else panic("they're in the band")].to
+}
+
+// Whether the marcher had their section's nth spot and still has, wherever that may have moved to.
+fn keeps_spot(label: Label, before: App, was: Size, after: App, set: Size) -> Bool {
+  (had, has) = (before.spots_for(label.section, was), after.spots_for(label.section, set))
+  for n in 0..has.size {
+    if had[n] == before.spot_of(label, was) and has[n] == after.spot_of(label, set) { return true }
+  }
+
+  false
+}
+
 // An undo goes from `after` to `before`, and numbers the sets as that does.
 fn expect_other_sets_reported(
   change: Edit,
@@ -45,18 +63,24 @@ fn expect_other_sets_reported(
   report: Str,
   is_undo: Bool = false,
 ) {
+  // A section that the edit adds or resizes has new spots, and the edit's title names it.
+  others = after.chart().roster.filter(label => {
+    before.spots_for(label.section, 0).size == after.spots_for(label.section, 0).size
+  })
+
   var rematched = List<Int>()
   for set, formation in after.show().sets {
     was = earlier_position(change, set) else continue
     if spots_of(formation) != spots_of(before.show().sets[was]) {
       expect report.contains("in every set")
-    } else if after.chart().moves[set].courses.map(way => way.to)
-        != before.chart().moves[was].courses.map(way => way.to) {
+    }
+
+    if not others.all(label => keeps_spot(label, before, was, after, set)) {
       rematched.push(if is_undo { was } else { set })
     }
   }
 
-  if not report.contains("in every set") { expect sets_named_in(report) == rematched }
+  expect sets_named_in(report) == rematched
 }
 
 fn App.report(edit self) -> Text { (@notice.take() else panic("every edit is reported")).text }
@@ -256,4 +280,24 @@ test "restoring any show over any other is one edit, which can be undone and red
   expect app.show() == opened and not app.has_unsaved_edits()
   app.redo()
   expect app.show() == kept
+}
+
+test "a restore names the sets that it rematched, whichever others it changed or added" {
+  opened = duet(List.filled_by(5, set => line(0, 24 * set, 20, 24 * set)))
+  swap: Change = :pin(opened.sets[1].seats()[1], Label { section: 'T', number: 1 })
+  kept = opened.after(:in_set(1, swap)).after(:in_set(4, :reshape(0, line(0, 99, 40, 99))))
+  (work, named) = each(
+    (kept, "3-4"),
+    (kept.after(:copy_set(4)), "3-4"),
+    (kept.after(:copy_set(0)).after(:copy_set(5)), "4-5"),
+    (kept.after(:remove_set(0)).after(:add_section("Guard")), "2-3"),
+  )
+
+  var app = App.new(opened)
+  app.restore(Frozen.of(work))
+  expect app.report().contains("Rematched sets {named} (")
+  app.undo()
+  expect app.report().contains("Rematched sets 3-4 (")
+  app.redo()
+  expect app.report().contains("Rematched sets {named} (")
 }

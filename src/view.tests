@@ -366,6 +366,20 @@ test "a change to the band names the sets where it rematched other sections" {
   }
 }
 
+test "all of that can be read beside the longest list of sections, with what else it cost" {
+  var start = demo.demo_show()
+  for _ in 0..each(0, 20) { start = start.after(:add_section("Guard")) }
+  t1 = Label { section: 'T', number: 1 }
+  bent = Route { bend: bend(0, 40, 8), arrival: 16 }
+  var director = Director(start.after(give(t1, bent)))
+  director.press("\x1b[FN2\r" + "h1\r" + "rb\r")
+  for typed in ["B" + down.repeat(4) + "x", "u", "U"] {
+    director.press(typed)
+    said = director.app.notice?.text else panic("every edit is reported")
+    expect said.contains("Rematched sets 2-4") and director.words().contains(said)
+  }
+}
+
 test "it names none where they only moved with their spots" {
   director = director_after(each("", "n") + "B" + down.repeat(4) + right)
   expect director.screen.contains("Flutes: now 9") and not director.screen.contains("Rematched")
