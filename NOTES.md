@@ -18,6 +18,7 @@ None.
 12. When I add a set that goes back, every marcher's spot in it is exactly their spot in the set that I named.
 13. Going back changes nothing in the sets before the new one.
 14. Work that I haven't saved or chosen to throw away is never removed, and changes to the show's file are never overwritten before I've been warned of them.
+15. Whenever an edit, an undo or a redo rematches a set, I'm told which.
 
 ## Other rules
 - The field is the usual 8-to-5 chart: 8 steps to 5 yards, and 84 steps from sideline to sideline. Every spot is on a quarter step, inside the sidelines and end lines.
@@ -34,7 +35,7 @@ None.
 - An edit, or its redo, says how many bends or routes it cost, and in which sets.
 - Untangling gives routes only to marchers who have none in that move, and prefers timing to bends. Clearing any one that it gave adds a collision. The same show always gets the same answer, and with 300 marchers that takes at most about ten seconds. It's one edit, or none if it cures nothing. It says how many collisions it cured, how many remain, and how many of those are pairs who stand too close in the set at either end.
 - Shortest travel is for each move, from where the move before left everyone. So a later pin never changes an earlier move.
-- An edit to one set may change who stands where in later sets, so long as the program says which were rematched, after an undo or a redo too.
+- An edit to one set may change who stands where in later sets, and a change to the band or a restore may in any set. A set counts as rematched if the edit left its shapes and pins alone, but someone now has another's spot. Moving with one's own spot, as a shared shape is respaced, doesn't count. Nor does anything within a section that's resized, since the message already says that its shapes were respaced in every set.
 - Too close is under 1 step between two marchers' centers, and too long is over 30 inches a count (6 to 5). Each show can change both.
 - Among matchings that are equally short, the one with the most even moves is chosen.
 - In the opening set, each section fills its spots in number order. A pin there displaces the others as little as it can.

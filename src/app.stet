@@ -10,6 +10,7 @@ import ./formation { Change, Routing, Seat, Shape }
 import ./losses { Losses }
 import ./outline { Files, Kind, Outline }
 import ./playhead { Playhead, ticks_per_count }
+import ./rematching { Snapshot }
 import ./reprise
 import ./route { Bend, Count, Counts, Route }
 import ./show { Edit, Show, Tempo }

@@ -130,15 +130,3 @@ pub fn Move.seat_of(self, marcher: Size) -> Seat { @seats[@choice[marcher]] }
 pub fn Move.total_travel(self) -> F64 {
   F64(@courses.sum(way => way.from.distance(way.to))) / 1e6 / F64(field.step)
 }
-
-// Returns the sets, from `first` on, where anyone stands somewhere else than they did `before`.
-// Sets are paired from the end, since one may have been added or removed ahead of them.
-pub fn Chart.rematched_sets(self, before: Chart, first: Size) -> List<Size> {
-  var sets = List<Size>()
-  for set in first..@moves.size {
-    was = before.moves[set + before.moves.size - @moves.size]
-    if was.courses.map(way => way.to) != @moves[set].courses.map(way => way.to) { sets.push(set) }
-  }
-
-  sets
-}

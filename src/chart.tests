@@ -21,7 +21,7 @@ test "a pin that makes two paths cross is honored, flagged, and rematches the la
   chart = Chart.of(pin_first_to_far_end(plain, 1))
   expect places(chart, 1) == [20, 0]
   expect chart.moves[1].troubles.map(found => found.count()) == [4.0]
-  expect chart.rematched_sets(Chart.of(plain), 2) == [2]
+  expect places(Chart.of(plain), 2) == [0, 20] and places(chart, 2) == [20, 0]
 }
 
 test "a pin in the opening set isn't a move" {
@@ -255,5 +255,5 @@ test "so they are on a crowded field with routes, which change nobody's spot" (s
   routed = samples.with_routes(edit rng, plain)
   chart = Chart.of(routed)
   expect_like_model(routed, chart)
-  expect chart.rematched_sets(Chart.of(plain), 0).is_empty()
+  expect samples.stops(chart) == samples.stops(Chart.of(plain))
 }

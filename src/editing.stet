@@ -1,9 +1,6 @@
 // Makes the director's edits, and reports whatever else they changed.
 part of app
 
-// The show and its chart, to compare with once they've changed.
-data Snapshot { show: Frozen<Show>, chart: Frozen<Chart> }
-
 fn App.snapshot(self) -> Snapshot {
   Snapshot { show: @document.history.current().show, chart: @document.chart }
 }
@@ -32,8 +29,7 @@ fn App.announce(
   released: Int = 0,
 ) {
   var report = "{done}."
-  first = first_untouched_set(before.show.value, @show())
-  rematched = @chart().rematched_sets(before.chart.value, first)
+  rematched = rematching.rematched_sets(before, @snapshot())
   if not rematched.is_empty() {
     report.add(" Rematched {sets_text(rematched)} (same spots, other marchers).")
   }
@@ -71,19 +67,6 @@ pub fn App.rest_on(edit self, set: Size) {
 
   // An edit or an undo may have removed the chosen section.
   if @sections().is_empty() { @section = none }
-}
-
-// From this set on, `after` ends as `before` did, apart from routes. A change to the band touches
-// every set, and its title says so.
-fn first_untouched_set(before: Show, after: Show) -> Size {
-  added = after.sets.size - before.sets.size
-  for set in reverse 0..after.sets.size {
-    if before.sets.get(set - added)?.without_routes() != after.sets[set].without_routes() {
-      return set + 1
-    }
-  }
-
-  0
 }
 
 // Counts the pins that went with their spots, and not those that the director asked to remove.

@@ -53,6 +53,11 @@ pub fn give(marcher: Label, route: Route) -> Edit {
   :in_set(1, :set_routes([Routing { marcher, route }]))
 }
 
+// Where each marcher stands in each set.
+pub fn stops(chart: Chart) -> List<List<Point>> {
+  chart.moves.map(move => move.courses.map(way => way.to))
+}
+
 fn any_point(edit rng: random.Rng) -> Point { Point { x: rng.below(120) - 60, y: rng.below(120) } }
 
 fn any_outline(edit rng: random.Rng) -> Outline {

@@ -186,6 +186,15 @@ test "so they are when an undo or a redo does" {
   expect director.screen.contains("Redone: Removed set 2. Rematched set 2 (same spots")
 }
 
+test "a set that's edited to be like the next isn't taken for it" {
+  (near, far) = (line(0, 0, 40, 0), line(0, 40, 40, 40))
+  plain = duet([near, far, far, near])
+  swap: formation.Change = :pin(plain.sets[1].seats()[0], Label { section: 'T', number: 2 })
+  var director = Director(plain.after(:in_set(1, swap)))
+  director.press(">P")
+  expect director.screen.contains("Unpinned T2 in set 2. Rematched sets 3-4 (")
+}
+
 const enter = "\r"
 const escape = "\x1b"
 
@@ -586,7 +595,7 @@ test "untangling cures the demo by timing alone, in one edit that moves no spot"
   director.press(">X")
   expect director.screen.contains("Cured 4 collisions.") and director.troubles() == 0
   expect director.app.move().courses.all(way => way.route.bend is none)
-  expect director.app.chart().rematched_sets(before, 0).is_empty()
+  expect samples.stops(director.app.chart()) == samples.stops(before)
   director.press("u")
   expect director.troubles() == 4 and director.app.show() == demo.demo_show()
 }
