@@ -131,6 +131,27 @@ test "from a set, T goes to the last trouble of the move into it" {
   expect director.screen.contains(expected)
 }
 
+test "reading a sheet at each trouble doesn't keep t from the next" {
+  var director = Director(demo.demo_show())
+  for nth in [1, 2, 3, 4, 1] {
+    director.press("t")
+    expect director.screen.contains("Trouble {nth} of 4")
+    director.press("i" + escape)
+    director.press("")
+  }
+}
+
+test "t and T go on from the last trouble, after a look at something else" {
+  var director = Director(demo.demo_show())
+  director.press(">\{\{" + "t".repeat(14))
+  expect director.screen.contains("Trouble 14 of 16: L7 needs")
+  director.press(each("i", "?", "r", "B", "N") + escape)
+  director.press("")
+  (key, expected) = each(("t", "Trouble 15 of 16: L1 and L2"), ("T", "Trouble 13 of 16: L6 needs"))
+  director.press(key)
+  expect director.screen.contains(expected)
+}
+
 test "a collision is marked on the field on every count, at every zoom, in view or not" {
   var director = Director(troubled_show())
   (zoom, mark) = each((0, "✕"), (1, "↓"), (2, "→"), (3, "→"))
