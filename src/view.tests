@@ -10,6 +10,7 @@ import ./sheets
 import ./show { Settings, Show }
 import ./storage
 import ./trouble { Limits }
+import ./trouble_spots
 
 const up = "\x1b[A"
 const down = "\x1b[B"
@@ -467,6 +468,49 @@ test "whatever is typed, on any screen, edits stay in their set and can all be u
 
   while director.app.document.undo() is not none {}
   expect director.app.show() == troubled_show()
+}
+
+const playback_keys = [" ", ",", ".", "<", ">", "\x1b[H", "\x1b[F"]
+
+// Where t or T goes for someone who has just opened the show, and played it to this moment.
+fn first_visit(app: App, direction: Int) -> trouble_spots.TroubleSpot? {
+  var fresh = App.new(app.show())
+  fresh.seek(app.playhead)
+  fresh.visit_trouble(direction)
+  fresh.visiting
+}
+
+test "t and T keep their place whatever is typed, until an edit or playback ends that" (seed: u32) {
+  var rng = random.new(seed), director = Director(samples.crowded_show(edit rng))
+  var last: trouble_spots.TroubleSpot? = none
+  for _ in 0..60 {
+    before = copy director.app
+    key = if rng.below(3) == 0 {
+      ["t", "T", escape][rng.below(3)]
+    } else {
+      all_keys[rng.below(all_keys.size)]
+    }
+
+    director.press(key)
+    director.wait(300ms)
+    app = director.app
+    if key is "t" | "T" and before.mode is :browsing {
+      (spots, direction) = (trouble_spots.all(app.chart()), if key == "t" { 1 } else { -1 })
+      expect app.visiting
+        == if last is some(spot) {
+          spots.find(spot).map(nth => spots[(nth + direction).floor_mod(spots.size)])
+        } else {
+          first_visit(before, direction)
+        }
+
+      last = app.visiting
+    } else {
+      is_playback = before.is_playing() or playback_keys.has(key)
+      if app.show() != before.show() or (is_playback and app.playhead != before.playhead) {
+        last = none
+      }
+    }
+  }
 }
 
 test "a mark doesn't hide someone who stands there later" {
