@@ -19,6 +19,7 @@ None.
 13. Going back changes nothing in the sets before the new one.
 14. Work that I haven't saved or chosen to throw away is never removed, and changes to the show's file are never overwritten before I've been warned of them.
 15. Whenever an edit, an undo or a redo rematches a set, I'm told which.
+16. While I make no edit and move the playhead in no other way, pressing `t` over and over visits every trouble once before any comes again. So does `T`.
 
 ## Other rules
 - The field is the usual 8-to-5 chart: 8 steps to 5 yards, and 84 steps from sideline to sideline. Every spot is on a quarter step, inside the sidelines and end lines.
@@ -47,7 +48,8 @@ None.
 - Two spots may fall on the same place. That's flagged as a collision, and not refused. Keys there act on a marcher who is pinned, or else on the first. To choose another, find them from their sheet.
 - A pair who stand too close in a set are flagged in the moves both into and out of it.
 - A trouble's mark stays for its whole move, where the pair are closest or midway along the leg that's too long, and its marchers take its color. A marcher in the mark's cell hides it, except within a count of that moment or while the pair are too close. No marcher hides an arrow. Where marks share a cell, a collision's is shown. A shape or a bend that's being placed, or a pin's target, is drawn over everything.
-- From a set, `t` goes to the first trouble of the move into that set, and `T` to its last. If that move has none, they go to the nearest one after or before it. Both wrap around at the ends of the show.
+- `t` and `T` go on from the trouble that was last visited, until an edit, an undo or a redo, or until a playback key moves the playhead. Picking a shape, or starting on a shape or a pin, shows the band on its set, but keeps that place. So does an edit that's refused or changes nothing.
+- Otherwise, from a set, `t` goes to the first trouble of the move into that set, and `T` to its last. If that move has none, they go to the nearest one after or before it. Both wrap around at the ends of the show.
 - There can be 26 sections, one for each letter, of 999 marchers each. A move takes 1 to 9,999 counts, the show's one tempo is 1 to 999, the clearance is ¼ to 8 steps, and the longest stride 1 to 99 inches.
 - Undo goes back to when the file was opened, and its history isn't saved. An edit after an undo ends redo.
 - Quitting asks about unsaved edits, and so does Ctrl-C. A second Ctrl-C stops the program. At a signal or a closed window, it first finishes and keeps the edit in hand, however long that takes, and drops any keys that it hadn't got to.

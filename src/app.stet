@@ -58,9 +58,10 @@ pub data App {
   look: Look = :automatic,
   shows_paths: Bool = false,
   setup_row: Size = 0,
-  visiting: TroubleSpot? = none,
-  notice: Notice? = none,          // This lasts until the next key.
-  standing_warning: Text? = none,  // This lasts for as long as its cause does.
+  visiting: TroubleSpot? = none,      // The field follows its marchers.
+  last_visited: TroubleSpot? = none,  // This lasts until an edit, or playback to another moment.
+  notice: Notice? = none,             // This lasts until the next key.
+  standing_warning: Text? = none,     // This lasts for as long as its cause does.
   has_quit: Bool = false,
 }
 
@@ -153,6 +154,15 @@ pub fn App.is_playing(self) -> Bool { @played_to is not none }
 
 // Stops playing, and shows this moment.
 pub fn App.seek(edit self, head: Playhead) {
+  if head != @playhead { @last_visited = none }
+  @show_moment(head)
+}
+
+// Shapes and pins are worked on with the band on its set. That alone doesn't lose the director's
+// place among the troubles, since they may yet cancel.
+fn App.show_set(edit self) { @show_moment(Playhead.on_set(@show(), @playhead.set)) }
+
+fn App.show_moment(edit self, head: Playhead) {
   @playhead = head
   @played_to = none
   @visiting = none
@@ -170,6 +180,7 @@ pub fn App.toggle_playback(edit self, now: Duration) {
 pub fn App.play_until(edit self, now: Duration) {
   since = @played_to else return
   @playhead = @playhead.played_for(@show(), now.ms() - since)
+  @last_visited = none
   @played_to = if @playhead.is_at_end(@show()) { none } else { now.ms() }
 }
 
@@ -180,7 +191,7 @@ pub fn App.visit_trouble(edit self, direction: Int) {
     return @tell("No collisions, and no strides that are too long.")
   }
 
-  wanted = if @visiting is some(current) {
+  wanted = if @last_visited is some(current) {
     (spots.find(current) else panic("an edit ends the visit")) + direction
   } else {
     spots.count(spot => @has_passed(spot, direction)) + min(direction, 0)
@@ -189,7 +200,7 @@ pub fn App.visit_trouble(edit self, direction: Int) {
   nth = wanted.floor_mod(spots.size)
   spot = spots[nth]
   @seek(spot.playhead(@show(), @chart()))
-  @visiting = spot
+  (@visiting, @last_visited) = (spot, spot)
   (x, y) = trouble_spots.site(@move(), spot.trouble(@chart()))
   @cursor = field.nearest_point(x, y)
   @warn("Trouble {nth + 1} of {spots.size}: {spot.describe(@chart())}")

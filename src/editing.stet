@@ -13,7 +13,7 @@ pub fn App.commit(edit self, change: Edit, title: Str, set: Size) -> Bool {
     return false
   }
 
-  @rest_on(set)
+  if has_changed { @rest_on(set) } else { @show_set() }
   released = released_pins(change, before.show.value, @show())
   lost = Losses.of(change, before.show.value, @show())
   @announce(if has_changed { title } else { "Nothing changed" }, before, lost, released)
@@ -65,7 +65,8 @@ pub fn App.change_set(edit self, change: Change, title: Str) -> Bool {
 pub fn App.rest_on(edit self, set: Size) {
   @seek(Playhead.on_set(@show(), min(set, @show().sets.size - 1)))
 
-  // An edit or an undo may have removed the chosen section.
+  // An edit or an undo may have changed the troubles, or removed the chosen section.
+  @last_visited = none
   if @sections().is_empty() { @section = none }
 }
 

@@ -146,7 +146,7 @@ test "t and T go on from the last trouble, after a look at something else" {
   var director = Director(demo.demo_show())
   director.press(">\{\{" + "t".repeat(14))
   expect director.screen.contains("Trouble 14 of 16: L7 needs")
-  director.press(each("i", "?", "r", "B", "N") + escape)
+  director.press(each("i", "?", "r", "B", "N", "p", "l", "h", "q", "C", "  ") + escape)
   director.press("")
   (key, expected) = each(("t", "Trouble 15 of 16: L1 and L2"), ("T", "Trouble 13 of 16: L6 needs"))
   director.press(key)
