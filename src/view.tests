@@ -691,6 +691,16 @@ fn Director.sheet(self, marcher: Size) -> Text {
   sheets.sheet("show", @app.show(), @app.chart(), marcher)
 }
 
+test "of two matchings that total 10√2 steps, the even one is chosen, and has no trouble" {
+  var tied = three_lines().after(:remove_set(2))
+  tied.sets[0].shapes[0].outline = line(0, 80, 4, 116)
+  tied.sets[1].shapes[0].outline = each(line(32, 112, -4, 108), line(-4, 108, 32, 112))
+  var director = Director(tied)
+  director.press(">")
+  expect director.places(1) == [at(-1, 27), at(8, 28)]
+  expect director.screen.contains("travel 14.1 steps") and director.troubles() == 0
+}
+
 test "N sends the band back to an earlier set, in one edit that can be saved" {
   var director = Director(three_lines())
   director.press(">>N")
