@@ -41,3 +41,23 @@ test "a distance is less than 0.002 inches short, between any two spots" {
     }
   }
 }
+
+// Sums of square roots are only ever equal by way of such multiples, so this covers every tie.
+test "a distance that's a whole multiple of another measures just that, in any direction" {
+  corner = Point { x: -end_line, y: 0 }
+  var by_square = Map<Int, Int>()
+  for x in -end_line..=end_line {
+    for y in 0..=depth {
+      far = Point { x, y }
+      measured = corner.distance(far)
+      expect by_square.get_or_insert(corner.squared_distance(far), measured) == measured
+    }
+  }
+
+  longest = corner.squared_distance(Point { x: end_line, y: depth })
+  for square, measured in by_square {
+    for times in 2..=(longest / max(square, 1)).isqrt() {
+      if by_square.get(times * times * square) is some(longer) { expect longer == times * measured }
+    }
+  }
+}

@@ -65,3 +65,29 @@ test "no way of filling the spots is shorter" (seed: u32) {
   for m, s in best_matching(marchers, spots) { total += straight_line(marchers[m].at, spots[s].at) }
   expect (total - shortest_by_trial(marchers, spots, [])).abs() < 0.001
 }
+
+test "of two ways that are exactly as short, the more even is chosen, however the paths run" {
+  // Ties come of lengths that are multiples of one square root.
+  (root, a) = (F64(each(1, 2, 5, 10, 13)).sqrt(), Point { x: 0, y: 16 })
+  grid = List.filled_by(33 * 33, i => Point { x: i % 33 - 16, y: i / 33 })
+  ends = grid.filter(end => (straight_line(a, end) / root + 1e-10) % 1.0 < 1e-9)
+  var ties = 0
+  for b in grid {
+    for p in ends {
+      for q in ends {
+        (kept, crossed) =
+          (straight_line(a, p) + straight_line(b, q), straight_line(a, q) + straight_line(b, p))
+        is_more_even = a.squared_distance(p) + b.squared_distance(q)
+          < a.squared_distance(q) + b.squared_distance(p)
+        if (kept - crossed).abs() > 1e-11 or not is_more_even { continue }
+        ties += 1
+        expect best_matching(
+          [trumpet(a.x, a.y), trumpet(b.x, b.y)],
+          [spot(p.x, p.y), spot(q.x, q.y)],
+        ) == [0, 1]
+      }
+    }
+  }
+
+  expect ties > 100
+}
