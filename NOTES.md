@@ -38,7 +38,7 @@ None.
 - Shortest travel is for each move, from where the move before left everyone. So a later pin never changes an earlier move.
 - An edit to one set may change who stands where in later sets, and a change to the band or a restore may in any set. A set counts as rematched if the edit left its shapes and pins alone, but someone now has another's spot. Moving with one's own spot, as a shared shape is respaced, doesn't count. Nor does anything within a section that's resized, since the message already says that its shapes were respaced in every set.
 - Too close is under 1 step between two marchers' centers, and too long is over 30 inches a count (6 to 5). Each show can change both.
-- Among matchings that are equally short, the one with the most even moves is chosen.
+- Among matchings that are exactly as short, whichever way their paths run, the one with the most even moves is chosen, which is the one with the least sum of squared distances.
 - In the opening set, each section fills its spots in number order. A pin there displaces the others as little as it can.
 - A set that `n` adds is a copy of the one before it, without its pins or routes.
 - Going back adds a set after the current one, with the shapes of any set from the first to the current one, and a move of 16 counts. Everyone is pinned in it, since otherwise rule 2 could send them to each other's spots. Those are ordinary pins, and the set keeps no link to the named one: if that's later changed or rematched, this one doesn't follow.

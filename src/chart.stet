@@ -128,5 +128,5 @@ pub fn Move.seat_of(self, marcher: Size) -> Seat { @seats[@choice[marcher]] }
 
 // In steps.
 pub fn Move.total_travel(self) -> F64 {
-  F64(@courses.sum(way => way.from.distance(way.to))) / 1e6 / F64(field.step)
+  F64(@courses.sum(way => way.from.distance(way.to))) / F64(field.fineness * field.step)
 }

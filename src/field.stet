@@ -32,16 +32,30 @@ pub fn Point.squared_distance(self, other: Point) -> Int {
   (other.x - @x) * (other.x - @x) + (other.y - @y) * (other.y - @y)
 }
 
-// The straight distance, in millionths of a quarter step. It's less than 0.002 inches short.
+// How many units of a distance make a quarter step.
+pub const fineness = 2_000_000
+
+// The straight distance. It's less than 0.002 inches short.
 //
-// It's a whole number of the shortest hop in that direction, so that moves along one line add up
-// exactly, and rounding can't decide between two ways of marching the same stretch.
+// It's a whole multiple of the simplest square root, as √50 is 5√2, and only that root is rounded.
+// So totals that are truly equal come out equal, and rounding can't break a tie between matchings.
 pub fn Point.distance(self, other: Point) -> Int {
-  right = (other.x - @x).abs()
-  back = (other.y - @y).abs()
-  hops = right.gcd(back)
-  if hops == 0 { return 0 }
-  hops * (((right / hops).pow(2) + (back / hops).pow(2)) * 1_000_000_000_000).isqrt()
+  square = @squared_distance(other)
+  times = Int(root_multiples[square])
+  times * (square / (times * times) * fineness * fineness).isqrt()
+}
+
+const root_multiples: List<u16> = largest_square_factors(4 * end_line * end_line + depth * depth)
+
+// For each number up to `last`, the largest one whose square divides it. For 0 that's 1.
+fn largest_square_factors(last: Size) -> List<u16> {
+  var factors = List.filled(last + 1, u16(1))
+  for factor in 2..=last.isqrt() {
+    square = factor * factor
+    for times in 1..=last / square { factors[times * square] = u16(factor) }
+  }
+
+  factors
 }
 
 pub table Hashes | from_sideline: Y | title: Str {

@@ -36,7 +36,7 @@ test "a distance is less than 0.002 inches short, between any two spots" {
     for y in 0..=depth {
       exact = F64(x + end_line).hypot(F64(y))
       measured = corner.distance(Point { x, y })
-      expect -1e-9 < (exact - F64(measured) / 1e6) * 22.5 / 4.0 < 0.002
+      expect -1e-9 < (exact - F64(measured) / F64(fineness)) * 22.5 / 4.0 < 0.002
       expect measured == Point { x, y }.distance(corner)
     }
   }
