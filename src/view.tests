@@ -802,3 +802,20 @@ test "a set that goes back is edited like any other, and apart from the one that
   expect director.places(3) == [at(-4, 18), at(4, 18)] and director.screen.contains("Unpinned")
   expect director.app.show().sets[..3] == three_lines().sets
 }
+
+test "a pin that's aimed at someone else's is refused, until they're unpinned" {
+  var director = Director(demo.demo_show())
+  director.press("\x1b[FN1" + enter)
+  before = copy director.app.document
+
+  // The cursor ends up midway between F2 and F3, or else right on F3.
+  moves = each(3, 2)
+  director.press("p" + left.repeat(moves) + "p")
+  expect director.shows("F3 is pinned to that spot", "P frees it")
+  expect director.app.document == before
+  director.press("P")
+  expect director.screen.contains("Unpinned F3 in set 5.")
+  director.press(right.repeat(moves) + "p" + left.repeat(moves) + "p")
+  expect director.screen.contains("Pinned F4 in set 5.")
+  expect director.places(4)[2..4] == [at(-2, 28), at(-6, 28)]
+}
