@@ -247,6 +247,48 @@ test "anyone can be found, pinned to any place and unpinned, however many share 
   }
 }
 
+test "a pin goes to the nearest of its section's spots, or is refused with who has that" (
+  seed: u32,
+) {
+  var rng = random.new(seed)
+  lines = List.filled_by(5, _ => line(8 * rng.below(2), 0, 8 * rng.below(3), 8 * rng.below(2)))
+  var app = scattered(seed, lines)
+  for _ in 0..20 {
+    marcher = rng.below(app.chart().roster.size)
+    label = app.chart().roster[marcher]
+    app.go_to_marcher(marcher)
+    app.start_pinning()
+    aim = Point { x: 4 * rng.below(5), y: 4 * rng.below(3) }
+    app.cursor = aim
+    seats = app.move().seats.filter(seat => seat.section == label.section)
+    nearest = seats.filter(seat => {
+      seats.all(other => seat.at.squared_distance(aim) <= other.at.squared_distance(aim))
+    })
+
+    // Wherever the cursor is, Tab leads to a spot that can be taken.
+    var tabbed = copy app
+    tabbed.next_pin_target(marcher)
+    expect (tabbed.pin_target(marcher).pinned else label) == label
+
+    before = copy app.document
+    app.confirm_pin(marcher)
+    free = nearest.filter(seat => (seat.pinned else label) == label)
+    if not free.is_empty() {
+      expect free.any(seat => app.move().seat_of(marcher) == Seat { ..seat, pinned: label })
+      continue
+    }
+
+    report = app.report()
+    holder =
+      nearest.filter_map(seat => seat.pinned).first_where(each => report.contains("{each} is"))
+    expect app.document == before and holder is not none
+
+    // P frees the one who was named, though others may be as near.
+    app.unpin()
+    expect app.report().starts_with("Unpinned {holder else label} ")
+  }
+}
+
 test "from any set, t and T skip no trouble, and both take in the move into that set" (seed: u32) {
   var rng = random.new(seed), drawn = samples.crowded_show(edit rng)
 
