@@ -43,6 +43,7 @@ None.
 - A set that `n` adds is a copy of the one before it, without its pins or routes.
 - Going back adds a set after the current one, with the shapes of any set from the first to the current one, and a move of 16 counts. Everyone is pinned in it, since otherwise rule 2 could send them to each other's spots. Those are ordinary pins, and the set keeps no link to the named one: if that's later changed or rematched, this one doesn't follow.
 - Sections that share a shape follow one another along it, in the order that they joined. When marchers join or leave a shape, all of it is respaced. A shape that everyone has left is removed. One can't be removed by hand while it's some section's only shape.
+- A pin is aimed at the section's nearest spot to the cursor. Of several that are as near, it takes the marcher's own, or else one with nobody else's pin. If they all have one, it's refused, and names whichever of those marchers is nearest to the one being pinned. Keys then act on the one who was named, until the cursor moves.
 - A pin is to the section's nth spot in a shape, so it follows the shape when that's moved or respaced. If the spot or the marcher goes, the pin is released, and the program says so.
 - Changing the band is the one edit that moves spots in every set, and the program says so. Other sections' spots move only in a shape that they share with the changed one. A section that shrinks loses its highest numbers. A new one starts with 8 marchers, who wait in an end zone.
 - Two spots may fall on the same place. That's flagged as a collision, and not refused. Keys there act on a marcher who is pinned, or else on the first. To choose another, find them from their sheet.
