@@ -75,7 +75,10 @@ try:
     changed = [n for n, (a, b) in enumerate(zip(before["sets"], load()["sets"])) if a != b]
     assert changed == [1], changed
 
-    press("uuw", "Saved.")
+    # The circle is shared, so one more marcher respaces everyone on it.
+    press("B" + "\x1b[B" * 4 + "\x1b[C", "in every set. Rematched sets 2-60")
+    press("u", "Undone: A: now 31, with their shapes respaced in every set. Rematched sets 2-60")
+    press("Buuw", "Saved.")
     assert load() == before
 
     press(" ", "▶ Set 4/60")
