@@ -26,8 +26,11 @@ pub fn rematched_sets(before: Snapshot, after: Snapshot) -> List<Size> {
     after.show.sets.map(set => shapes_of(set, sections)),
   )
 
+  is_same_band = before.chart.roster == after.chart.roster
   var sets = List<Size>()
   for (was, set) in pairs {
+    // This only saves time, since most edits leave most moves alone.
+    if is_same_band and before.chart.moves[was].choice == after.chart.moves[set].choice { continue }
     if sections.any(each => has_swaps(before.placing(was, each), after.placing(set, each))) {
       sets.push(set)
     }
