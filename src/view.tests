@@ -403,7 +403,9 @@ test "all of that can be read beside the longest list of sections, with what els
   t1 = Label { section: 'T', number: 1 }
   bent = Route { bend: bend(0, 40, 8), arrival: 16 }
   var director = Director(start.after(give(t1, bent)))
-  director.press("\x1b[FN2\r" + "h1\r" + "rb\r")
+
+  // Between two sets where everyone is pinned, a bend survives, and so does its row on the screen.
+  director.press("\x1b[F" + "N2\r".repeat(each(1, 2)) + "h1\r" + "rb\r")
   for typed in ["B" + down.repeat(4) + "x", "u", "U"] {
     director.press(typed)
     said = director.app.notice?.text else panic("every edit is reported")
