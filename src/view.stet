@@ -31,16 +31,27 @@ pub fn screen(edit app: App) {
   ui.canvas(height: :fixed(1), (edit frame) => bars.timeline(edit frame, app))
   ui.canvas(height: :fixed(1), (edit frame) => frame.put_row(0, 0, bars.legend(app, frame.columns)))
   ui.label(bars.whereabouts(app))
-  ui.styled_text(bars.message(app))
-  if bars.bend_row(app) is some(text) { ui.label(text) }
+  footer(app)
   dialogs.show(edit app)
-  if app.standing_warning is some(warning) { banner(warning) }
+
+  // What the director has to read is drawn again, over any dialog. The setup stays open after
+  // edits.
+  if app.mode is :setting_up and app.notice is not none {
+    ui.overlay(:bottom_left, width: :percent(100), () => footer(app))
+  } else if app.standing_warning is some(warning) {
+    ui.overlay(:bottom_left, width: :percent(100), () => banner(warning))
+  }
+
   if app.has_quit { ui.quit() }
 }
 
-// It takes rows of its own, so as to hide none of the field, and is drawn again over any dialog.
+// It takes rows of its own, so as to hide none of the field.
+fn footer(app: App) {
+  ui.styled_text(bars.message(app))
+  if bars.bend_row(app) is some(text) { ui.label(text) }
+  if app.standing_warning is some(warning) { banner(warning) }
+}
+
 fn banner(warning: Str) {
-  style = tui.Style { color: :yellow, bold: true, reverse: true }
-  ui.text(warning, style: style)
-  ui.overlay(:bottom_left, width: :percent(100), () => ui.text(warning, style: style))
+  ui.text(warning, style: tui.Style { color: :yellow, bold: true, reverse: true })
 }
