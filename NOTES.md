@@ -1,7 +1,7 @@
 # Notes
 
 ## Open questions
-None.
+- Should a file record who was matched to which spot? It doesn't, so rule 6 covers the shapes, pins and routes, and the matchings are worked out again. A show that an older version saved can therefore open with an exact tie settled another way, and nothing says so.
 
 ## Rules that must always hold
 1. Every marcher has a spot of their own in every set, in one of their section's shapes, and whoever I pinned is on the spot that I pinned them to.
