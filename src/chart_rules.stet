@@ -156,7 +156,7 @@ pub proof fn same_move(show: Show, other: Show, a: Chart, b: Chart, set: Int) {
   prove x.courses == y.courses
 }
 
-// Rule 10: whatever the routes, every set has the same spots and pins, and the same marchers on
+// Rule 9: whatever the routes, every set has the same spots and pins, and the same marchers on
 // them.
 pub proof fn routes_move_nobody(show: Show, rerouted: Show, a: Chart, b: Chart, set: Int) {
   require rerouted.differs_only_in_routes(show), a.is_for(show), b.is_for(rerouted)

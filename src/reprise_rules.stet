@@ -1,7 +1,7 @@
 // Why going back keeps its rules. Nothing here runs.
 part of reprise
 
-// Rules 12 and 13, from the document before the edit to the one after.
+// Rule 11 of NOTES.md, from the document before the edit to the one after.
 pub fn going_back_keeps_its_rules(edit open: Document, current: Size, named: Size) {
   require named <= current < open.show().sets.size
 

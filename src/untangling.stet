@@ -10,7 +10,7 @@ import ./trouble { Clearance, Limits, collide, stay_clear }
 // answer. With 300 marchers, this much takes up to three seconds.
 const usual_work = 200_000_000
 
-// Rule 11 of NOTES.md.
+// Rule 10 of NOTES.md.
 spec fn is_no_worse(before: [Course], after: [Course], limits: Limits) -> Bool {
   after.size == before.size and every m in 0..before.size {
     is_fair_change(before[m], after[m], limits)
