@@ -827,3 +827,17 @@ test "whatever a file is called, writing sheets only replaces or removes one tha
     expect (read_file(path) else "").contains("Set 4:") == is_in_band
   })
 }
+
+test "in the middle of a shape, a pin or a route, no key saves, undoes or quits" with scenarios {
+  with_machine(() => {
+    app = start("")
+    press(app, "n" + each("l", "p", "r"), "Esc")
+    for key in ["w", "u", "q"] {
+      press(app, key, "First press Enter to finish, or Esc to cancel.")
+      press(app, "g", "Tab")  // This clears the message, so that the next key has to repeat it.
+    }
+
+    press(app, "\x1b", "? help")
+    expect screen(app).contains("Set 2/2") and read_file("show.json") is none
+  })
+}

@@ -821,3 +821,83 @@ test "a pin that's aimed at someone else's is refused, until they're unpinned" {
   expect director.screen.contains("Pinned F4 in set 5.")
   expect director.places(4)[2..4] == [at(-2, 28), at(-6, 28)]
 }
+
+fn Director.said(self) -> Text { @app.notice?.text else "" }
+
+test "a key that has nothing to act on says why, and leaves nothing to undo" {
+  var director = Director()
+  for (key, reason) in [
+    ("7", "The band has only 6 sections."),
+    ("S", "Choose one section first, with 1 to 9."),
+    ("U", "There's nothing to redo."),
+    ("+", "Nobody marches into the opening set. Press n to add a set."),
+    ("u", "There's nothing to undo."),
+  ] {
+    director.press(key)
+    expect director.screen.contains(reason)
+  }
+}
+
+test "a section's name is asked for until it can be printed, and loses the spaces around it" {
+  var director = director_after("Ba  " + enter)
+  expect director.shows("A section needs a name that can be printed.", "The section's name")
+  director.press(escape)
+  director.press("")
+  expect director.screen.contains("Band, tempo and limits")
+  expect not director.screen.contains("The section's name")
+  director.press("a Pit " + enter)
+  expect director.shows("Added Pit, who wait in an end zone in every set.", "P Pit")
+}
+
+test "a count that's refused or canceled gives nobody a route, and one may have spaces around it" {
+  var director = director_after("nhx" + enter)
+  expect director.screen.contains("That isn't a whole count of this move.")
+  expect not director.screen.contains("Wait how many counts?")
+  director.press("A12" + escape)
+  director.press("")
+  director.press("R")
+  expect director.screen.contains("F4 has no route in this move.")
+  director.press("C")
+  expect director.screen.contains("Nothing changed.")
+  director.press("h 2 " + enter)
+  expect director.screen.contains("Gave the whole band a wait of 2 in set 2.")
+}
+
+test "the setup refuses a clearance of nothing, and a band with no sections" {
+  var director = director_after("B" + down + left.repeat(3))
+  expect director.screen.contains("under 0.25 steps")
+  director.press(left)
+  expect director.shows("under 0.25 steps", "That would be out of range.")
+  director.press(down.repeat(3) + "xxxxx")
+  expect director.app.show().sections.map(section => section.name) == ["Drums"]
+  director.press("x")
+  expect director.screen.contains("Can't do that: a band needs at least one section.")
+}
+
+test "an undo and a redo repeat an edit's report, but only the redo names the bends that it cost" {
+  var director = Director(demo.demo_show())
+  done = "The block has 9 files. Rematched sets 2-4 (same spots, other marchers)."
+  dropped = "Dropped 1 bend in set 2."
+  for (typed, report) in [
+    (">rb" + enter + "\x1b[H" + "f", "{done} {dropped}"),
+    ("u", "Undone: {done}"),
+    ("U", "Redone: {done} {dropped}"),
+    ("\x0c", "Redone: {done} {dropped}"),
+  ] {
+    director.press(typed)
+    expect director.said() == report and director.words().contains(report)
+  }
+}
+
+test "t keeps its place after an edit that's refused, and starts again after one that's made" {
+  var director = Director(demo.demo_show())
+  for (typed, expected) in [
+    ("tt", "Trouble 2 of 4"),
+    ("h16\r", "Can't do that"),
+    ("t", "Trouble 3 of 4"),
+    ("+t", "Trouble 1 of 4"),
+  ] {
+    director.press(typed)
+    expect director.screen.contains(expected)
+  }
+}
