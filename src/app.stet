@@ -7,13 +7,13 @@ import ./crowd { Look }
 import ./document { Document }
 import ./field { Point }
 import ./formation { Change, Routing, Seat, Shape }
-import ./losses { Losses }
 import ./outline { Files, Kind, Outline }
 import ./playhead { Playhead, ticks_per_count }
 import ./rematching { Snapshot }
 import ./reprise
 import ./route { Bend, Count, Counts, Route }
 import ./show { Edit, Show, Tempo }
+import ./side_effects { SideEffects }
 import ./trouble { Clearance, Inches }
 import ./trouble_spots { TroubleSpot }
 import ./untangling

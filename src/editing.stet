@@ -14,48 +14,14 @@ pub fn App.commit(edit self, change: Edit, title: Str, set: Size) -> Bool {
   }
 
   if has_changed { @rest_on(set) } else { @show_set() }
-  released = released_pins(change, before.show.value, @show())
-  lost = Losses.of(change, before.show.value, @show())
-  @announce(if has_changed { title } else { "Nothing changed" }, before, lost, released)
+  effects = SideEffects.of_edit(change, before, @snapshot())
+  @announce(if has_changed { title } else { "Nothing changed" }, effects)
   true
 }
 
-// Says what was done, and warns of what it did elsewhere.
-fn App.announce(
-  edit self,
-  done: Str,
-  before: Snapshot,
-  lost: Losses = Losses {},
-  released: Int = 0,
-) {
-  var report = "{done}."
-  rematched = rematching.rematched_sets(before, @snapshot())
-  if not rematched.is_empty() {
-    report.add(" Rematched {sets_text(rematched)} (same spots, other marchers).")
-  }
-
-  if released > 0 { report.add(" Released {released.with_noun("pin", "pins")}.") }
-  report.add(losses_text(lost))
-  if report == "{done}." { @tell(report) } else { @warn(report) }
-}
-
-fn losses_text(lost: Losses) -> Text {
-  var text = ""
-  if lost.with_removed_set > 0 {
-    text.add(" Its {lost.with_removed_set.with_noun("route", "routes")} went with it.")
-  }
-
-  if not lost.bends.is_empty() {
-    text.add(" Dropped {lost.bends.size.with_noun("bend", "bends")} in {sets_text(lost.bends)}.")
-  }
-
-  if not lost.routes.is_empty() {
-    text.add(
-      " Cleared {lost.routes.size.with_noun("route", "routes")} in {sets_text(lost.routes)}."
-    )
-  }
-
-  text
+// Says what was done, as a warning if it did more than the director asked for.
+fn App.announce(edit self, done: Str, effects: SideEffects) {
+  if effects.is_empty() { @tell("{done}.") } else { @warn("{done}. {effects.describe()}") }
 }
 
 pub fn App.change_set(edit self, change: Change, title: Str) -> Bool {
@@ -70,46 +36,11 @@ pub fn App.rest_on(edit self, set: Size) {
   if @sections().is_empty() { @section = none }
 }
 
-// Counts the pins that went with their spots, and not those that the director asked to remove.
-fn released_pins(change: Edit, before: Show, after: Show) -> Int {
-  if change is :insert_set(_, _)
-      | :remove_set(_)
-      | :restore(_)
-      | :in_set(_, :unpin(_) | :pin(_, _)) {
-    return 0
-  }
-
-  before.sets.sum(set => set.pinned().size) - after.sets.sum(set => set.pinned().size)
-}
-
-// As in "set 3" or "sets 2, 4-7". The sets are in order, and may repeat.
-fn sets_text(sets: [Size]) -> Text {
-  var runs = List<(Size, Size)>()
-  for set in sets {
-    if edit runs.last() is some(run) and set <= run.1 + 1 {
-      run.1 = set
-    } else {
-      runs.push((set, set))
-    }
-  }
-
-  numbers = runs.map(((first, last)) => if first == last {
-    "{first + 1}"
-  } else {
-    "{first + 1}-{last + 1}"
-  })
-
-  "{if sets.first() == sets.last() { "set" } else { "sets" }} {numbers.join(", ")}"
-}
-
-expect sets_text([2, 2]) == "set 3"
-expect sets_text([2]) == "set 3" and sets_text([1, 3, 4, 5]) == "sets 2, 4-6"
-
 pub fn App.undo(edit self) {
   before = @snapshot()
   undone = @document.undo() else return @warn("There's nothing to undo.")
   @rest_on(undone.set)
-  @announce("Undone: {undone.title}", before)
+  @announce("Undone: {undone.title}", SideEffects.of_undo(before, @snapshot()))
 }
 
 pub fn App.redo(edit self) {
@@ -117,7 +48,7 @@ pub fn App.redo(edit self) {
   redone = @document.redo() else return @warn("There's nothing to redo.")
   @rest_on(redone.set)
   change = redone.change else panic("only the first version has no edit")
-  @announce("Redone: {redone.title}", before, Losses.of(change, before.show.value, @show()))
+  @announce("Redone: {redone.title}", SideEffects.of_redo(change, before, @snapshot()))
 }
 
 pub fn App.restore(edit self, work: Frozen<Show>) {

@@ -41,6 +41,9 @@ pub fn rematched_sets(before: Snapshot, after: Snapshot) -> List<Size> {
 
 // Pairs the sets that have the same shapes, whichever others were added, changed or removed. Those
 // that end the show go first, or a diff could mistake an edited set for its twin after it.
+//
+// `Edit.earlier_position` can't stand in for this. It also pairs the sets that an edit changed, and
+// it knows nothing of a restore, which may have made any number of edits at once.
 fn same_sets(before: [List<Shape>], after: [List<Shape>]) -> List<(Size, Size)> {
   var was = before.size, set = after.size
   while was > 0 and set > 0 and before[was - 1] == after[set - 1] {

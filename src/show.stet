@@ -28,6 +28,9 @@ pub type Edit =
   | restore(Frozen<Show>)
 
 // Where the set that's now at this position was before the edit, or none if the edit brought it.
+// This follows a set even if the edit changed it, as its routes have to be followed. A restore
+// brings every set, with routes of its own. To find the sets that are unchanged, even by a restore,
+// rematching.stet compares their shapes instead.
 pub fn Edit.earlier_position(self, set: Size) -> Size? {
   match self {
     :restore(_) => none
