@@ -13,7 +13,7 @@ import ./app { Answer, App }
 import ./band
 import ./demo
 import ./place { Place }
-import ./recovery { Keeper, Work }
+import ./recovery { Keeper }
 import ./sheets
 import ./show { Show }
 import ./storage { ShowFile }
@@ -28,14 +28,7 @@ data Options {
 
 Options is cli.Cli { file as "FILE" }
 
-type State {
-  app: App,
-  file: ShowFile,
-  place: Place,
-  keeper: Keeper,
-  offered: Work? = none,
-  last_unsaved: Frozen<Show>? = none,  // What the keeper was last given, even if it failed.
-}
+type State { app: App, file: ShowFile, place: Place, keeper: Keeper }
 
 // After a signal such as SIGTERM, the edit in hand has to finish before unsaved work can be kept.
 // In a large enough show it would outlast any limit.
@@ -46,7 +39,7 @@ const keeping_interval = 2s
 
 // Saving and discarding are only done on request, never while keeping work or on the way out.
 claim before ShowFile.save inside serve_request { true }
-claim before Keeper.discard inside serve_request { true }
+claim before Keeper.discard_offered inside serve_request { true }
 
 // Does what a key has asked for, where that needs the disk.
 fn serve_request(edit state: State) {
@@ -54,7 +47,7 @@ fn serve_request(edit state: State) {
     old state.app.request is some(:save | :overwrite | :save_and_quit)
   }
 
-  claim before Keeper.discard { old state.app.request is some(:settle_offer(:discard)) }
+  claim before Keeper.discard_offered { old state.app.request is some(:settle_offer(:discard)) }
 
   match state.app.request.take() else return {
     :save => _ = save(edit state, is_forced: false)
@@ -107,42 +100,30 @@ fn offer_kept_work(edit state: State) {
   work = found.newest else return
   local = zone.local(system.time_zone()) catch _ { zone.Zone.new_utc() }
   state.app.open_dialog(:offering(local.format("%Y-%m-%d at %H:%M:%S %Z", work.kept_at)))
-  state.offered = work
 }
 
 fn settle_offer(edit state: State, answer: Answer) {
-  work = state.offered.take() else panic("only an offer is answered")
   state.app.mode = :browsing
   match answer {
-    :restore => {
-      state.keeper.restore(work)
-      state.app.restore(work.show)
-    }
+    :restore => state.app.restore(state.keeper.restore_offered())
     :discard => {
-      state.keeper.discard(work) catch e { return state.app.warn("Can't discard the work: {e}") }
+      state.keeper.discard_offered() catch e {
+        return state.app.warn("Can't discard the work: {e}")
+      }
+
       state.app.tell("Discarded the unsaved work.")
     }
     :later => {
-      recovery.leave_for_later(work)
+      state.keeper.leave_offered()
       state.app.tell("Left the unsaved work for a later start.")
     }
-  }
-}
-
-// While a restore is undone, its work is left for later, so a save or a quit doesn't remove it.
-fn follow_restore(edit state: State) {
-  if state.app.has_standing_restore() {
-    state.keeper.redo_restore()
-  } else {
-    state.keeper.undo_restore()
   }
 }
 
 // This follows each edit at once. A timer wouldn't do, since the next edit can take many seconds.
 fn keep_unsaved_work(edit state: State, is_due: Bool) {
   unsaved = state.app.unsaved_work()
-  if unsaved == state.last_unsaved and not is_due { return }
-  state.last_unsaved = unsaved
+  if unsaved == state.keeper.latest and not is_due { return }
   state.app.standing_warning = none
   if unsaved is some(work) {
     _ = state.keeper.keep(work) catch e {
@@ -161,9 +142,9 @@ fn run_on_screen(edit state: State) -> ui.Ending {
       // This notices a signal, so that keys that are still waiting don't hold up the exit.
       if not tasks.yield_now() { return }
       view.screen(edit draft.app)
-      follow_restore(edit draft)
+      draft.keeper.sync_restore(is_standing: draft.app.has_standing_restore())
       serve_request(edit draft)
-      is_at_stake = draft.last_unsaved is not none or draft.app.standing_warning is not none
+      is_at_stake = draft.keeper.latest is not none or draft.app.standing_warning is not none
       keep_unsaved_work(edit draft, is_due: is_at_stake and ui.every("keep", keeping_interval))
     })
   })

@@ -526,7 +526,7 @@ fn keep_sets(take keeper: Keeper, sets: Size) {
 
 // The program without its screen, so that a simulation has time for many orders.
 fn keep_or_find() -> u8 {
-  keeper = Keeper.new(Place.of("show.json"))
+  var keeper = Keeper.new(Place.of("show.json"))
   if Env.args().is_empty() {
     Console.print("{keeper.find(Show.starter()) == recovery.Found {}}")
   } else {

@@ -27,15 +27,23 @@ fn LockedFiles.hold(edit self, name: Str, take file: io.File) { @by_name[name] =
 
 fn LockedFiles.release(edit self, name: Str) { _ = @by_name.swap_remove(name) }
 
-// What this run's file holds. After a failure there's no telling.
-type Contents = nothing | unknown | work(Frozen<Show>)
+// What has become of the work that an earlier run left, if this run found any.
+type Earlier =
+  | let_go         // There was none, or it's been discarded or left for later.
+  | offered(Work)  // The director is being asked about it.
+  // It stays on disk, and stands in for this run's file if that would be the same.
+  | restored(Work)
+  | undone(Work)  // Its restore is undone. Other runs may have it, until a redo takes it back.
+
+// Whether this run's file holds the latest work. After a failure there's no telling, so it's stale.
+type OwnFile = absent | stale | current
 
 pub type Keeper {
   folder: Path,
   name: Text,
-  contents: Contents = :nothing,
-  restored: Work? = none,
-  undone: Work? = none,  // It's been left for later, but a redo may restore it again.
+  pub readonly latest: Frozen<Show>? = none,  // What it was last told to keep, even if that failed.
+  own_file: OwnFile = :absent,
+  earlier: Earlier = :let_go,
 }
 
 pub fn Keeper.new(place: Place) -> Keeper {
@@ -55,21 +63,24 @@ fn Keeper.path_of(self, name: Str) -> Path { "{@folder}/{name}" }
 
 // Returns the file that has this work, once it would outlast a power cut.
 pub fn Keeper.keep(edit self, work: Frozen<Show>) -> Path {
+  if @own_file is :current and @latest != work { @own_file = :stale }
+  @latest = work
+
   // A second copy of restored work would be offered twice.
-  if copy @restored is some(earlier)
-      and earlier.show == work
-      and io.exists(@path_of(earlier.name)) {
-    @withdraw()
-    return @path_of(earlier.name)
+  if copy @earlier is :restored(restored)
+      and restored.show == work
+      and io.exists(@path_of(restored.name)) {
+    @remove_own_file()
+    return @path_of(restored.name)
   }
 
   path = @path_of(@name)
   is_there = io.exists(path)
-  if is_there and @contents == :work(work) { return path }
+  if is_there and @own_file is :current { return path }
   if not is_there { io.make_folders(@folder) }
-  @contents = :unknown
+  @own_file = :stale
   @write(storage.encode(work.value))
-  @contents = :work(work)
+  @own_file = :current
   path
 }
 
@@ -83,16 +94,22 @@ fn Keeper.write(self, text: Str) {
   Locks.hold(@name, file)
 }
 
-// Removes this run's file.
+// For when this run has no unsaved work any more. What an earlier run left stays.
 pub fn Keeper.withdraw(edit self) {
-  if @contents is :nothing { return }
-  @contents = :unknown
-  @remove(@name)
-  @contents = :nothing
+  @latest = none
+  @remove_own_file()
 }
 
-// Looks for work that differs from the show that was opened. What it returns stays locked.
-pub fn Keeper.find(self, opened: Show) -> Found {
+fn Keeper.remove_own_file(edit self) {
+  if @own_file is :absent { return }
+  @own_file = :stale
+  @remove(@name)
+  @own_file = :absent
+}
+
+// Looks for work that differs from the show that was opened. The newest is then on offer, and stays
+// locked until that's answered.
+pub fn Keeper.find(edit self, opened: Show) -> Found {
   var entries = io.list(@folder) catch e {
     if e.reason is :missing | :not_folder { return Found {} }
     return Found { unreadable: [@folder.display()] }
@@ -110,6 +127,7 @@ pub fn Keeper.find(self, opened: Show) -> Found {
 
     if found.newest is none and work.show.value != opened {
       Locks.hold(work.name, file)
+      @earlier = :offered(work)
       found.newest = work
     }
   }
@@ -129,32 +147,55 @@ fn Keeper.lock_and_read(self, name: Str) -> (Work, io.File) {
   (Work { name, kept_at: stat.modified.moment(), show: Frozen.of(storage.decode(text)) }, file)
 }
 
-// Its file stays as it is, until `discard_restored`.
-pub fn Keeper.restore(edit self, work: Work) { @restored = work }
-
-pub fn leave_for_later(work: Work) { Locks.release(work.name) }
-
-pub fn Keeper.undo_restore(edit self) {
-  work = @restored.take() else return
-  leave_for_later(work)
-  @undone = work
+fn Keeper.end_offer(edit self) -> Work {
+  :offered(work) = replace(edit @earlier, :let_go) else panic("only an offer is answered")
+  work
 }
 
-// If another run has taken, changed or discarded the file meanwhile, it's no longer this one's to
-// rely on or to remove.
-pub fn Keeper.redo_restore(edit self) {
-  work = @undone.take() else return
-  (found, file) = @lock_and_read(work.name) catch _ { return }
-  if found.show != work.show { return }
+// Returns the show to restore. Its file stays as it is, until `discard_restored`.
+pub fn Keeper.restore_offered(edit self) -> Frozen<Show> {
+  work = @end_offer()
+  @earlier = :restored(work)
+  work.show
+}
+
+pub fn Keeper.leave_offered(edit self) { Locks.release(@end_offer().name) }
+
+pub fn Keeper.discard_offered(edit self) {
+  work = @end_offer()
+  @remove(work.name)
+}
+
+// Brings restored work into line with the undo history, and does nothing if it already is. While
+// its restore is undone, the work is left for later, so a save or a quit doesn't remove it.
+pub fn Keeper.sync_restore(edit self, is_standing: Bool) {
+  match copy @earlier {
+    :restored(work) if not is_standing => {
+      Locks.release(work.name)
+      @earlier = :undone(work)
+    }
+    :undone(work) if is_standing => @earlier = if @take_back(work) {
+      :restored(work)
+    } else {
+      :let_go
+    }
+    else => {}
+  }
+}
+
+// Returns false if another run has taken, changed or discarded the file meanwhile. It's then no
+// longer this one's to rely on or to remove.
+fn Keeper.take_back(self, work: Work) -> Bool {
+  (found, file) = @lock_and_read(work.name) catch _ { return false }
+  if found.show != work.show { return false }
   Locks.hold(work.name, file)
-  @restore(work)
+  true
 }
-
-pub fn Keeper.discard(self, work: Work) { @remove(work.name) }
 
 pub fn Keeper.discard_restored(edit self) {
-  if @restored is some(work) { @remove(work.name) }
-  @restored = none
+  :restored(work) = @earlier else return
+  @remove(work.name)
+  @earlier = :let_go
 }
 
 fn Keeper.remove(self, name: Str) {

@@ -6,6 +6,11 @@ with Fs, Disk, FileInfo, FileControl = FakeDisk.new()
 
 fn version(sets: Size) -> Frozen<Show> { Frozen.of(duet(List.filled(sets, line(0, 0, 20, 0)))) }
 
+fn found_by_next_run(place: Place) -> Found {
+  var keeper = Keeper.new(place)
+  keeper.find(version(1).value)
+}
+
 test "whatever fails while work is kept, the next run finds the old work or the new" {
   place = Place.of("2026/fall.json")
   is_kept = with Locks = LockedFiles.new() {
@@ -19,7 +24,7 @@ test "whatever fails while work is kept, the next run finds the old work or the 
   }
 
   Disk.restart(Sim.below(9))
-  found = Keeper.new(place).find(version(1).value)
+  found = found_by_next_run(place)
   expect found.unreadable.is_empty()
   expect found.newest?.show == version(3) or (found.newest?.show == version(2) and not is_kept)
 }
@@ -30,7 +35,7 @@ test "a power cut at any point leaves the old work or the new" {
   Disk.power_loss_after = each(0..10)
   _ = keeper.keep(version(3)) catch _ {}
   Disk.restart(each(0..10))
-  found = Keeper.new(Place.of("fall.json")).find(version(1).value)
+  found = found_by_next_run(Place.of("fall.json"))
   expect found.unreadable.is_empty() and found.newest?.show.sets.size is some(2 | 3)
 }
 
