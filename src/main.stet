@@ -16,7 +16,7 @@ import ./place { Place }
 import ./recovery { Keeper }
 import ./sheets
 import ./show { Show }
-import ./storage { ShowFile }
+import ./storage { IfChanged, ShowFile }
 import ./view
 
 // Designs marching band drill. The show is kept in FILE, or else in show.json.
@@ -50,9 +50,9 @@ fn serve_request(edit state: State) {
   claim before Keeper.discard_offered { old state.app.request is some(:settle_offer(:discard)) }
 
   match state.app.request.take() else return {
-    :save => _ = save(edit state, is_forced: false)
-    :overwrite => _ = save(edit state, is_forced: true)
-    :save_and_quit => if save(edit state, is_forced: false) { state.app.has_quit = true }
+    :save => _ = save(edit state, if_changed: :refuse)
+    :overwrite => _ = save(edit state, if_changed: :overwrite_if_warned)
+    :save_and_quit => if save(edit state, if_changed: :refuse) { state.app.has_quit = true }
     :settle_offer(answer) => settle_offer(edit state, answer)
     :write_sheets => {
       report = write_all_sheets(state) catch e {
@@ -68,13 +68,11 @@ fn write_all_sheets(state: State) -> Text {
   sheets.write_all(state.place, state.app.title, state.app.show(), state.app.chart())
 }
 
-fn save(edit state: State, is_forced: Bool) -> Bool {
-  state.file.save(state.app.show(), is_forced) catch e {
+fn save(edit state: State, if_changed: IfChanged) -> Bool {
+  state.file.save(state.app.show(), if_changed) catch e {
     match e {
-      storage.ChangedElsewhere(change) => {
+      storage.ChangedElsewhere(_) =>
         state.app.warn("Not saved: something else has changed the file. Press W to overwrite it.")
-        state.file.mark_warned(change)
-      }
       io.Error(problem) => state.app.warn("Not saved: {problem}")
     }
 

@@ -7,11 +7,14 @@ import ./show { Show }
 pub type ShowFile {
   path: Path,
   contents: Frozen<Text>? = none,       // What the file held when it was last read or written here.
-  warned_of: ChangedElsewhere? = none,  // The last change that the director was warned of since.
+  warned_of: ChangedElsewhere? = none,  // The last change since then that a save was refused for.
 }
 
 // `found` is what the file held.
 pub data ChangedElsewhere { found: Frozen<List<u8>> }
+
+// What a save does about a change that something else has made to the file.
+pub type IfChanged = refuse | overwrite_if_warned
 
 pub fn encode(show: Show) -> Text {
   claim json.means_as_saved(result, show)
@@ -42,23 +45,24 @@ pub fn open(path: Path) -> (ShowFile, Show?) {
   (ShowFile { path, contents: Frozen.of(text) }, saved)
 }
 
-// This won't replace what someone else has written in the meantime, unless it's forced and that's
-// just what the director was warned of.
-pub fn ShowFile.save(edit self, show: Show, is_forced: Bool) {
+// Fails with ChangedElsewhere if it won't replace what someone else has written. That failure is
+// the warning, so the director has to be shown it.
+pub fn ShowFile.save(edit self, show: Show, if_changed: IfChanged) {
   text = encode(show)
   io.update(@path, found => {
     if found is some(bytes) and not @is_known(bytes) and bytes != text.bytes {
       change = ChangedElsewhere { found: Frozen.of(copy bytes) }
-      if not is_forced or @warned_of != change { fail change }
+      if if_changed is :refuse or @warned_of != change { fail change }
     }
 
     copy text.bytes
-  })
+  }) catch ChangedElsewhere(change) {
+    @warned_of = change
+    fail change
+  }
 
   (@contents, @warned_of) = (Frozen.of(text), none)
 }
-
-pub fn ShowFile.mark_warned(edit self, change: ChangedElsewhere) { @warned_of = change }
 
 fn ShowFile.is_known(self, bytes: [u8]) -> Bool {
   @contents is some(known) and known.value.bytes == bytes

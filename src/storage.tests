@@ -75,11 +75,21 @@ test "whatever fails during a save, the file holds the old show or the new one" 
   io.save("show.json", encode(before))
   is_saved = simulate(() => sim.with_crashes(() => {
     var file = ShowFile { path: "show.json", contents: Frozen.of(encode(before)) }
-    file.save(after, is_forced: false) catch _ { return false }
+    file.save(after, if_changed: :refuse) catch _ { return false }
     true
   }))
 
   Disk.restart(Sim.below(9))
   (_, found) = open("show.json")
   expect found == after or (found == before and not is_saved)
+}
+
+test "a save that's refused is the warning, so the next may overwrite that change if it's told to" {
+  show = duet([line(0, 0, 20, 0)])
+  var file = open("show.json").0
+  io.save("show.json", "someone else's")
+  expect file.save(show, each(IfChanged.all)) fails ChangedElsewhere { .. }
+  expect file.save(show, if_changed: :refuse) fails ChangedElsewhere { .. }
+  file.save(show, if_changed: :overwrite_if_warned)
+  expect open("show.json").1 == show
 }
