@@ -1,5 +1,5 @@
 // The state of the interface, and what the director can do to it. There are no ports here.
-part drawing, editing, pinning, routing, setup
+part drawing, editing, pinning, playback, routing, setup
 
 import ./band { Headcount, Label, Letter, Name, Section }
 import ./chart { Chart, Move }
@@ -58,10 +58,9 @@ pub data App {
   look: Look = :automatic,
   shows_paths: Bool = false,
   setup_row: Size = 0,
-  visiting: TroubleSpot? = none,      // The field follows its marchers.
-  last_visited: TroubleSpot? = none,  // This lasts until an edit, or playback to another moment.
-  notice: Notice? = none,             // This lasts until the next key.
-  standing_warning: Text? = none,     // This lasts for as long as its cause does.
+  visit: Visit? = none,
+  notice: Notice? = none,          // This lasts until the next key.
+  standing_warning: Text? = none,  // This lasts for as long as its cause does.
   has_quit: Bool = false,
 }
 
@@ -82,7 +81,7 @@ pub fn App.mark_saved(edit self) {
 
 // Playback stops while a dialog is open.
 pub fn App.open_dialog(edit self, mode: Mode) {
-  @seek(@playhead)
+  @pause()
   @mode = mode
 }
 
@@ -149,67 +148,3 @@ pub fn App.zoom_by(edit self, levels: Int) {
 }
 
 pub fn App.next_look(edit self) { @look = Look.all[(Int(@look) + 1) % Look.all.size] }
-
-pub fn App.is_playing(self) -> Bool { @played_to is not none }
-
-// Stops playing, and shows this moment.
-pub fn App.seek(edit self, head: Playhead) {
-  if head != @playhead { @last_visited = none }
-  @show_moment(head)
-}
-
-// Shapes and pins are worked on with the band on its set. That alone doesn't lose the director's
-// place among the troubles, since they may yet cancel.
-fn App.show_set(edit self) { @show_moment(Playhead.on_set(@show(), @playhead.set)) }
-
-fn App.show_moment(edit self, head: Playhead) {
-  @playhead = head
-  @played_to = none
-  @visiting = none
-  (@picked_shape, @picked_marcher) = (none, none)
-}
-
-// At the end of the show, it plays from the top.
-pub fn App.toggle_playback(edit self, now: Duration) {
-  if @is_playing() { return @seek(@playhead) }
-  @seek(if @playhead.is_at_end(@show()) { Playhead {} } else { @playhead })
-  @played_to = now.ms()
-}
-
-// Goes by the clock and not by frames, so a slow terminal doesn't drag the tempo.
-pub fn App.play_until(edit self, now: Duration) {
-  since = @played_to else return
-  @playhead = @playhead.played_for(@show(), now.ms() - since)
-  @last_visited = none
-  @played_to = if @playhead.is_at_end(@show()) { none } else { now.ms() }
-}
-
-// Jumps to the next trouble spot, or the one before if `direction` is -1, and wraps at the ends.
-pub fn App.visit_trouble(edit self, direction: Int) {
-  spots = trouble_spots.all(@chart())
-  if spots.is_empty() {
-    return @tell("No collisions, and no strides that are too long.")
-  }
-
-  wanted = if @last_visited is some(current) {
-    (spots.find(current) else panic("an edit ends the visit")) + direction
-  } else {
-    spots.count(spot => @has_passed(spot, direction)) + min(direction, 0)
-  }
-
-  nth = wanted.floor_mod(spots.size)
-  spot = spots[nth]
-  @seek(spot.playhead(@show(), @chart()))
-  (@visiting, @last_visited) = (spot, spot)
-  (x, y) = trouble_spots.site(@move(), spot.trouble(@chart()))
-  @cursor = field.nearest_point(x, y)
-  @warn("Trouble {nth + 1} of {spots.size}: {spot.describe(@chart())}")
-}
-
-// Someone who rests on a set is working on the move into it, so its troubles come next in either
-// direction.
-fn App.has_passed(self, spot: TroubleSpot, direction: Int) -> Bool {
-  if spot.set != @playhead.set { return spot.set < @playhead.set }
-  if @playhead.is_on_set(@show()) { return direction < 0 }
-  spot.playhead(@show(), @chart()).ticks < @playhead.ticks
-}

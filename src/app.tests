@@ -297,16 +297,18 @@ test "from any set, t and T skip no trouble, and both take in the move into that
     drawn = duet(List.filled_by(5, _ => line(0, 0, 200, 200 * rng.below(2))))
   }
 
-  var app = App.new(drawn)
-  spots = trouble_spots.all(app.chart())
+  opened = App.new(drawn)
+  spots = trouble_spots.all(opened.chart())
   for set in 0..drawn.sets.size {
-    app.rest_on(set)
-    app.visit_trouble(1)
-    expect app.visiting == (spots.first_where(spot => spot.set >= set) else spots.first())
-
-    app.rest_on(set)
-    app.visit_trouble(-1)
-    expect app.visiting == (spots.last_where(spot => spot.set <= set) else spots.last())
+    var forward = copy opened
+    forward.seek_set(set)
+    var backward = copy forward
+    forward.visit_trouble(1)
+    backward.visit_trouble(-1)
+    expect forward.followed_trouble()
+      == (spots.first_where(spot => spot.set >= set) else spots.first())
+    expect backward.followed_trouble()
+      == (spots.last_where(spot => spot.set <= set) else spots.last())
   }
 }
 

@@ -20,12 +20,12 @@ test "each later edit says what it did to a route, and undo brings all of it bac
       expect app.report() == "Moved. Dropped 1 bend in set 2."
     }
     1 => {
-      app.rest_on(1)
+      app.seek_set(1)
       app.add_counts(-1)
       expect app.routes() == [none, whole_route] and app.report() == "Set 2 takes 15 counts."
     }
     2 => {
-      app.rest_on(1)
+      app.seek_set(1)
       app.add_counts(-4)
       expect app.routes() == [none, none]
       expect app.report() == "Set 2 takes 12 counts. Cleared 1 route in set 2."
@@ -39,7 +39,7 @@ test "each later edit says what it did to a route, and undo brings all of it bac
       expect app.report() == "Removed set 1. Cleared 1 route in set 1."
     }
     else => {
-      app.rest_on(1)
+      app.seek_set(1)
       app.remove_set()
       expect app.report() == "Removed set 2. Its 1 route went with it."
     }
@@ -51,7 +51,7 @@ test "each later edit says what it did to a route, and undo brings all of it bac
 
 test "someone who only waits still arrives on the last count of a longer move" {
   var app = app_with(Route { wait: 2, arrival: 16 })
-  app.rest_on(1)
+  app.seek_set(1)
   app.add_counts(4)
   expect app.routes() == [none, Route { wait: 2, arrival: 20 }]
 }

@@ -21,14 +21,14 @@ pub fn App.shape(self) -> Size {
 
 pub fn App.pick_next_shape(edit self) {
   next = (@shape() + 1) % @shapes().size
-  @show_set()
+  @pause_on_current_set()
   @cursor = @shapes()[next].outline.end
   @picked_shape = next
 }
 
 // The shape begins at the cursor, and the cursor takes hold of its other end.
 pub fn App.start_shape(edit self, kind: Kind) {
-  @show_set()
+  @pause_on_current_set()
   reach = (if kind is :circle { 8 } else { 16 }) * field.step
   right = if @cursor.x + reach > field.end_line { -reach } else { reach }
   back = if kind is not :block(_) {
@@ -50,7 +50,7 @@ pub fn App.start_shape(edit self, kind: Kind) {
 
 pub fn App.start_reshaping(edit self, is_whole: Bool) {
   shape = @shape()
-  @show_set()
+  @pause_on_current_set()
   drawn = copy @shapes()[shape].outline
   handle =
     drawn.handles().find_min_by(at => at.squared_distance(@cursor)) else panic("it has handles")

@@ -13,7 +13,7 @@ pub fn App.commit(edit self, change: Edit, title: Str, set: Size) -> Bool {
     return false
   }
 
-  if has_changed { @rest_on(set) } else { @show_set() }
+  if has_changed { @catch_up_with_edit(set) } else { @pause_on_current_set() }
   effects = SideEffects.of_edit(change, before, @snapshot())
   @announce(if has_changed { title } else { "Nothing changed" }, effects)
   true
@@ -28,25 +28,24 @@ pub fn App.change_set(edit self, change: Change, title: Str) -> Bool {
   @commit(:in_set(@playhead.set, change), title, @playhead.set)
 }
 
-pub fn App.rest_on(edit self, set: Size) {
-  @seek(Playhead.on_set(@show(), min(set, @show().sets.size - 1)))
-
-  // An edit or an undo may have changed the troubles, or removed the chosen section.
-  @last_visited = none
+// The show has changed, so its troubles may have, and this set or the chosen section may be gone.
+fn App.catch_up_with_edit(edit self, set: Size) {
+  @end_visit()
+  @seek_set(min(set, @show().sets.size - 1))
   if @sections().is_empty() { @section = none }
 }
 
 pub fn App.undo(edit self) {
   before = @snapshot()
   undone = @document.undo() else return @warn("There's nothing to undo.")
-  @rest_on(undone.set)
+  @catch_up_with_edit(undone.set)
   @announce("Undone: {undone.title}", SideEffects.of_undo(before, @snapshot()))
 }
 
 pub fn App.redo(edit self) {
   before = @snapshot()
   redone = @document.redo() else return @warn("There's nothing to redo.")
-  @rest_on(redone.set)
+  @catch_up_with_edit(redone.set)
   change = redone.change else panic("only the first version has no edit")
   @announce("Redone: {redone.title}", SideEffects.of_redo(change, before, @snapshot()))
 }

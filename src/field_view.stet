@@ -121,7 +121,7 @@ fn draw_draft_path(edit frame: Frame, view: Viewport, app: App, draft: RouteDraf
 fn followed(app: App) -> List<Size> {
   if app.mode is :pinning(marcher) { return [marcher] }
   if app.mode is :routing(draft) { return [draft.marcher] }
-  if app.visiting is some(spot) { return spot.trouble(app.chart()).marchers() }
+  if app.followed_trouble() is some(spot) { return spot.trouble(app.chart()).marchers() }
   if app.is_playing() or app.mode is :drawing(_) { [] } else { [app.nearest_marcher()] }
 }
 

@@ -137,7 +137,7 @@ test "on a crowded field, every trouble has its mark and nothing else does, at a
     half_counts = rng.below(2 * playhead.total_counts(app.show()) + 1)
     app.seek(Playhead.at_time(app.show(), half_counts * ticks_per_count / 2))
     expect_marks_right(app, size)
-    app.rest_on(rng.below(3))
+    app.seek_set(rng.below(3))
     expect_marks_right(app, size)
   }
 }
@@ -147,7 +147,7 @@ test "the trouble that the director jumps to is marked, however crowded it is th
   spots = trouble_spots.all(app.chart())
   for spot in spots {
     app.visit_trouble(1)
-    expect app.visiting == spot
+    expect app.followed_trouble() == spot
     if rng.below(spots.size) >= 6 { continue }
 
     (app.zoom, app.look) = (rng.below(4), crowd.Look.all[rng.below(4)])
@@ -192,7 +192,7 @@ fn past_the_flutes(from: field.Point, to: field.Point) -> App {
     sets,
   })
 
-  app.rest_on(1)
+  app.seek_set(1)
   app
 }
 
@@ -220,7 +220,7 @@ test "a marcher with a route looks different, in any look, whether or not they'r
 test "a path is drawn by way of its bend" {
   route = Route { bend: bend(0, 36, 8), arrival: 16 }
   var app = App.new(crossing(at(0, 20), at(0, 20)).after(give(a1, route)))
-  app.rest_on(1)
+  app.seek_set(1)
   (app.shows_paths, app.cursor) = each((true, at(0, 20)), (false, at(4, 28)))
   picture = Picture(app, (200, 46))
   dotted = [at(-2, 32), at(2, 32), at(-2, 28)].map(

@@ -2,7 +2,6 @@
 import extra/tui { Key, Mods }
 import ./app { App }
 import ./field
-import ./playhead { Playhead }
 
 pub table Command   | key: Key   | help: Str {
   pace              | :char('g') | "cursor pace: 2, 1 or ¼ step"
@@ -146,8 +145,8 @@ fn run(edit app: App, command: Command, now: Duration) {
     :play => app.toggle_playback(now)
     :previous_count => app.seek(app.playhead.previous_count(app.show()))
     :next_count => app.seek(app.playhead.next_count(app.show()))
-    :first_set => app.seek(Playhead {})
-    :last_set => app.seek(Playhead.on_set(app.show(), app.show().sets.size - 1))
+    :first_set => app.seek_set(0)
+    :last_set => app.seek_set(app.show().sets.size - 1)
     :next_trouble => app.visit_trouble(1)
     :previous_trouble => app.visit_trouble(-1)
     :paths => app.shows_paths = not app.shows_paths

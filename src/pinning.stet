@@ -3,7 +3,7 @@ part of app
 
 pub fn App.start_pinning(edit self) {
   marcher = @nearest_marcher()
-  @show_set()
+  @pause_on_current_set()
   @cursor = @move().seat_of(marcher).at
   @mode = :pinning(marcher)
 }

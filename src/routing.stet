@@ -98,7 +98,7 @@ pub fn App.start_routing(edit self) {
   if not @allows_routes() { return }
   marcher = @nearest_marcher()
   route = @move().courses[marcher].route
-  @seek(@playhead)
+  @pause()
   if route.bend is some(bend) { @cursor = bend.at }
   @mode = :routing(RouteDraft { marcher, route })
 }

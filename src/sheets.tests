@@ -245,7 +245,7 @@ fn expect_sheets_match_screen(show: Show) {
   all = List.filled_by(app.chart().roster.size, m => read_sheet(app, m))
   expect all.all(entries => entries.size == show.sets.size)
   for set in 0..show.sets.size {
-    app.rest_on(set)
+    app.seek_set(set)
     screen = Screen(edit app)
     entries = all.map(theirs => theirs[set])
     walks = all.map(theirs => follow(screen, theirs, show, set))

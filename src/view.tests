@@ -479,7 +479,7 @@ fn first_visit(app: App, direction: Int) -> trouble_spots.TroubleSpot? {
   var fresh = App.new(app.show())
   fresh.seek(app.playhead)
   fresh.visit_trouble(direction)
-  fresh.visiting
+  fresh.followed_trouble()
 }
 
 test "t and T keep their place whatever is typed, until an edit or playback ends that" (seed: u32) {
@@ -498,14 +498,14 @@ test "t and T keep their place whatever is typed, until an edit or playback ends
     app = director.app
     if key is "t" | "T" and before.mode is :browsing {
       (spots, direction) = (trouble_spots.all(app.chart()), if key == "t" { 1 } else { -1 })
-      expect app.visiting
+      expect app.followed_trouble()
         == if last is some(spot) {
           spots.find(spot).map(nth => spots[(nth + direction).floor_mod(spots.size)])
         } else {
           first_visit(before, direction)
         }
 
-      last = app.visiting
+      last = app.followed_trouble()
     } else {
       is_playback = before.is_playing() or playback_keys.has(key)
       if app.show() != before.show() or (is_playback and app.playhead != before.playhead) {
