@@ -26,14 +26,19 @@ pub type Mode =
   | drawing(Draft)
   | pinning(marcher: Size)
   | routing(RouteDraft)
-  | timing(Timing, typed: Text)
-  | going_back(typed: Text)
-  | reading_sheet(marcher: Size)
-  | setting_up
-  | naming(section: Size?, typed: Text)
-  | reading_help
-  | quitting
-  | offering(kept_at: Text)
+  | dialog(Dialog)
+
+// A box over the field, which takes every key while it's open.
+pub type Dialog =
+  | prompt(Question, typed: Text)
+  | sheet(marcher: Size)
+  | setup
+  | help
+  | quit
+  | offer(kept_at: Text)
+
+// What the director answers by typing a line.
+pub type Question = name_to_add | new_name(section: Size) | timing(Timing) | set_to_go_back_to
 
 // Work for main to do, since it needs the disk.
 pub type Request = save | overwrite | save_and_quit | write_sheets | settle_offer(Answer)
@@ -80,13 +85,34 @@ pub fn App.mark_saved(edit self) {
 }
 
 // Playback stops while a dialog is open.
-pub fn App.open_dialog(edit self, mode: Mode) {
+pub fn App.open_dialog(edit self, dialog: Dialog) {
   @pause()
-  @mode = mode
+  @mode = :dialog(dialog)
+}
+
+pub fn App.ask(edit self, question: Question, suggestion: Str = "") {
+  @open_dialog(:prompt(question, suggestion))
+}
+
+// A name is asked for from the setup, so that's where its prompt goes back to.
+pub fn App.close_prompt(edit self, question: Question) {
+  @mode = if question is :name_to_add | :new_name(_) { :dialog(:setup) } else { :browsing }
+}
+
+// The prompt closes even if the answer is refused, except for a name that can't be printed.
+pub fn App.answer(edit self, question: Question, typed: Str) {
+  match question {
+    :name_to_add => @add_section(@accept_name(typed) else return)
+    :new_name(section) => @rename_section(section, @accept_name(typed) else return)
+    :timing(timing) => @set_timing(timing, typed)
+    :set_to_go_back_to => @go_back(typed)
+  }
+
+  @close_prompt(question)
 }
 
 pub fn App.quit(edit self) {
-  if @has_unsaved_edits() { @open_dialog(:quitting) } else { @has_quit = true }
+  if @has_unsaved_edits() { @open_dialog(:quit) } else { @has_quit = true }
 }
 
 pub fn App.show(self) -> read Show { @document.show() }

@@ -6,7 +6,7 @@ import ./samples { duet, line }
 // A band edit goes the way that the setup dialog sends it, since its title is what warns of it.
 fn App.make(edit self, change: Edit) {
   match change {
-    :add_section(name) => @name_section(none, name)
+    :add_section(name) => @answer(:name_to_add, name)
     :resize_section(index, size) => @adjust(:section(index), size - @show().sections[index].size)
     :remove_section(index) => @remove_section(index)
     else => _ = @commit(change, "Edited", 0)

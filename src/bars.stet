@@ -119,14 +119,7 @@ fn hint(app: App) -> Text {
       if way.has_route() { return "{who} {route_text(way.route)} · r change · R clear" }
       "{who} · ? help · n new set · l a c b shapes · s spread · space play"
     }
-    :timing(_, _)
-      | :going_back(_)
-      | :reading_sheet(_)
-      | :setting_up
-      | :naming(_, _)
-      | :reading_help
-      | :quitting
-      | :offering(_) => ""
+    :dialog(_) => ""
     :pinning(marcher) =>
       "Pin {app.chart().roster[marcher]} to which spot? Enter pin · Tab next spot · Esc cancel"
     :routing(draft) => "{app.chart().roster[draft.marcher]}: {draft_text(draft)} · 0-9 + - · Tab next · b bend · Enter · Esc"

@@ -1,21 +1,44 @@
 // The boxes that open over the field. While one is open, it takes every key.
 import extra/term_ui as ui
 import extra/tui { Key, Run, Style }
-import ./app { App, Timing }
+import ./app { App, Dialog, Question }
 import ./keys { Command }
 import ./sheets
 
-pub fn show(edit app: App) {
-  match copy app.mode {
-    :reading_sheet(marcher) => read_sheet(edit app, marcher)
-    :setting_up => set_up(edit app)
-    :naming(_, _) => name_section(edit app)
-    :timing(timing, _) => ask_for_timing(edit app, timing)
-    :going_back(_) => ask_for_set(edit app)
-    :reading_help => read_help(edit app)
-    :quitting => confirm_quit(edit app)
-    :offering(kept_at) => offer_work(edit app, kept_at)
-    :browsing | :drawing(_) | :pinning(_) | :routing(_) => {}
+pub fn show(edit app: App, dialog: Dialog) {
+  match dialog {
+    :prompt(question, _) => prompt(edit app, question)
+    :sheet(marcher) => read_sheet(edit app, marcher)
+    :setup => set_up(edit app)
+    :help => read_help(edit app)
+    :quit => confirm_quit(edit app)
+    :offer(kept_at) => offer_work(edit app, kept_at)
+  }
+}
+
+fn prompt(edit app: App, question: Question) {
+  ui.dialog("prompt", heading(question), () => {
+    if explanation(app, question) is some(text) { ui.text(text) }
+    is_entered = edit app.mode is :dialog(:prompt(_, typed)) and ui.text_input("answer", edit typed)
+    if is_entered and copy app.mode is :dialog(:prompt(_, answer)) { app.answer(question, answer) }
+    if ui.is_pressed(:escape, help: "cancel") { app.close_prompt(question) }
+    ui.key_help()
+  })
+}
+
+table heading(question: Question) -> Str {
+  :name_to_add or :new_name(_) => "The section's name"
+  :timing(:wait)               => "Wait how many counts?"
+  :timing(:arrival)            => "Arrive on which count?"
+  :set_to_go_back_to           => "Go back to which set?"
+}
+
+fn explanation(app: App, question: Question) -> Text? {
+  match question {
+    :name_to_add | :new_name(_) => none
+    :timing(_) =>
+      "For {app.section_title()}, in a move of {app.move().counts.with_noun("count", "counts")}."
+    :set_to_go_back_to => "In a new set, after set {app.playhead.set + 1}."
   }
 }
 
@@ -26,10 +49,10 @@ fn read_sheet(edit app: App, marcher: Size) {
   ui.dialog("sheet", "Sheet", width: :fixed(80), height: :percent(90), () => {
     ui.scroll_list("lines", lines.size, i => ui.label(lines[i]))
     if ui.is_pressed(:left, help: "previous marcher") {
-      app.mode = :reading_sheet((marcher + marchers - 1) % marchers)
+      app.mode = :dialog(:sheet((marcher + marchers - 1) % marchers))
     }
 
-    if ui.is_pressed(:right, help: "next") { app.mode = :reading_sheet((marcher + 1) % marchers) }
+    if ui.is_pressed(:right, help: "next") { app.mode = :dialog(:sheet((marcher + 1) % marchers)) }
     if ui.is_pressed(:enter, help: "find on the field") { app.go_to_marcher(marcher) }
     if ui.is_pressed(:escape, help: "close") { app.mode = :browsing }
     ui.key_help()
@@ -61,8 +84,8 @@ fn press_in_setup(edit app: App, key: Key, mods: tui.Mods) -> Bool {
   match (key, row) {
     (:right | :char('+'), _) => app.adjust(row, amount)
     (:left | :char('-'), _) => app.adjust(row, -amount)
-    (:char('a'), _) => app.mode = :naming(none, "")
-    (:enter, :section(index)) => app.mode = :naming(index, app.show().sections[index].name)
+    (:char('a'), _) => app.ask(:name_to_add)
+    (:enter, :section(index)) => app.ask(:new_name(index), app.show().sections[index].name)
     (:char('x'), :section(index)) => app.remove_section(index)
     (:char('u'), _) => app.undo()
     (:char('U'), _) => app.redo()
@@ -71,38 +94,6 @@ fn press_in_setup(edit app: App, key: Key, mods: tui.Mods) -> Bool {
   }
 
   true
-}
-
-fn name_section(edit app: App) {
-  ui.dialog("name", "The section's name", () => {
-    is_entered = edit app.mode is :naming(_, typed) and ui.text_input("name", edit typed)
-    if is_entered and copy app.mode is :naming(section, name) { app.name_section(section, name) }
-    if ui.is_pressed(:escape, help: "cancel") { app.mode = :setting_up }
-    ui.key_help()
-  })
-}
-
-fn ask_for_timing(edit app: App, timing: Timing) {
-  question = if timing is :wait { "Wait how many counts?" } else { "Arrive on which count?" }
-  ui.dialog("timing", question, () => {
-    ui.text(
-      "For {app.section_title()}, in a move of {app.move().counts.with_noun("count", "counts")}."
-    )
-    is_entered = edit app.mode is :timing(_, typed) and ui.text_input("count", edit typed)
-    if is_entered and copy app.mode is :timing(_, count) { app.set_timing(timing, count) }
-    if ui.is_pressed(:escape, help: "cancel") { app.mode = :browsing }
-    ui.key_help()
-  })
-}
-
-fn ask_for_set(edit app: App) {
-  ui.dialog("back", "Go back to which set?", () => {
-    ui.text("In a new set, after set {app.playhead.set + 1}.")
-    is_entered = edit app.mode is :going_back(typed) and ui.text_input("set", edit typed)
-    if is_entered and copy app.mode is :going_back(number) { app.go_back(number) }
-    if ui.is_pressed(:escape, help: "cancel") { app.mode = :browsing }
-    ui.key_help()
-  })
 }
 
 const help_introduction = """

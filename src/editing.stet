@@ -66,8 +66,7 @@ pub fn App.add_set(edit self) {
 }
 
 // `typed` is the number of the set to go back to.
-pub fn App.go_back(edit self, typed: Str) {
-  @mode = :browsing
+fn App.go_back(edit self, typed: Str) {
   set = @playhead.set
   if typed.trim().to_int() is some(number) and 1 <= number <= set + 1 {
     _ = @commit(

@@ -87,14 +87,7 @@ pub fn press(edit app: App, key: Key, mods: Mods, now: Duration) -> Bool {
       :escape => app.mode = :browsing
       else => run_if_harmless(edit app, command, now)
     }
-    :timing(_, _)
-      | :going_back(_)
-      | :reading_sheet(_)
-      | :setting_up
-      | :naming(_, _)
-      | :reading_help
-      | :quitting
-      | :offering(_) => return false
+    :dialog(_) => return false
     :routing(draft) => match key {
       :enter | :char('r') => app.confirm_route(draft)
       :tab => app.mode = :routing(draft.next_focus())
@@ -174,7 +167,7 @@ fn run(edit app: App, command: Command, now: Duration) {
     :clear_routes => app.clear_routes()
     :untangle => app.untangle()
     :add_set => app.add_set()
-    :go_back => app.open_dialog(:going_back(""))
+    :go_back => app.ask(:set_to_go_back_to)
     :remove_set => app.remove_set()
     :more_counts => app.add_counts(1)
     :fewer_counts => app.add_counts(-1)
@@ -182,10 +175,10 @@ fn run(edit app: App, command: Command, now: Duration) {
     :four_fewer_counts => app.add_counts(-4)
     :undo => app.undo()
     :redo => app.redo()
-    :sheet => app.open_dialog(:reading_sheet(app.nearest_marcher()))
+    :sheet => app.open_dialog(:sheet(app.nearest_marcher()))
     :write_sheets => app.request = :write_sheets
-    :setup => app.open_dialog(:setting_up)
-    :show_help => app.open_dialog(:reading_help)
+    :setup => app.open_dialog(:setup)
+    :show_help => app.open_dialog(:help)
     :save => app.request = :save
     :overwrite => app.request = :overwrite
     :quit => app.quit()

@@ -97,7 +97,7 @@ fn offer_kept_work(edit state: State) {
 
   work = found.newest else return
   local = zone.local(system.time_zone()) catch _ { zone.Zone.new_utc() }
-  state.app.open_dialog(:offering(local.format("%Y-%m-%d at %H:%M:%S %Z", work.kept_at)))
+  state.app.open_dialog(:offer(local.format("%Y-%m-%d at %H:%M:%S %Z", work.kept_at)))
 }
 
 fn settle_offer(edit state: State, answer: Answer) {

@@ -22,11 +22,10 @@ fn App.chosen_routes(self) -> List<Routing> {
 }
 
 pub fn App.ask_for_timing(edit self, timing: Timing) {
-  if @allows_routes() { @open_dialog(:timing(timing, "")) }
+  if @allows_routes() { @ask(:timing(timing)) }
 }
 
-pub fn App.set_timing(edit self, timing: Timing, typed: Str) {
-  @mode = :browsing
+fn App.set_timing(edit self, timing: Timing, typed: Str) {
   count = parse_count(typed) else return @warn("That isn't a whole count of this move.")
   routes = @chosen_routes().map(given => Routing {
     ..given,

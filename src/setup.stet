@@ -54,21 +54,22 @@ pub fn App.adjust(edit self, row: SetupRow, more: Int) {
   _ = @commit(change, title, @playhead.set)
 }
 
-// Names a new section, if there's no `section` to rename.
-pub fn App.name_section(edit self, section: Size?, typed: Str) {
-  name = Name.of(typed.trim()) else return @warn("A section needs a name that can be printed.")
-  _ = if section is some(index) {
-    @commit(
-      :rename_section(index, name),
-      "Renamed {@show().sections[index].name} to {name}",
-      @playhead.set,
-    )
-  } else {
-    @commit(:add_section(name), "Added {name}, who wait in an end zone in every set", @playhead.set)
-  }
+// Warns, and returns none, if what was typed won't do.
+fn App.accept_name(edit self, typed: Str) -> Name? {
+  name = Name.of(typed.trim())
+  if name is none { @warn("A section needs a name that can be printed.") }
+  name
+}
 
-  @mode = :setting_up
-  if section is none { @setup_row = @setup_rows().size - 1 }
+fn App.add_section(edit self, name: Name) {
+  title = "Added {name}, who wait in an end zone in every set"
+  _ = @commit(:add_section(name), title, @playhead.set)
+  @setup_row = @setup_rows().size - 1
+}
+
+fn App.rename_section(edit self, section: Size, name: Name) {
+  title = "Renamed {@show().sections[section].name} to {name}"
+  _ = @commit(:rename_section(section, name), title, @playhead.set)
 }
 
 pub fn App.remove_section(edit self, section: Size) {

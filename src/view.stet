@@ -17,8 +17,9 @@ pub fn screen(edit app: App) {
     if event is not :key(:char('l'), :ctrl) { app.notice = none }
 
     // Ctrl-C otherwise ends the program at once, as a second one still does.
-    must_ask =
-      event is :key(:char('c'), :ctrl) and app.has_unsaved_edits() and app.mode is not :quitting
+    must_ask = event is :key(:char('c'), :ctrl)
+      and app.has_unsaved_edits()
+      and app.mode is not :dialog(:quit)
     if must_ask { app.quit() }
     must_ask
   })
@@ -32,11 +33,11 @@ pub fn screen(edit app: App) {
   ui.canvas(height: :fixed(1), (edit frame) => frame.put_row(0, 0, bars.legend(app, frame.columns)))
   ui.label(bars.whereabouts(app))
   footer(app)
-  dialogs.show(edit app)
+  if copy app.mode is :dialog(dialog) { dialogs.show(edit app, dialog) }
 
   // What the director has to read is drawn again, over any dialog. The setup stays open after
   // edits.
-  if app.mode is :setting_up and app.notice is not none {
+  if app.mode is :dialog(:setup) and app.notice is not none {
     ui.overlay(:bottom_left, width: :percent(100), () => footer(app))
   } else if app.standing_warning is some(warning) {
     ui.overlay(:bottom_left, width: :percent(100), () => banner(warning))

@@ -339,7 +339,7 @@ test "at any zoom, finding a marcher from their sheet puts the cursor on them" (
   var rng = random.new(seed), director = Director(samples.crowded_show(edit rng))
   set = rng.below(3)
   director.press(">".repeat(set) + "z".repeat(rng.below(4)) + "vvi" + right.repeat(rng.below(20)))
-  :reading_sheet(marcher) = director.app.mode else panic("i opens a sheet")
+  :dialog(:sheet(marcher)) = director.app.mode else panic("i opens a sheet")
   label = director.app.chart().roster[marcher]
   expect director.screen.contains("{label} (Some)")
 
