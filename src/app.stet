@@ -1,5 +1,5 @@
 // The state of the interface, and what the director can do to it. There are no ports here.
-part drawing, editing, pinning, playback, routing, setup
+part choosing, drawing, editing, pinning, playback, routing, setup
 
 import ./band { Headcount, Label, Letter, Name, Section }
 import ./chart { Chart, Move }

@@ -8,8 +8,8 @@ pub data Offer { column: Size, cost: Int }
 // No offer costs less than its row's price plus its column's, and the chosen ones cost just that.
 pub data Solution { columns: List<Size>, row_prices: List<Int>, column_prices: List<Int> }
 
-// The cheapest way found so far to free a column, which is for `row` to move to it.
-data Route { cost: Int, row: Size }
+// The cheapest chain of moves found so far that reaches a column. `row` is the last to move.
+data Chain { cost: Int, row: Size }
 
 type Solver { solution: Solution, owners: List<Size?> }
 
@@ -34,25 +34,25 @@ pub fn solve(offers: [List<Offer>]) -> Solution? {
 
 // Searches, as Dijkstra does, for the cheapest chain of rows that can move over to make room.
 fn Solver.place(edit self, offers: [List<Offer>], newcomer: Size) -> Bool {
-  var routes: List<Route?> = List.filled(offers.size, none)
+  var chains: List<Chain?> = List.filled(offers.size, none)
   var frontier = List<Size>(), settled = List<Size>(), row = newcomer, spent = 0
   loop {
     for offer in offers[row] {
       cost = spent + offer.cost - @solution.row_prices[row] - @solution.column_prices[offer.column]
-      match routes[offer.column] {
+      match chains[offer.column] {
         some(known) => if known.cost <= cost { continue }
         none => frontier.push(offer.column)
       }
 
-      routes[offer.column] = Route { cost, row }
+      chains[offer.column] = Chain { cost, row }
     }
 
-    nearest = frontier.find_min_by(each => route_to(routes, each).cost) else return false
+    nearest = frontier.find_min_by(each => chain_to(chains, each).cost) else return false
     column = frontier.swap_remove(nearest)
-    spent = route_to(routes, column).cost
+    spent = chain_to(chains, column).cost
     row = @owners[column] else {
-      @reprice(routes, settled, newcomer, spent)
-      @move_over(routes, column, newcomer)
+      @reprice(chains, settled, newcomer, spent)
+      @move_over(chains, column, newcomer)
       return true
     }
 
@@ -60,26 +60,26 @@ fn Solver.place(edit self, offers: [List<Offer>], newcomer: Size) -> Bool {
   }
 }
 
-fn route_to(routes: [Route?], column: Size) -> Route {
-  routes[column] else panic("the search has reached this column")
+fn chain_to(chains: [Chain?], column: Size) -> Chain {
+  chains[column] else panic("the search has reached this column")
 }
 
 // Makes each offer along the chain cost exactly its prices, and keeps all others at or above
 // theirs.
-fn Solver.reprice(edit self, routes: [Route?], settled: [Size], newcomer: Size, spent: Int) {
+fn Solver.reprice(edit self, chains: [Chain?], settled: [Size], newcomer: Size, spent: Int) {
   @solution.row_prices[newcomer] += spent
   for column in settled {
-    slack = spent - route_to(routes, column).cost
+    slack = spent - chain_to(chains, column).cost
     owner = @owners[column] else panic("the search ends at the first free column")
     @solution.row_prices[owner] += slack
     @solution.column_prices[column] -= slack
   }
 }
 
-fn Solver.move_over(edit self, routes: [Route?], free: Size, newcomer: Size) {
+fn Solver.move_over(edit self, chains: [Chain?], free: Size, newcomer: Size) {
   var column = free
   loop {
-    row = route_to(routes, column).row
+    row = chain_to(chains, column).row
     @owners[column] = row
     column = replace(edit @solution.columns[row], column)
     if row == newcomer { return }

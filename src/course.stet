@@ -80,7 +80,8 @@ pub fn Leg.is_faster_than(self, other: Leg) -> Bool {
     > other.from.squared_distance(other.to) * @counts().pow(2)
 }
 
-// The rest is for display, and decides nothing.
+// The rest is in floating point, so the chart's matchings and troubles never depend on it. It's for
+// the screen and the sheets, and for finding the nearest marcher, who is the one that keys act on.
 
 // `count` must be within the move, and needn't be whole.
 pub fn Course.at(self, count: F64) -> (F64, F64) {

@@ -82,7 +82,7 @@ fn gentle_bend(start: Point, end: Point) -> Point {
 // How many will stand in it, if the chosen section is spread along one that's empty.
 pub fn App.draft_size(self, draft: Draft) -> Size {
   if draft.shape is some(shape) and @shapes()[shape].size() > 0 { return @shapes()[shape].size() }
-  @sections().sum(section => section.size)
+  @chosen_sections().sum(section => section.size)
 }
 
 pub fn App.next_handle(edit self, draft: Draft) {
@@ -129,38 +129,8 @@ pub fn App.add_files(edit self, more: Int) {
   @change_shape(:reshape(@shape(), drawn), "The block has {wanted.with_noun("file", "files")}")
 }
 
-// The chosen section, or all of them.
-pub fn App.sections(self) -> List<Section> {
-  @show().sections.filter(section => @section is none or @section == section.letter)
-}
-
-pub fn App.section_title(self) -> Text {
-  if @section is none { "the whole band" } else { @sections()[0].name }
-}
-
-// The sections are numbered from 1, and 0 is the whole band.
-pub fn App.choose_section(edit self, number: Size) {
-  sections = @show().sections
-  if number > sections.size {
-    return @warn("The band has only {sections.size.with_noun("section", "sections")}.")
-  }
-
-  @section = if number == 0 { none } else { sections[number - 1].letter }
-}
-
-pub fn App.next_section(edit self) {
-  sections = @show().sections
-  next = if sections.find_where(each => each.letter == @section) is some(index) {
-    index + 2
-  } else {
-    1
-  }
-
-  @choose_section(next % (sections.size + 1))
-}
-
 pub fn App.spread(edit self) {
-  letters = @sections().map(section => section.letter)
+  letters = @chosen_sections().map(section => section.letter)
   title = "Spread {@section_title()} along the {@shapes()[@shape()].outline.title()}"
   @change_shape(:spread(@shape(), letters), title)
 }

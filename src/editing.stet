@@ -32,7 +32,7 @@ pub fn App.change_set(edit self, change: Change, title: Str) -> Bool {
 fn App.catch_up_with_edit(edit self, set: Size) {
   @end_visit()
   @seek_set(min(set, @show().sets.size - 1))
-  if @sections().is_empty() { @section = none }
+  if @chosen_sections().is_empty() { @section = none }
 }
 
 pub fn App.undo(edit self) {

@@ -12,10 +12,10 @@ import extra/term_ui as ui
 import ./app { Answer, App }
 import ./band
 import ./demo
-import ./place { Place }
 import ./recovery { Keeper }
 import ./sheets
 import ./show { Show }
+import ./show_folder { ShowFolder }
 import ./storage { IfChanged, ShowFile }
 import ./view
 
@@ -28,7 +28,7 @@ data Options {
 
 Options is cli.Cli { file as "FILE" }
 
-type State { app: App, file: ShowFile, place: Place, keeper: Keeper }
+type State { app: App, file: ShowFile, folder: ShowFolder, keeper: Keeper }
 
 // After a signal such as SIGTERM, the edit in hand has to finish before unsaved work can be kept.
 // In a large enough show it would outlast any limit.
@@ -65,7 +65,7 @@ fn serve_request(edit state: State) {
 }
 
 fn write_all_sheets(state: State) -> Text {
-  sheets.write_all(state.place, state.app.title, state.app.show(), state.app.chart())
+  sheets.write_all(state.folder, state.app.title, state.app.show(), state.app.chart())
 }
 
 fn save(edit state: State, if_changed: IfChanged) -> Bool {
@@ -191,12 +191,12 @@ fn main() -> u8 {
   }
 
   first = saved else (if options.demo { demo.demo_show() } else { Show.starter() })
-  place = Place.of(spelling)
+  folder = ShowFolder.of(spelling)
   var state = State {
     app: App.new(first, storage.title_of(spelling)),
     file,
-    place,
-    keeper: Keeper.new(place),
+    folder,
+    keeper: Keeper.new(folder),
   }
 
   if options.sheets {

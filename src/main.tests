@@ -526,7 +526,7 @@ fn keep_sets(take keeper: Keeper, sets: Size) {
 
 // The program without its screen, so that a simulation has time for many orders.
 fn keep_or_find() -> u8 {
-  var keeper = Keeper.new(Place.of("show.json"))
+  var keeper = Keeper.new(ShowFolder.of("show.json"))
   if Env.args().is_empty() {
     Console.print("{keeper.find(Show.starter()) == recovery.Found {}}")
   } else {
@@ -547,7 +547,7 @@ test "a running copy's work is never free for another to find" with scenarios {
 test "a running copy's work isn't offered, at whatever point in a start it's replaced"
     with scenarios {
   with_machine(() => {
-    keeper = Keeper.new(Place.of("show.json"))
+    keeper = Keeper.new(ShowFolder.of("show.json"))
     main_host().run_function(() => keep_sets(keeper, 1))
     operation = each(1..=20)
     (app, replaced) = sim.pause_at_file_operation(

@@ -23,7 +23,7 @@ pub spec fn is_legal(marchers: [Marcher], spots: [Spot], choice: [Size]) -> Bool
     }
 }
 
-spec fn leg(marchers: [Marcher], spots: [Spot], choice: [Size], m: Int) -> Int {
+spec fn distance_for(marchers: [Marcher], spots: [Spot], choice: [Size], m: Int) -> Int {
   if 0 <= m < marchers.size and m < choice.size and choice[m] < spots.size {
     marchers[m].at.distance(spots[choice[m]].at)
   } else {
@@ -32,7 +32,7 @@ spec fn leg(marchers: [Marcher], spots: [Spot], choice: [Size], m: Int) -> Int {
 }
 
 pub spec fn travel(marchers: [Marcher], spots: [Spot], choice: [Size]) -> Int {
-  range_list(0, marchers.size).sum(m => leg(marchers, spots, choice, m))
+  range_list(0, marchers.size).sum(m => distance_for(marchers, spots, choice, m))
 }
 
 pub spec fn is_best(marchers: [Marcher], spots: [Spot], choice: [Size]) -> Bool {
@@ -106,7 +106,7 @@ spec fn price(prices: [Int], at: Int) -> Int { prices.get(at) else 0 }
 spec fn is_priced(marchers: [Marcher], spots: [Spot], found: Solution, m: Int) -> Bool {
   0 <= m < marchers.size
     and m < found.columns.size
-    and leg(marchers, spots, found.columns, m)
+    and distance_for(marchers, spots, found.columns, m)
       == price(found.row_prices, m) + price(found.column_prices, found.columns[m])
     and every s in 0..spots.size {
       if spots[s].section == marchers[m].section
@@ -175,13 +175,13 @@ proof fn nothing_is_shorter(marchers: [Marcher], spots: [Spot], found: Solution,
   split_prices(other, found.row_prices, found.column_prices)
   sum_same(
     all,
-    m => leg(marchers, spots, chosen, m),
+    m => distance_for(marchers, spots, chosen, m),
     m => pair_price(chosen, found.row_prices, found.column_prices, m),
   )
   sum_le(
     all,
     m => pair_price(other, found.row_prices, found.column_prices, m),
-    m => leg(marchers, spots, other, m),
+    m => distance_for(marchers, spots, other, m),
   )
 }
 

@@ -1,11 +1,11 @@
 // Keeps unsaved work in recovered/, where it outlives the program however that stops, and finds
 // what earlier runs left there.
 //
-// Each run has one file, in its show's place. The file is an ordinary show. A run holds a lock
+// Each run has one file, in its show's folder. The file is an ordinary show. A run holds a lock
 // on that file, and on any that it's asking about or has restored, so other runs pass them by.
 import io
-import ./place { Place }
 import ./show { Show }
+import ./show_folder { ShowFolder }
 import ./storage
 
 // What an earlier run left.
@@ -46,9 +46,9 @@ pub type Keeper {
   earlier: Earlier = :let_go,
 }
 
-pub fn Keeper.new(place: Place) -> Keeper {
+pub fn Keeper.new(folder: ShowFolder) -> Keeper {
   name = "{Clock.now().ms()}-{Random.below(1 << 32).hex(8)}.json"
-  Keeper { folder: place.under("recovered"), name }
+  Keeper { folder: folder.under("recovered"), name }
 }
 
 fn is_work_name(name: Str) -> Bool {

@@ -4,9 +4,9 @@ import ./band { Headcount }
 import ./chart { Chart, Move }
 import ./course { Course, Leg }
 import ./field { Hashes, Point }
-import ./place { Place }
 import ./playhead
 import ./show { Show }
+import ./show_folder { ShowFolder }
 
 // This line is also how a sheet from an earlier run is told from the director's own files.
 const directions = "Side 1 is on the director's left, and inside is toward the 50."
@@ -97,15 +97,15 @@ fn cautions(chart: Chart, move: Move, marcher: Size) -> List<Text> {
 
 // Writes a file such as T3.txt for each marcher, and removes those of marchers who have left, so
 // that nobody is handed an old one. Returns a sentence that says where they are.
-pub fn write_all(place: Place, title: Str, show: Show, chart: Chart) -> Text {
-  folder = place.under("sheets")
+pub fn write_all(own_folder: ShowFolder, title: Str, show: Show, chart: Chart) -> Text {
+  folder = own_folder.under("sheets")
   io.make_folders(folder)
   names = chart.roster.map(label => "{label}.txt")
   var outdated = List<Text>()
   for name in io.list_names(folder) {
     if not is_sheet_name(name) { continue }
     if not is_sheet(io.read("{folder}/{name}")) {
-      if names.has(name) { fail InTheWay { file: "sheets/{place}/{name}" } }
+      if names.has(name) { fail InTheWay { file: "sheets/{own_folder}/{name}" } }
     } else if not names.has(name) {
       outdated.push(name)
     }
@@ -117,7 +117,7 @@ pub fn write_all(place: Place, title: Str, show: Show, chart: Chart) -> Text {
 
   for name in outdated { io.remove("{folder}/{name}") }
 
-  "Wrote {names.size.with_noun("sheet", "sheets")} to sheets/{place}/."
+  "Wrote {names.size.with_noun("sheet", "sheets")} to sheets/{own_folder}/."
 }
 
 // Sheets aren't synced, so a power cut can leave one empty.

@@ -1,4 +1,4 @@
-test "a show's place follows its path" {
+test "a show's folder follows its path" {
   (path, expected) = each(
     ("week.1.json", "week.1"),
     (".//2026/./fall.json", "2026/fall"),
@@ -7,10 +7,10 @@ test "a show's place follows its path" {
     ("fall.txt", "_other/_fall.txt"),
   )
 
-  expect "{Place.of(path)}" == expected
+  expect "{ShowFolder.of(path)}" == expected
 }
 
-test "of all short paths with awkward names, no two have the same place" {
+test "of all short paths with awkward names, no two have the same folder" {
   names = [
     "a", "a.json", "a.json.json", "_a.json", "_a", "..", "_..", ".json", "...json", "_root",
     "_other",
@@ -19,8 +19,8 @@ test "of all short paths with awkward names, no two have the same place" {
   for _ in 0..4 {
     paths = starts.flat_map(start => names.map(name => "{start}{name}"))
     for path in paths {
-      place = Place.of(path)
-      expect seen.add("{place}") and place.under("sheets").is_valid()
+      folder = ShowFolder.of(path)
+      expect seen.add("{folder}") and folder.under("sheets").is_valid()
     }
 
     starts = paths.map(path => "{path}/")
