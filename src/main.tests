@@ -3,10 +3,11 @@ import random
 import sim
 import extra/tui
 import server/scenarios {
-  HostProcess, becomes_true, read_file, read_file_bytes, run_command, start_command, wait,
-  write_file, main_host,
+  HostProcess, becomes_true, main_host, read_file, read_file_bytes, run_command, start_command,
+  wait, write_file,
 }
 import ./keys
+import ./keystrokes { ctrl_c, end, enter, escape, left, up }
 import ./samples { at, crossing, duet, line }
 
 fn with_machine(scene: fn()) { scenarios.run(main, autostart: false, scene) }
@@ -29,7 +30,11 @@ fn start(arguments: Str) -> HostProcess {
   app
 }
 
-fn is_terminal_restored(app: HostProcess) -> Bool { app.terminal_output().contains("\x1b[?1049l") }
+const leave_full_screen = "\x1b[?1049l"
+
+fn is_terminal_restored(app: HostProcess) -> Bool {
+  app.terminal_output().contains(leave_full_screen)
+}
 
 fn sets_in(path: Str) -> Int {
   storage.decode(read_file(path) else panic("it's missing")).sets.size
@@ -56,7 +61,7 @@ test "a show is saved, and reopens as it was" with scenarios {
 test "quitting asks about unsaved edits" with scenarios {
   with_machine(() => {
     app = start("")
-    press(app, each("nq", "n\x03", "n?\x03"), "Save before quitting?")
+    press(app, each("nq", "n{ctrl_c}", "n?{ctrl_c}"), "Save before quitting?")
     answer = each("y", "n")
     app.type_text(answer)
     expect app.wait_for_exit(5s) == 0
@@ -181,7 +186,7 @@ test "unsaved work outlives Ctrl-C in a dialog" with scenarios {
   with_machine(() => {
     app = start("")
     press(app, "nq", "Save before quitting?")
-    app.type_text("\x03")
+    app.type_text(ctrl_c)
     expect app.wait_for_exit(10s) == 130 and sets_in(recovered_file(app)) == 2
   })
 }
@@ -336,7 +341,7 @@ test "routes come back after a save, and after kill -9" with scenarios {
   with_machine(() => {
     write_file("fall.json", storage.encode(crossing(at(0, 24), at(0, 32))))
     first = start("fall.json")
-    press(first, ">1A8\r2h8\r", "a wait of 8")
+    press(first, ">1A8{enter}2h8{enter}", "a wait of 8")
     second = if each(true, false) {
       quit(first, "wq")
       start("fall.json")
@@ -347,7 +352,7 @@ test "routes come back after a save, and after kill -9" with scenarios {
     }
 
     press(second, ">", "A1 arrives on 8")
-    press(second, "\x1b[A", "B1 waits 8, arrives on 16")
+    press(second, up, "B1 waits 8, arrives on 16")
     press(second, "t", "No collisions")
   })
 }
@@ -356,7 +361,7 @@ test "work that's left for later outlasts a save, until it's discarded" with sce
   with_machine(() => {
     save_demo("fall.json")
     leave_new_set("fall.json")
-    quit(start_and_answer("fall.json", each("l", "\x1b"), "for a later start"), ">+wq")
+    quit(start_and_answer("fall.json", each("l", escape), "for a later start"), ">+wq")
     app = start_and_answer("fall.json", "d", "Discarded")
     press(app, ">", "fall ■ Set 2/4")
     expect screen(app).contains("count 17/17")
@@ -403,7 +408,7 @@ test "the question says when the work was kept, and Ctrl-C doesn't answer it" wi
 
     next = start("")
     expect screen(next).contains("It was kept on {kept_at}")
-    next.type_text("\x03")
+    next.type_text(ctrl_c)
     expect next.wait_for_exit(5s) == 130 and kept_shows().size == 1
   })
 }
@@ -565,7 +570,7 @@ test "a running copy's work isn't offered, at whatever point in a start it's rep
 type Ledger { saved: Int = 8, left: List<Int> = [] }  // What was left last is last.
 
 fn shows_counts(app: HostProcess, counts: Int) -> Bool {
-  app.type_text("\x1b[F")
+  app.type_text(end)
   wait(1s)
   screen(app).contains("count {counts}/{counts} ")
 }
@@ -655,7 +660,7 @@ test "if work can't be kept, the screen warns in any dialog, and the show can st
     (key, opened) = each(("?", "Keys ("), ("i", "F4 (Flutes)"), ("B", "Tempo"), ("q", "just quit"))
     press(app, key, opened)
     expect screen(app).contains(cant_keep)
-    app.type_text("\x1b")
+    app.type_text(escape)
     wait(1s)
     press(app, "nw", "Saved.")
     expect sets_in("show.json") == 3 and not screen(app).contains("recovered")
@@ -689,7 +694,7 @@ test "a file that isn't a show is left alone" with scenarios {
 test "Ctrl-C isn't a success" with scenarios {
   with_machine(() => {
     app = start("")
-    app.type_text("\x03")
+    app.type_text(ctrl_c)
     expect app.wait_for_exit(5s) == 130
   })
 }
@@ -837,7 +842,7 @@ test "in the middle of a shape, a pin or a route, no key saves, undoes or quits"
       press(app, "g", "Tab")  // This clears the message, so that the next key has to repeat it.
     }
 
-    press(app, "\x1b", "? help")
+    press(app, escape, "? help")
     expect screen(app).contains("Set 2/2") and read_file("show.json") is none
   })
 }

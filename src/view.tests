@@ -1,9 +1,13 @@
-// A Session runs the view with no terminal.
 import random
-import ./demo
 import ./band { Label }
+import ./demo
+import ./director { Director, director_after, screen_after }
 import ./field
 import ./formation { Formation, Part, Pin, Shape }
+import ./keystrokes {
+  any_key, backspace, ctrl_c, ctrl_l, down, end, enter, escape, far_right, home, left, right, tab,
+  up,
+}
 import ./route { Route }
 import ./samples { a1, at, bend, crossing, duet, give, line }
 import ./sheets
@@ -11,39 +15,6 @@ import ./show { Settings, Show }
 import ./storage
 import ./trouble { Limits }
 import ./trouble_spots
-
-const up = "\x1b[A"
-const down = "\x1b[B"
-const right = "\x1b[C"
-const left = "\x1b[D"
-const far_right = "\x1b[1;2C"
-
-type Director { app: App, session: ui.Session, screen: Text = "", cursor: (Int, Int)? = none }
-
-fn Director.new(take start: Show = Show.starter()) -> Director {
-  Director { app: App.new(start), session: ui.Session.new((80, 24)) }
-}
-
-fn Director.press(edit self, typed: Str) {
-  @session.send_keys(typed, uses_alt: false)
-  frame = @session.render((edit provider) => with ui.View = edit provider { screen(edit @app) })
-  (@screen, @cursor) = (frame.text(), frame.cursor)
-}
-
-fn Director.wait(edit self, time: Duration) {
-  @session.advance(time)
-  @press("")
-}
-
-fn Director.shows(self, first: Str, second: Str) -> Bool {
-  @screen.contains(first) and @screen.contains(second)
-}
-
-fn screen_after(typed: Str) -> Text {
-  var director = Director()
-  director.press(typed)
-  director.screen
-}
 
 test "the arrows move the cursor at the chosen pace, or five yards with Shift" {
   expect screen_after("").contains("On the 50 · On the front hash")
@@ -116,7 +87,6 @@ test "t visits each trouble in turn, even one between counts" {
 }
 
 test "from a set, T goes to the last trouble of the move into it" {
-  (end, home) = ("\x1b[F", "\x1b[H")
   stride = "Trouble 8 of 8: L14 needs 31.0-inch strides, and the limit is 30"
   collision = "Trouble 4 of 8: L7 and L8 are 0.65 steps apart between counts 8 and 9"
   (typed, expected) = each(
@@ -159,12 +129,11 @@ test "a collision is marked on the field on every count, at every zoom, in view 
   director.press("z".repeat(zoom) + "v".repeat(each(0..=3)))
   for _ in 1..=7 {
     director.press(".")
-    field_rows = director.screen.lines()[1..20].join("")
-    expect field_rows.contains(mark)
+    expect director.field_text().contains(mark)
   }
 
   director.press("t")
-  expect director.screen.lines()[1..20].join("").contains("✕")
+  expect director.field_text().contains("✕")
 }
 
 test "the header counts the whole show's troubles, and the timeline shows when they come" {
@@ -217,21 +186,6 @@ test "a set that's edited to be like the next isn't taken for it" {
   expect director.screen.contains("Unpinned T2 in set 2. Rematched sets 3-4 (")
 }
 
-const enter = "\r"
-const escape = "\x1b"
-
-// Where the section stands in the current set, in steps from the 50 and the front hash.
-fn Director.spots(self, section: Char) -> List<(Int, Int)> {
-  seats = @app.move().seats.filter(seat => seat.section == section)
-  seats.map(seat => (seat.at.x / 4, seat.at.y / 4 - 28))
-}
-
-fn director_after(typed: Str) -> Director {
-  var director = Director()
-  director.press(typed)
-  director
-}
-
 test "a line is placed, and a section is spread along it" {
   var director = director_after("n1" + down.repeat(4) + "l" + left)
   expect director.screen.contains("line of 8, 2.00 steps apart")
@@ -252,7 +206,7 @@ test "a shape is moved or reshaped in one edit, unless that's canceled" {
   expect director_after(placed + "m" + down + down + enter).spots('F')[0] == (0, -4)
   expect director_after(placed + "m" + down + down + enter + "u").spots('F')[0] == (0, 0)
   expect director_after(placed + "e" + up + enter).spots('F')[7] == (14, 2)
-  expect director_after(placed + "e\t" + up + enter).spots('F')[0] == (0, 2)
+  expect director_after(placed + "e{tab}" + up + enter).spots('F')[0] == (0, 2)
 
   var director = director_after(placed + "m" + down + escape)
   director.press("")
@@ -279,7 +233,7 @@ test "a shape that runs off the field isn't placed, and can still be mended" {
 test "a marcher is pinned to the spot that the director picks, until that's lifted" {
   var director = director_after("np")
   expect director.screen.contains("Pin F4 to which spot?")
-  director.press("\t\t" + enter)
+  director.press(tab + tab + enter)
   expect director.app.move().courses[3].to == director.app.move().seats[5].at
   director.press("g")
   expect director.screen.contains("F4 (pinned)")
@@ -306,7 +260,7 @@ fn vee(other: band.Letter, pins: List<Pin> = []) -> Show {
 
 test "Tab takes a pin to both arms of a V, though they share their first spot" {
   var director = Director(vee('T'))
-  director.press("p\t\t\t\t")
+  director.press("p" + tab.repeat(4))
   expect director.app.cursor == field.Point { x: 32, y: 144 }
 }
 
@@ -359,7 +313,7 @@ test "at any zoom, finding a marcher from their sheet puts the cursor on them" (
 
 test "the tempo and the limits are changed in the setup, and can be undone" {
   var director = Director(troubled_show())
-  director.press("B\x1b[1;2C" + left + down + right + down + down + right)
+  director.press("B{far_right}" + left + down + right + down + down + right)
   expect director.shows("129 counts a minute", "under 1.25 steps")
     and director.screen.contains("college")
   director.press("uuuu")
@@ -376,7 +330,7 @@ test "a section is added, resized, renamed and removed" {
 }
 
 test "the director can read that a change to the band reached every set, however long the list is" {
-  var director = director_after("nB" + "aGuard\r".repeat(each(0, 19)) + "aPit" + enter)
+  var director = director_after("nB" + "aGuard{enter}".repeat(each(0, 19)) + "aPit" + enter)
   expect director.screen.contains("Added Pit, who wait in an end zone in every set.")
   director.press(left)
   expect director.screen.contains("Pit: now 7, with their shapes respaced in every set.")
@@ -385,9 +339,6 @@ test "the director can read that a change to the band reached every set, however
   director.press("u")
   expect director.screen.contains("Undone: Removed Pit, and respaced their shapes in every set.")
 }
-
-// All that can be read, as one line.
-fn Director.words(self) -> Text { @screen.words().list().join(" ") }
 
 test "a change to the band names the sets where it rematched other sections" {
   var director = Director(demo.demo_show())
@@ -405,7 +356,7 @@ test "all of that can be read beside the longest list of sections, with what els
   var director = Director(start.after(give(t1, bent)))
 
   // Between two sets where everyone is pinned, a bend survives, and so does its row on the screen.
-  director.press("\x1b[F" + "N2\r".repeat(each(1, 2)) + "h1\r" + "rb\r")
+  director.press(end + "N2{enter}".repeat(each(1, 2)) + "h1{enter}" + "rb{enter}")
   for typed in ["B" + down.repeat(4) + "x", "u", "U"] {
     director.press(typed)
     said = director.app.notice?.text else panic("every edit is reported")
@@ -425,7 +376,7 @@ test "whatever a key has opened or begun, Ctrl-C asks about unsaved edits" {
     none
   })
 
-  director = director_after("nnn" + each(typed + ["Ba"]) + "\x03")
+  director = director_after("nnn" + each(typed + ["Ba"]) + ctrl_c)
   expect director.screen.contains("Save before quitting?")
 }
 
@@ -435,11 +386,6 @@ test "the help has every command" {
   director.press("?")
   for command in keys.Command.all { expect director.screen.contains(command.help) }
 }
-
-const all_keys = List.filled(4, [up, down, left, right, enter].map(key => "{key}"))
-    .flat_map(keys => keys)
-  + [far_right, escape, escape, "\t", "\x1b[H", "\x1b[F"].map(key => "{key}")
-  + "0124gzZvotT ,.<>lacbmexfFksssS[]ppPrrRhACXnnND+-}uUiB?".char_list().map(key => "{key}")
 
 // An edit to one set may drop bends in others.
 fn without_bends(take set: Formation) -> Formation {
@@ -455,7 +401,7 @@ test "whatever is typed, on any screen, edits stay in their set and can all be u
   for _ in 0..80 {
     (before, set, position) =
       (copy director.app.show(), director.app.playhead.set, director.app.document.history.position)
-    key = all_keys[rng.below(all_keys.size)]
+    key = any_key(edit rng)
     director.press(key)
     director.wait(300ms)
 
@@ -472,7 +418,7 @@ test "whatever is typed, on any screen, edits stay in their set and can all be u
   expect director.app.show() == troubled_show()
 }
 
-const playback_keys = [" ", ",", ".", "<", ">", "\x1b[H", "\x1b[F"]
+const playback_keys = [" ", ",", ".", "<", ">", home, end]
 
 // Where t or T goes for someone who has just opened the show, and played it to this moment.
 fn first_visit(app: App, direction: Int) -> trouble_spots.TroubleSpot? {
@@ -487,11 +433,7 @@ test "t and T keep their place whatever is typed, until an edit or playback ends
   var last: trouble_spots.TroubleSpot? = none
   for _ in 0..60 {
     before = copy director.app
-    key = if rng.below(3) == 0 {
-      ["t", "T", escape][rng.below(3)]
-    } else {
-      all_keys[rng.below(all_keys.size)]
-    }
+    key = if rng.below(3) == 0 { ["t", "T", escape][rng.below(3)] } else { any_key(edit rng) }
 
     director.press(key)
     director.wait(300ms)
@@ -524,33 +466,28 @@ test "a mark doesn't hide someone who stands there later" {
   }))))
 
   director.press("vvt")
-  expect director.screen.lines()[1..20].join("").count("✕") == 1
+  expect director.field_text().count("✕") == 1
   director.press(">")
-  expect director.screen.lines()[1..20].join("").count("T") == 2
+  expect director.field_text().count("T") == 2
 }
 
 test "marchers who stand too close are marked over the top" {
   var director = Director(duet([line(0, 40, 1, 40)]))
   director.press("")
-  expect director.screen.lines()[1..20].join("").contains("✕")
+  expect director.field_text().contains("✕")
 }
 
 test "the chosen section is named, however many there are" {
   more = each(0, 4, 19)
-  typed = "B" + "aGuard\r".repeat(more) + "aPit\rB" + "k".repeat(7 + more)
+  typed = "B" + "aGuard{enter}".repeat(more) + "aPit{enter}B" + "k".repeat(7 + more)
   expect screen_after(typed).lines()[21].contains("Pit")
 }
-
-// In the move into set 2.
-fn Director.route(self, marcher: Size) -> Route { @app.chart().moves[1].courses[marcher].route }
-
-fn Director.troubles(self) -> Size { @app.chart().moves.sum(move => move.troubles.size) }
 
 test "an early arrival and a wait cure a crossing, and one that doesn't fit is refused whole" {
   var director = Director(crossing(at(0, 24), at(0, 32)))
   director.press("t")
   expect director.screen.contains("1 of 1: A1 and B1 are 0.00 steps apart on count 8")
-  director.press("1A8\r2h8\r<....")
+  director.press("1A8{enter}2h8{enter}<....")
   expect director.troubles() == 0 and director.screen.contains("count 4/16")
   expect director.app.place_of(0) == (0.0, 112.0) and director.app.place_of(1) == (0.0, 96.0)
   director.press("i")
@@ -558,18 +495,18 @@ test "an early arrival and a wait cure a crossing, and one that doesn't fit is r
   director.press(right)
   expect director.shows("1. hold 8 counts", "2. move 8 counts at 8.0 to 5")
 
-  director.press(enter + "1A6\r")
+  director.press(enter + "1A6{enter}")
   expect director.troubles() == 0
-  director.press("A5\rt")
+  director.press("A5{enter}t")
   expect director.shows("1 of 1: A1 needs 36.0-inch strides", "count 2.50/16")
-  director.press("0h5\r")
+  director.press("0h5{enter}")
   expect director.screen.contains("Can't do that: in set 2, A1 can't wait 5 and arrive on 5.")
   expect director.route(0) == Route { arrival: 5 } and director.route(1).wait == 8
 }
 
 test "the band's routes are set or cleared in one edit, or a section's, or a marcher's" {
   var director = Director(crossing(at(0, 24), at(0, 32)))
-  director.press(">h2\rA12\r")
+  director.press(">h2{enter}A12{enter}")
   timed = Route { wait: 2, arrival: 12 }
   (typed, kept) = each(("C", [false, false]), ("2C", [true, false]), (right + "R", [false, true]))
   director.press(typed)
@@ -600,17 +537,17 @@ test "a bend is placed with the cursor, and takes a marcher around someone who s
   expect director.screen.count("move 8 counts at 12.8 to 5") == 2
   expect director.shows("On the 50", "3 steps behind the front hash")
 
-  director.press(enter + "r\t3\rt")
+  director.press(enter + "r{tab}3{enter}t")
   expect director.screen.contains("1 of 1: A1 needs 37.5-inch strides")
-  director.press("r\t8" + down + down + "\rt")
+  director.press("r{tab}8" + down + down + "{enter}t")
   expect director.screen.contains("1 of 1: A1 and B1 are 0.97 steps apart between counts 7 and 8")
 }
 
 test "a whole route is one edit, which can be mended if it's refused, or canceled" {
   var director = Director(crossing(at(0, 28), at(0, 28)))
-  director.press("tr9b8\t159\x7f-" + enter)
+  director.press("tr9b8{tab}159{backspace}-" + enter)
   expect director.screen.contains("A1 can't wait 9 and bend on 8")
-  director.press("\t1+" + enter)
+  director.press("{tab}1+" + enter)
   whole = Route { wait: 2, bend: bend(0, 28, 8), arrival: 14 }
   expect director.route(0) == whole and director.app.document.history.position == 1
 
@@ -637,7 +574,7 @@ test "the nearest marcher's route can be read, and the field keeps its size for 
 test "someone who waits can be hit, and untangling leaves their route as it was set" {
   var director = Director(crossing(at(0, 28), at(0, 36)))
   expect director.troubles() == 0
-  director.press(">2h8\rt")
+  director.press(">2h8{enter}t")
   expect director.screen.contains("A1 and B1 are 0.00 steps apart on count 8")
   director.press("X")
   expect director.screen.contains("Cured 1 collision. None remain.") and director.troubles() == 0
@@ -669,7 +606,7 @@ test "untangling cures the demo by timing alone, in one edit that moves no spot"
 
 test "README.md's early arrival cures the demo's first collision" {
   var director = Director(demo.demo_show())
-  director.press("t" + left + "r\t14" + enter + "g")
+  director.press("t" + left + "r{tab}14" + enter + "g")
   expect director.shows("T2 arrives on 14", " ✕ 3 ") and director.troubles() == 3
 }
 
@@ -683,14 +620,6 @@ fn three_lines() -> Show {
       shapes: [Shape { outline: line(-16, 4 * y, 16, 4 * y), parts }],
     }),
   }
-}
-
-fn Director.places(self, set: Size) -> List<field.Point> {
-  @app.chart().moves[set].courses.map(way => way.to)
-}
-
-fn Director.sheet(self, marcher: Size) -> Text {
-  sheets.sheet("show", @app.show(), @app.chart(), marcher)
 }
 
 test "of two matchings that total 10√2 steps, the even one is chosen, and has no trouble" {
@@ -781,7 +710,7 @@ test "a set that the band hasn't reached is refused, and that or Esc changes not
 test "any set of a long show can be named, even from the middle of a move" {
   var director = Director(duet(List.filled_by(120, y => line(0, y, 40, y))))
   number = each(1, 12, 107, 120)
-  director.press("\x1b[F,N{number}{enter}")
+  director.press("{end},N{number}{enter}")
   expect director.shows("Set 121/121", "goes back to set {number},")
   expect director.places(120) == director.places(number - 1)
 }
@@ -807,7 +736,7 @@ test "a set that goes back is edited like any other, and apart from the one that
 
 test "a pin that's aimed at someone else's is refused, until they're unpinned" {
   var director = Director(demo.demo_show())
-  director.press("\x1b[FN1" + enter)
+  director.press("{end}N1" + enter)
   before = copy director.app.document
 
   // The cursor ends up midway between F2 and F3, or else right on F3.
@@ -821,8 +750,6 @@ test "a pin that's aimed at someone else's is refused, until they're unpinned" {
   expect director.screen.contains("Pinned F4 in set 5.")
   expect director.places(4)[2..4] == [at(-2, 28), at(-6, 28)]
 }
-
-fn Director.said(self) -> Text { @app.notice?.text else "" }
 
 test "a key that has nothing to act on says why, and leaves nothing to undo" {
   var director = Director()
@@ -879,13 +806,13 @@ test "an undo and a redo repeat an edit's report, but only the redo names the be
   done = "The block has 9 files. Rematched sets 2-4 (same spots, other marchers)."
   dropped = "Dropped 1 bend in set 2."
   for (typed, report) in [
-    (">rb" + enter + "\x1b[H" + "f", "{done} {dropped}"),
+    (">rb" + enter + home + "f", "{done} {dropped}"),
     ("u", "Undone: {done}"),
     ("U", "Redone: {done} {dropped}"),
-    ("\x0c", "Redone: {done} {dropped}"),
+    (ctrl_l, "Redone: {done} {dropped}"),
   ] {
     director.press(typed)
-    expect director.said() == report and director.words().contains(report)
+    expect director.words().contains(report) and director.app.notice?.text == report
   }
 }
 
@@ -893,7 +820,7 @@ test "t keeps its place after an edit that's refused, and starts again after one
   var director = Director(demo.demo_show())
   for (typed, expected) in [
     ("tt", "Trouble 2 of 4"),
-    ("h16\r", "Can't do that"),
+    ("h16{enter}", "Can't do that"),
     ("t", "Trouble 3 of 4"),
     ("+t", "Trouble 1 of 4"),
   ] {
