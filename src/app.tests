@@ -1,6 +1,7 @@
 import random
 import ./band { Label }
 import ./formation { Formation, Part }
+import ./reports { sets_named, take_report }
 import ./samples { duet, line }
 
 // A band edit goes the way that the setup dialog sends it, since its title is what warns of it.
@@ -26,15 +27,6 @@ fn earlier_position(change: Edit, set: Size) -> Size? {
 
 fn spots_of(set: Formation) -> List<(Char, Point)> {
   set.seats().map(seat => (seat.section, seat.at))
-}
-
-// Reads "Rematched sets 2, 4-6 (" as the director would, and counts from 0.
-fn sets_named_in(report: Str) -> List<Int> {
-  (_, some(rest)) = report.cut_text("Rematched set") else return []
-  rest.trim_prefix("s").cut('(').0.split(',').list().flat_map(run => {
-    numbers = run.trim().split('-').map(number => number.to_int() else panic("it's a number"))
-    List.filled_by(numbers[numbers.size - 1] - numbers[0] + 1, i => numbers[0] - 1 + i)
-  })
 }
 
 fn App.spots_for(self, section: Letter, set: Size) -> List<Point> {
@@ -80,10 +72,8 @@ fn expect_other_sets_reported(
     }
   }
 
-  expect sets_named_in(report) == rematched
+  expect sets_named(report, "Rematched") == rematched
 }
-
-fn App.report(edit self) -> Text { (@notice.take() else panic("every edit is reported")).text }
 
 // Each pin is as it was or is counted as released, apart from one that the director asked about.
 fn expect_pins_reported(change: Edit, before: Show, after: Show, report: Str) {
@@ -132,16 +122,16 @@ test "after any edit, undo or redo, the director is told of all that it changed 
     app.make(change)
     expect app.show() == edited
 
-    report = app.report()
+    report = take_report(edit app)
     expect_other_sets_reported(change, before, app, report)
     expect_pins_reported(change, before.show(), edited, report)
     if edited == before.show() { return }
 
     after = copy app
     app.undo()
-    expect_other_sets_reported(change, before, after, app.report(), is_undo: true)
+    expect_other_sets_reported(change, before, after, take_report(edit app), is_undo: true)
     app.redo()
-    expect_other_sets_reported(change, before, after, app.report())
+    expect_other_sets_reported(change, before, after, take_report(edit app))
   })
 }
 
@@ -278,14 +268,14 @@ test "a pin goes to the nearest of its section's spots, or is refused with who h
       continue
     }
 
-    report = app.report()
+    report = take_report(edit app)
     holder =
       nearest.filter_map(seat => seat.pinned).first_where(each => report.contains("{each} is"))
     expect app.document == before and holder is not none
 
     // P frees the one who was named, though others may be as near.
     app.unpin()
-    expect app.report().starts_with("Unpinned {holder else label} ")
+    expect take_report(edit app).starts_with("Unpinned {holder else label} ")
   }
 }
 
@@ -319,7 +309,7 @@ test "restoring any show over any other is one edit, which can be undone and red
   var app = App.new(opened)
   app.restore(Frozen.of(kept))
   expect app.show() == kept and app.chart() == Chart.of(kept) and app.has_unsaved_edits()
-  expect not app.report().contains("Released")
+  expect not take_report(edit app).contains("Released")
   app.undo()
   expect app.show() == opened and not app.has_unsaved_edits()
   app.redo()
@@ -339,9 +329,9 @@ test "a restore names the sets that it rematched, whichever others it changed or
 
   var app = App.new(opened)
   app.restore(Frozen.of(work))
-  expect app.report().contains("Rematched sets {named} (")
+  expect take_report(edit app).contains("Rematched sets {named} (")
   app.undo()
-  expect app.report().contains("Rematched sets 3-4 (")
+  expect take_report(edit app).contains("Rematched sets 3-4 (")
   app.redo()
-  expect app.report().contains("Rematched sets {named} (")
+  expect take_report(edit app).contains("Rematched sets {named} (")
 }

@@ -1,4 +1,5 @@
 import ./app { App }
+import ./reports { sets_named, take_report }
 import ./samples { a1, at, bend, crossing, dot, duet, give, line }
 
 const whole_route = Route { wait: 2, bend: bend(0, 31, 8), arrival: 14 }
@@ -6,8 +7,6 @@ const whole_route = Route { wait: 2, bend: bend(0, 31, 8), arrival: 14 }
 fn app_with(route: Route) -> App {
   App.new(crossing(at(0, 28), at(0, 28)).after(give(a1, route)))
 }
-
-fn App.report(self) -> Text { @notice?.text else "" }
 
 fn App.routes(self) -> List<Route?> { @show().sets.map(set => set.routes.first()?.route) }
 
@@ -17,18 +16,19 @@ test "each later edit says what it did to a route, and undo brings all of it bac
     0 => {
       expect app.change_set(:reshape(0, dot(at(-6, 28))), "Moved")
       expect app.routes() == [none, Route { wait: 2, arrival: 14 }]
-      expect app.report() == "Moved. Dropped 1 bend in set 2."
+      expect take_report(edit app) == "Moved. Dropped 1 bend in set 2."
     }
     1 => {
       app.seek_set(1)
       app.add_counts(-1)
-      expect app.routes() == [none, whole_route] and app.report() == "Set 2 takes 15 counts."
+      expect app.routes() == [none, whole_route]
+        and take_report(edit app) == "Set 2 takes 15 counts."
     }
     2 => {
       app.seek_set(1)
       app.add_counts(-4)
       expect app.routes() == [none, none]
-      expect app.report() == "Set 2 takes 12 counts. Cleared 1 route in set 2."
+      expect take_report(edit app) == "Set 2 takes 12 counts. Cleared 1 route in set 2."
     }
     3 => {
       app.add_set()
@@ -36,12 +36,12 @@ test "each later edit says what it did to a route, and undo brings all of it bac
     }
     4 => {
       app.remove_set()
-      expect app.report() == "Removed set 1. Cleared 1 route in set 1."
+      expect take_report(edit app) == "Removed set 1. Cleared 1 route in set 1."
     }
     else => {
       app.seek_set(1)
       app.remove_set()
-      expect app.report() == "Removed set 2. Its 1 route went with it."
+      expect take_report(edit app) == "Removed set 2. Its 1 route went with it."
     }
   }
 
@@ -56,7 +56,8 @@ test "someone who only waits still arrives on the last count of a longer move" {
   expect app.routes() == [none, Route { wait: 2, arrival: 20 }]
 }
 
-// The rest is a plain model of what later edits do to routes, from the ticket's words.
+// The rest is a plain model of what later edits do to routes, from the rules in NOTES.md and
+// README.md.
 
 type Fate = kept(Route) | unbent(Route) | cleared
 
@@ -83,17 +84,11 @@ fn fate_of(marcher: Label, before: Chart, was: Size, after: Chart, set: Size) ->
 // Reads a sentence such as "Dropped 3 bends in sets 2, 4-5." `sets` has an item for each loss.
 fn expect_told(report: Str, verb: Str, sets: [Int]) {
   expect report.contains(verb) == not sets.is_empty()
-  sentence = (report.cut_text(verb).1 else return).cut('.').0.replace(",", "")
-  words = sentence.words().list()
-  named = words[4..].flat_map(run => {
-    numbers = run.split('-').filter_map(number => number.to_int())
-    List.filled_by(numbers[numbers.size - 1] - numbers[0] + 1, i => numbers[0] - 1 + i)
-  })
-
-  expect words[0] == "{sets.size}" and named == Set.of(sets).keys()
+  expect sets.is_empty() or report.contains("{verb} {sets.size} ")
+  expect sets_named(report, verb) == Set.of(sets).keys()
 }
 
-fn expect_like_model(change: Edit, before: App, after: App) {
+fn expect_like_model(change: Edit, before: App, after: App, report: Str) {
   var origins = List.filled_by(before.show().sets.size, set => some(set))
   if change is :copy_set(set) | :insert_set(set, _) { origins.insert(set + 1, none) }
   if change is :remove_set(set) { _ = origins.remove(set) }
@@ -115,8 +110,8 @@ fn expect_like_model(change: Edit, before: App, after: App) {
     expect now.routes == wanted.filter(given => given.route != Route { arrival: now.counts })
   }
 
-  expect_told(after.report(), "Dropped ", unbent)
-  expect_told(after.report(), "Cleared ", cleared)
+  expect_told(report, "Dropped", unbent)
+  expect_told(report, "Cleared", cleared)
 }
 
 test "after any edit or redo, just the right bends and routes are gone, and the director is told" (
@@ -126,12 +121,14 @@ test "after any edit or redo, just the right bends and routes are gone, and the 
   samples.edit_at_random(seed, (shown, change, edited) => {
     before = copy app
     expect app.commit(change, "Edited", 0)
-    expect_like_model(change, before, app)
+    report = take_report(edit app)
+    expect_like_model(change, before, app, report)
     if edited == shown { return }
 
     app.undo()
     expect app.show() == shown
     app.redo()
-    expect_like_model(change, before, app)
+    redo_report = take_report(edit app)
+    expect_like_model(change, before, app, redo_report)
   })
 }

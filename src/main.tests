@@ -566,7 +566,8 @@ test "a running copy's work isn't offered, at whatever point in a start it's rep
   })
 }
 
-// One show, by the ticket's rules. Each version of it is told by the counts into its set 2.
+// One show, by the rules for kept work in NOTES.md and README.md. Each version of it is told by the
+// counts into its set 2.
 type Ledger { saved: Int = 8, left: List<Int> = [] }  // What was left last is last.
 
 fn shows_counts(app: HostProcess, counts: Int) -> Bool {
