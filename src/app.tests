@@ -2,7 +2,7 @@ import random
 import ./band { Label }
 import ./formation { Formation, Part }
 import ./reports { sets_named, take_report }
-import ./samples { duet, line }
+import ./samples { duet, line, one_line }
 
 // A band edit goes the way that the setup dialog sends it, since its title is what warns of it.
 fn App.make(edit self, change: Edit) {
@@ -116,8 +116,8 @@ fn pins_of(set: Formation, spared: Label?) -> List<(Label, Size)> {
 test "after any edit, undo or redo, the director is told of all that it changed elsewhere" (
   seed: u32,
 ) {
-  var app = App.new(duet([line(0, 0, 40, 0)]))
-  samples.edit_at_random(seed, (_, change, edited) => {
+  var app = App.new(one_line())
+  samples.edit_at_random(app.show(), seed, (_, change, edited) => {
     before = copy app
     app.make(change)
     expect app.show() == edited
@@ -136,7 +136,7 @@ test "after any edit, undo or redo, the director is told of all that it changed 
 }
 
 test "a marcher who is pinned goes to the spot that was picked" (seed: u32) {
-  samples.edit_at_random(seed, (_, change, edited) => {
+  samples.edit_at_random(one_line(), seed, (_, change, edited) => {
     if change is :in_set(set, :pin(seat, label)) {
       chart = Chart.of(edited)
       marcher = chart.roster.find(label) else panic("they're in the band")
@@ -146,8 +146,8 @@ test "a marcher who is pinned goes to the spot that was picked" (seed: u32) {
 }
 
 test "every kind of edit counts as unsaved work, until it's saved or undone" (seed: u32) {
-  var app = App.new(duet([line(0, 0, 40, 0)]))
-  samples.edit_at_random(seed, (before, change, edited) => {
+  var app = App.new(one_line())
+  samples.edit_at_random(app.show(), seed, (before, change, edited) => {
     app.make(change)
     expect app.has_unsaved_edits() == (edited != before)
     if edited != before {
@@ -303,8 +303,8 @@ test "from any set, t and T skip no trouble, and both take in the move into that
 }
 
 test "restoring any show over any other is one edit, which can be undone and redone" (seed: u32) {
-  var rng = random.new(seed), opened = duet([line(0, 0, 40, 0)])
-  samples.edit_at_random(seed, (_, _, edited) => { opened = edited })
+  var rng = random.new(seed)
+  opened = samples.randomly_edited_show(seed)
   kept = each(samples.crowded_show(edit rng), opened.after(:copy_set(0)))
   var app = App.new(opened)
   app.restore(Frozen.of(kept))

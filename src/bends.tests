@@ -1,6 +1,6 @@
 import ./app { App }
 import ./reports { sets_named, take_report }
-import ./samples { a1, at, bend, crossing, dot, duet, give, line }
+import ./samples { a1, at, bend, crossing, dot, duet, give, line, one_line }
 
 const whole_route = Route { wait: 2, bend: bend(0, 31, 8), arrival: 14 }
 
@@ -117,8 +117,8 @@ fn expect_like_model(change: Edit, before: App, after: App, report: Str) {
 test "after any edit or redo, just the right bends and routes are gone, and the director is told" (
   seed: u32,
 ) {
-  var app = App.new(duet([line(0, 0, 40, 0)]))
-  samples.edit_at_random(seed, (shown, change, edited) => {
+  var app = App.new(one_line())
+  samples.edit_at_random(app.show(), seed, (shown, change, edited) => {
     before = copy app
     expect app.commit(change, "Edited", 0)
     report = take_report(edit app)

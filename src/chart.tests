@@ -2,7 +2,7 @@ import graph
 import random
 import ./demo
 import ./route { Route }
-import ./samples { duet, line }
+import ./samples { duet, line, one_line }
 
 fn places(chart: Chart, set: Size) -> List<Int> { chart.moves[set].courses.map(way => way.to.x) }
 
@@ -73,7 +73,7 @@ test "after any edits, the chart keeps the rules, and reusing the last one chang
   seed: u32,
 ) {
   var chart = Chart {}
-  samples.edit_at_random(seed, (_, _, show) => {
+  samples.edit_at_random(one_line(), seed, (_, _, show) => {
     chart = Chart.of(show, chart)
     expect chart == Chart.of(show)
     expect_rules_hold(show, chart)
@@ -239,7 +239,7 @@ fn expect_like_model(show: Show, chart: Chart) {
 
 test "after any edits, every move is the shortest, and just its troubles are flagged" (seed: u32) {
   var chart = Chart {}
-  samples.edit_at_random(seed, (_, _, show) => {
+  samples.edit_at_random(one_line(), seed, (_, _, show) => {
     chart = Chart.of(show, chart)
     expect_like_model(show, chart)
   })

@@ -1,11 +1,11 @@
-import ./samples { duet, line }
+import ./samples { one_line }
 
 test "any edits can be undone to the start, and redone, with the same chart at each step" (
   seed: u32,
 ) {
-  var document = Document.new(duet([line(0, 0, 40, 0)]))
+  var document = Document.new(one_line())
   var seen: List<(Show, Chart)> = [(document.show(), document.chart.value)]
-  samples.edit_at_random(seed, (_, change, after) => {
+  samples.edit_at_random(document.show(), seed, (_, change, after) => {
     if document.apply(change, "", 0) { seen.push((after, document.chart.value)) }
   })
 

@@ -5,14 +5,14 @@ const sections = [
 
 const t3 = Label { section: 'T', number: 3 }
 
-fn line(y: field.Y) -> Outline {
+fn rank(y: field.Y) -> Outline {
   Outline { kind: :line, start: Point { x: 0, y }, end: Point { x: 48, y } }
 }
 
 // Starts with the whole band in one line, and an empty line behind it.
 fn after(changes: [Change]) -> Formation {
   parts: List<Part> = [Part { section: 'T', count: 5 }, Part { section: 'F', count: 2 }]
-  var set = Formation { shapes: [Shape { outline: line(0), parts }, Shape { outline: line(40) }] }
+  var set = Formation { shapes: [Shape { outline: rank(0), parts }, Shape { outline: rank(40) }] }
   for change in changes {
     set.apply(change)
     set.check(sections)
@@ -52,7 +52,7 @@ test "a shape can be removed only if its marchers have another" {
 
 test "a pin follows its shape, and is released when its spot goes" {
   pin = Change.pin(after([]).seats()[4], t3)
-  moved = after([pin, :reshape(0, line(8))]).seats()[4]
+  moved = after([pin, :reshape(0, rank(8))]).seats()[4]
   expect moved.pinned == t3 and moved.at == Point { x: 32, y: 8 }
   expect after([pin, :spread(1, ['F'])]).pinned() == [t3]
   expect after([pin, :spread(1, ['T'])]).pinned().is_empty()

@@ -30,8 +30,8 @@ test "marchers go back to their own spots, though each other's are nearer" {
 test "after any edits, the band can go back to any set, and the sets before stay as they were" (
   seed: u32,
 ) {
-  var rng = random.new(seed), last = duet([line(0, 0, 40, 0)])
-  samples.edit_at_random(seed, (_, _, edited) => { last = edited })
+  var rng = random.new(seed)
+  last = samples.randomly_edited_show(seed)
   (open, current) = (Document.new(last), rng.below(last.sets.size))
   for named in 0..=current { expect_goes_back(open, current, named) }
 }

@@ -11,6 +11,10 @@ import ./route { Bend, Count, Counts, Route }
 import ./show { Edit, Settings, Show }
 import ./trouble { Limits }
 
+// In quarter steps, from the 50 and the front sideline. `at` takes whole steps.
+pub fn point(x: field.X, y: field.Y) -> Point { Point { x, y } }
+
+// In quarter steps.
 pub fn line(x: field.X, y: field.Y, to_x: field.X, to_y: field.Y) -> Outline {
   Outline { kind: :line, start: Point { x, y }, end: Point { x: to_x, y: to_y } }
 }
@@ -23,6 +27,9 @@ pub fn duet(lines: [Outline]) -> Show {
     sets: lines.map(drawn => Formation { counts: 8, shapes: [Shape { outline: drawn, parts }] }),
   }
 }
+
+// A show to start random edits from.
+pub fn one_line() -> Show { duet([line(0, 0, 40, 0)]) }
 
 pub const a1 = Label { section: 'A', number: 1 }
 pub const b1 = Label { section: 'B', number: 1 }
@@ -46,6 +53,7 @@ pub fn crossing(from: Point, to: Point) -> Show {
   }
 }
 
+// In steps, as `at` is.
 pub fn bend(x: Int, y: Int, count: Count) -> Bend { Bend { at: at(x, y), count } }
 
 // Gives a route for the move into set 2.
@@ -150,12 +158,18 @@ pub fn crowded_show(edit rng: random.Rng) -> Show {
 }
 
 // Makes random edits, and calls `check` with the show before and after each one that's accepted.
-pub fn edit_at_random<E>(seed: u32, check: fn(Show, Edit, Show) fails E) {
-  var rng = random.new(seed), open = Document.new(duet([line(0, 0, 40, 0)]))
+pub fn edit_at_random<E>(take start: Show, seed: u32, check: fn(Show, Edit, Show) fails E) {
+  var rng = random.new(seed), open = Document.new(start)
   for _ in 0..72 {
     before = copy open.show()
     change = any_edit(edit rng, before, open.chart.value)
     _ = open.apply(change, "", 0) catch _ { continue }
     check(before, change, open.show())
   }
+}
+
+pub fn randomly_edited_show(seed: u32) -> Show {
+  var last = one_line()
+  edit_at_random(one_line(), seed, (_, _, edited) => { last = edited })
+  last
 }

@@ -267,9 +267,7 @@ fn expect_sheets_match_screen(show: Show) {
 }
 
 test "after any edits, every sheet leads to where the screen shows its marcher" (seed: u32) {
-  var last = duet([line(0, 0, 40, 0)])
-  samples.edit_at_random(seed, (_, _, show) => { last = show })
-  expect_sheets_match_screen(last)
+  expect_sheets_match_screen(samples.randomly_edited_show(seed))
 }
 
 test "so it does on a crowded field, with either hashes" (seed: u32) {

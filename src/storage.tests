@@ -2,12 +2,12 @@ import sim
 import system { FakeDisk }
 import ./chart { Chart }
 import ./route { Route }
-import ./samples { a1, at, b1, crossing, duet, give, line }
+import ./samples { a1, at, b1, crossing, duet, give, line, one_line }
 
 with Fs, Disk, FileInfo, FileControl = FakeDisk.new()
 
 test "a show reads back as it was, after any edits" (seed: u32) {
-  samples.edit_at_random(seed, (_, _, show) => { expect decode(encode(show)) == show })
+  samples.edit_at_random(one_line(), seed, (_, _, show) => { expect decode(encode(show)) == show })
 }
 
 fn reason_after_replacing(part: Str, replacement: Str) -> Text {

@@ -1,11 +1,10 @@
-import ./field { Point }
 import ./route { Bend, Counts, Route }
+import ./samples { point }
 
+// In quarter steps.
 fn path(x: field.X, y: field.Y, to_x: field.X, to_y: field.Y, counts: Counts = 1) -> Course {
-  Course.straight(Point { x, y }, Point { x: to_x, y: to_y }, counts)
+  Course.straight(point(x, y), point(to_x, to_y), counts)
 }
-
-fn bend(x: field.X, y: field.Y, count: Count) -> Bend { Bend { at: Point { x, y }, count } }
 
 fn hit_times(courses: [Course]) -> List<F64> {
   collisions(courses, 4).map(hit => hit.when.to_float())
@@ -51,14 +50,14 @@ test "a marcher can be hit while they wait, or once they've arrived" {
 
 test "a pair who meet twice are listed where they're closest, and the earlier time if that's a tie" {
   standing = path(0, 2, 0, 2, 16)
-  out_and_back = Route { bend: bend(16, 0, 6), arrival: 16 }
+  out_and_back = Route { bend: Bend { at: point(16, 0), count: 6 }, arrival: 16 }
   expect hit_times([standing, path(-16, 0, -16, 0, 16).with_route(out_and_back)]) == [3.0]
   expect hit_times([standing, path(-16, 0, -16, 4, 16).with_route(out_and_back)]) == [11.0]
 }
 
 test "the longest routes don't overflow, even in the longest move" {
-  there =
-    path(-384, 0, 384, 336, 9999).with_route(Route { bend: bend(383, 336, 9998), arrival: 9999 })
+  there = path(-384, 0, 384, 336, 9999)
+    .with_route(Route { bend: Bend { at: point(383, 336), count: 9998 }, arrival: 9999 })
   back = path(384, 336, -384, 9, 9999).with_route(Route { wait: 2, arrival: 9999 })
   (wait, count) = each((1, 9822), (9998, 9998))
   late = path(-384, 336, 384, 330, 9999).with_route(Route { wait, arrival: 9999 })
@@ -68,6 +67,7 @@ test "the longest routes don't overflow, even in the longest move" {
 
 test "each leg is judged by its own counts, and a marcher is listed once, for the worst" {
   (count, start) = each((1, 0), (2, 0), (3, 3))
-  way = path(-16, 0, 16, 0, 16).with_route(Route { bend: bend(0, 12, count), arrival: 4 })
+  way = path(-16, 0, 16, 0, 16)
+    .with_route(Route { bend: Bend { at: point(0, 12), count }, arrival: 4 })
   expect long_strides([way], 30).map(stride => stride.leg.start) == [start]
 }
