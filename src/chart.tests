@@ -33,51 +33,11 @@ test "marchers who stand too close in the opening set are flagged" {
   expect Chart.of(duet([line(0, 0, 3, 0)])).moves[0].troubles.size == 1
 }
 
-// Watches the move at many instants, as a person in the stands would.
-fn expect_troubles_flagged(move: Move) {
-  flagged = move.troubles.map(found => found.marchers())
-  for b, way in move.courses {
-    if way.legs.any(leg => leg.stride_inches() > F64(move.limits.longest_stride) + 1e-9) {
-      expect flagged.has([b])
-    }
-
-    for a in 0..b {
-      if flagged.has([a, b]) { continue }
-      for instant in 0..=23 {
-        count = F64(instant * move.counts) / 23.0
-        ((ax, ay), (bx, by)) = (move.courses[a].at(count), way.at(count))
-        expect (ax - bx).hypot(ay - by) > F64(move.limits.clearance) - 1e-9
-      }
-    }
-  }
-}
-
-fn expect_rules_hold(show: Show, chart: Chart) {
-  for index, set in show.sets {
-    move = chart.moves[index]
-    expect move.counts == set.counts and move.limits == show.settings.limits
-    expect move.courses.map(way => (way.to.x, way.to.y)).sorted()
-      == set.seats().map(seat => (seat.at.x, seat.at.y)).sorted()
-    for m, label in chart.roster {
-      seat = move.seat_of(m)
-      expect seat.section == label.section and seat.at == move.courses[m].to
-      expect (seat.pinned == label) == set.pinned().has(label)
-      if index > 0 {
-        expect move.courses[m].from == chart.moves[index - 1].courses[m].to
-      }
-    }
-  }
-}
-
-test "after any edits, the chart keeps the rules, and reusing the last one changes nothing" (
-  seed: u32,
-) {
+test "after any edits, reusing the last chart changes nothing" (seed: u32) {
   var chart = Chart {}
   samples.edit_at_random(one_line(), seed, (_, _, show) => {
     chart = Chart.of(show, chart)
     expect chart == Chart.of(show)
-    expect_rules_hold(show, chart)
-    expect_troubles_flagged(chart.moves[chart.moves.size - 1].value)
   })
 }
 
@@ -209,6 +169,34 @@ fn expect_routes_followed(move: Move, set: Formation, roster: [Label]) {
   }
 }
 
+// The screen and the sheets go by a course's own places and strides, so those have to be the
+// model's too, even between counts.
+fn expect_course_like_walk(way: Course) {
+  walk = places_by_count(way)
+  for instant in 0..=23 {
+    done = min(instant * way.counts / 23, way.counts - 1)
+    count = F64(instant * way.counts) / 23.0
+    (from, to, share) = (walk[done], walk[done + 1], count - F64(done))
+    (x, y) = way.at(count)
+    expect (x - from.0 - (to.0 - from.0) * share).hypot(y - from.1 - (to.1 - from.1) * share)
+      < 1e-10
+  }
+
+  longest = way.legs.map(leg => leg.stride_inches()).max() else panic("a course has a leg")
+  expect (longest - longest_stride(walk)).abs() < 1e-10
+}
+
+// Keys go by the move's seats, so each marcher's has to be where they stop, with any pin of theirs.
+fn expect_seats_taken(move: Move, set: Formation, roster: [Label]) {
+  expect move.courses.map(way => (way.to.x, way.to.y)).sorted()
+    == set.seats().map(seat => (seat.at.x, seat.at.y)).sorted()
+  for m, label in roster {
+    seat = move.seat_of(m)
+    expect seat.section == label.section and seat.at == move.courses[m].to
+    expect (seat.pinned == label) == set.pinned().has(label)
+  }
+}
+
 fn expect_like_model(show: Show, chart: Chart) {
   expect chart.moves.size == show.sets.size
   var first = 0
@@ -232,8 +220,12 @@ fn expect_like_model(show: Show, chart: Chart) {
 
   expect chart.roster.size == first
   for index, set in show.sets {
-    expect_routes_followed(chart.moves[index].value, set, chart.roster)
-    expect_exact_troubles(chart.moves[index].value, show.settings.limits)
+    move = chart.moves[index].value
+    expect move.counts == set.counts and move.limits == show.settings.limits
+    expect_seats_taken(move, set, chart.roster)
+    expect_routes_followed(move, set, chart.roster)
+    expect_exact_troubles(move, show.settings.limits)
+    for way in move.courses { expect_course_like_walk(way) }
   }
 }
 
