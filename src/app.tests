@@ -1,6 +1,5 @@
 import random
-import ./band { Label }
-import ./formation { Formation, Part }
+import ./formation { Formation }
 import ./reports { sets_named, take_report }
 import ./samples { duet, line, one_line }
 
@@ -135,16 +134,6 @@ test "after any edit, undo or redo, the director is told of all that it changed 
   })
 }
 
-test "a marcher who is pinned goes to the spot that was picked" (seed: u32) {
-  samples.edit_at_random(one_line(), seed, (_, change, edited) => {
-    if change is :in_set(set, :pin(seat, label)) {
-      chart = Chart.of(edited)
-      marcher = chart.roster.find(label) else panic("they're in the band")
-      expect chart.moves[set].courses[marcher].to == seat.at
-    }
-  })
-}
-
 test "every kind of edit counts as unsaved work, until it's saved or undone" (seed: u32) {
   var app = App.new(one_line())
   samples.edit_at_random(app.show(), seed, (before, change, edited) => {
@@ -159,124 +148,6 @@ test "every kind of edit counts as unsaved work, until it's saved or undone" (se
     app.mark_saved()
     expect not app.has_unsaved_edits()
   })
-}
-
-// Two small sections, scattered over five blocks that have these outlines. Some may be empty.
-fn scattered(seed: u32, outlines: [Outline]) -> App {
-  var rng = random.new(seed), shapes = outlines.map(drawn => Shape { outline: drawn })
-  var sections = List<Section>()
-  for letter in "TF".char_list() {
-    for index, edit shape in shapes {
-      count = if index == 2 { 1 } else { rng.below(3) }
-      if count > 0 { shape.parts.push(Part { section: letter, count }) }
-    }
-
-    size = shapes.sum(shape => shape.count_for(letter))
-    sections.push(Section { letter, name: "Some", size })
-  }
-
-  App.new(Show { sections, sets: [Formation { shapes }] })
-}
-
-fn App.fill_shape(edit self, key: Int) {
-  match key {
-    0 => @spread()
-    1 => @split(:share)
-    2 => @split(:pull)
-    3 => @split(:push)
-    else => @add_files(-1)
-  }
-}
-
-test "a shape stays picked for as long as it lasts, whatever the others look like" (seed: u32) {
-  blocks = List.filled_by(5, i => Outline { ..line(0, 40 * i, 40, 40 * i + 20), kind: :block(2) })
-  (picked, key, section) = (each(0..5), each(0..5), each(0..3))
-  var apart = scattered(seed, blocks), stacked = scattered(seed, List.filled(5, blocks[0]))
-  (apart.picked_shape, stacked.picked_shape) = (picked, picked)
-  apart.choose_section(section)
-  stacked.choose_section(section)
-  apart.fill_shape(key)
-  stacked.fill_shape(key)
-
-  // Where the blocks are apart, each can be told by its corner.
-  wanted = apart.shapes().find_where(shape => shape.outline.start == blocks[picked].start)
-  expect apart.picked_shape == wanted and stacked.picked_shape == wanted
-}
-
-test "anyone can be found, pinned to any place and unpinned, however many share theirs" (
-  seed: u32,
-) {
-  var rng = random.new(seed), lines = List<Outline>()
-  for _ in 0..5 {
-    lines.push(line(8 * rng.below(2), 0, 8 * rng.below(3), 8 * rng.below(2)))
-  }
-
-  var app = scattered(seed, lines)
-  for marcher, label in copy app.chart().roster {
-    own = app.move().seat_of(marcher)
-    app.go_to_marcher(marcher)
-    app.start_pinning()
-    expect app.mode == :pinning(marcher)
-
-    places =
-      Set.of(app.move().seats.filter(seat => seat.section == label.section).map(seat => seat.at))
-    var offered = Set<Point>()
-    for _ in 0..places.size {
-      app.next_pin_target(marcher)
-      offered.add(app.pin_target(marcher).at)
-    }
-
-    expect offered == places
-    app.confirm_pin(marcher)
-    expect app.move().seat_of(marcher) == Seat { ..own, pinned: label }
-
-    // The director comes back to the underlined cell later.
-    app.move_cursor(0, 0)
-    app.unpin()
-    expect app.show().sets[0].pinned().is_empty()
-  }
-}
-
-test "a pin goes to the nearest of its section's spots, or is refused with who has that" (
-  seed: u32,
-) {
-  var rng = random.new(seed)
-  lines = List.filled_by(5, _ => line(8 * rng.below(2), 0, 8 * rng.below(3), 8 * rng.below(2)))
-  var app = scattered(seed, lines)
-  for _ in 0..20 {
-    marcher = rng.below(app.chart().roster.size)
-    label = app.chart().roster[marcher]
-    app.go_to_marcher(marcher)
-    app.start_pinning()
-    aim = Point { x: 4 * rng.below(5), y: 4 * rng.below(3) }
-    app.cursor = aim
-    seats = app.move().seats.filter(seat => seat.section == label.section)
-    nearest = seats.filter(seat => {
-      seats.all(other => seat.at.squared_distance(aim) <= other.at.squared_distance(aim))
-    })
-
-    // Wherever the cursor is, Tab leads to a spot that can be taken.
-    var tabbed = copy app
-    tabbed.next_pin_target(marcher)
-    expect (tabbed.pin_target(marcher).pinned else label) == label
-
-    before = copy app.document
-    app.confirm_pin(marcher)
-    free = nearest.filter(seat => (seat.pinned else label) == label)
-    if not free.is_empty() {
-      expect free.any(seat => app.move().seat_of(marcher) == Seat { ..seat, pinned: label })
-      continue
-    }
-
-    report = take_report(edit app)
-    holder =
-      nearest.filter_map(seat => seat.pinned).first_where(each => report.contains("{each} is"))
-    expect app.document == before and holder is not none
-
-    // P frees the one who was named, though others may be as near.
-    app.unpin()
-    expect take_report(edit app).starts_with("Unpinned {holder else label} ")
-  }
 }
 
 test "from any set, t and T skip no trouble, and both take in the move into that set" (seed: u32) {

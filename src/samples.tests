@@ -173,3 +173,42 @@ pub fn randomly_edited_show(seed: u32) -> Show {
   edit_at_random(one_line(), seed, (_, _, edited) => { last = edited })
   last
 }
+
+// Two trumpets swap places in 7 counts. They're 2 steps apart or more on every count, and meet
+// between two of them. Then they have too far to go.
+pub fn troubled_show() -> Show {
+  plain = duet([line(100, 40, 156, 40), line(100, 40, 156, 40), line(100, 200, 156, 200)])
+  plain
+    .after(:in_set(1, :pin(plain.sets[1].seats()[1], Label { section: 'T', number: 1 })))
+    .after(:in_set(1, :set_counts(7)))
+    .after(:configure(Settings { limits: Limits { longest_stride: 50 } }))
+}
+
+// A1 and A2 march back in a line, 8 steps in each of two moves of 8 counts.
+pub fn three_lines() -> Show {
+  parts: List<Part> = [Part { section: 'A', count: 2 }]
+  Show {
+    sections: [Section { letter: 'A', name: "Altos", size: 2 }],
+    sets: [20, 28, 36].map(y => Formation {
+      counts: 8,
+      shapes: [Shape { outline: line(-16, 4 * y, 16, 4 * y), parts }],
+    }),
+  }
+}
+
+// Two small sections, scattered over five shapes that have these outlines. Some may be empty.
+pub fn scattered(seed: u32, outlines: [Outline]) -> Show {
+  var rng = random.new(seed), shapes = outlines.map(drawn => Shape { outline: drawn })
+  var sections = List<Section>()
+  for letter in "TF".char_list() {
+    for index, edit shape in shapes {
+      count = if index == 2 { 1 } else { rng.below(3) }
+      if count > 0 { shape.parts.push(Part { section: letter, count }) }
+    }
+
+    size = shapes.sum(shape => shape.count_for(letter))
+    sections.push(Section { letter, name: "Some", size })
+  }
+
+  Show { sections, sets: [Formation { shapes }] }
+}

@@ -3,17 +3,16 @@ import ./band { Label }
 import ./demo
 import ./director { Director, director_after, screen_after }
 import ./field
-import ./formation { Formation, Part, Pin, Shape }
+import ./formation { Formation }
 import ./keystrokes {
   any_key, backspace, ctrl_c, ctrl_l, down, end, enter, escape, far_right, home, left, right, tab,
   up,
 }
 import ./route { Route }
-import ./samples { a1, at, bend, crossing, duet, give, line }
+import ./samples { a1, at, bend, crossing, duet, give, line, three_lines, troubled_show }
 import ./sheets
-import ./show { Settings, Show }
+import ./show { Show }
 import ./storage
-import ./trouble { Limits }
 import ./trouble_spots
 
 test "the arrows move the cursor at the chosen pace, or five yards with Shift" {
@@ -56,16 +55,6 @@ test "playback keeps the tempo, pauses, and stops at the end" {
   expect director.shows("■ Set 4/4", "count 32/32")
   director.press(" ")
   expect director.screen.contains("▶ Set 1/4")
-}
-
-// Two trumpets swap places in 7 counts. They're 2 steps apart or more on every count, and meet
-// between two of them. Then they have too far to go.
-fn troubled_show() -> Show {
-  plain = duet([line(100, 40, 156, 40), line(100, 40, 156, 40), line(100, 200, 156, 200)])
-  plain
-    .after(:in_set(1, :pin(plain.sets[1].seats()[1], Label { section: 'T', number: 1 })))
-    .after(:in_set(1, :set_counts(7)))
-    .after(:configure(Settings { limits: Limits { longest_stride: 50 } }))
 }
 
 test "t visits each trouble in turn, even one between counts" {
@@ -184,96 +173,6 @@ test "a set that's edited to be like the next isn't taken for it" {
   var director = Director(plain.after(:in_set(1, swap)))
   director.press(">P")
   expect director.screen.contains("Unpinned T2 in set 2. Rematched sets 3-4 (")
-}
-
-test "a line is placed, and a section is spread along it" {
-  var director = director_after("n1" + down.repeat(4) + "l" + left)
-  expect director.screen.contains("line of 8, 2.00 steps apart")
-  director.press(enter + "s")
-  expect director.spots('F') == List.filled_by(8, i => (2 * i, -8))
-  expect director.app.show().sets[0] == Show.starter().sets[0]
-}
-
-test "circles, arcs and blocks are placed too" {
-  expect director_after("1c" + enter + "s").spots('F')[..3] == [(8, 0), (5, -6), (0, -8)]
-  expect director_after("1a" + enter + down.repeat(4) + enter + "s").spots('F')[3] == (6, -4)
-  expect director_after("4b" + enter + "s").spots('T')[3..5] == [(16, 0), (0, 5)]
-  expect director_after("4b" + enter + "sFF").spots('T')[1..3] == [(16, 0), (0, 2)]
-}
-
-test "a shape is moved or reshaped in one edit, unless that's canceled" {
-  placed = "1l" + left + enter + "s"
-  expect director_after(placed + "m" + down + down + enter).spots('F')[0] == (0, -4)
-  expect director_after(placed + "m" + down + down + enter + "u").spots('F')[0] == (0, 0)
-  expect director_after(placed + "e" + up + enter).spots('F')[7] == (14, 2)
-  expect director_after(placed + "e{tab}" + up + enter).spots('F')[0] == (0, 2)
-
-  var director = director_after(placed + "m" + down + escape)
-  director.press("")
-  expect director.app.mode is :browsing and director.spots('F')[0] == (0, 0)
-}
-
-test "a section is split between two shapes" {
-  director = director_after("4" + down.repeat(4) + "l" + enter + "S]][")
-  expect director.spots('T').count(spot => spot.1 == -8) == 9
-}
-
-test "keys stay with their shape, though another lies right on top of it" {
-  twins = "4" + down.repeat(4) + "l" + enter + left.repeat(8) + "l" + enter + left
-  expect director_after(twins + "S]]").app.shapes().map(shape => shape.count_for('T')) == [6, 10, 0]
-}
-
-test "a shape that runs off the field isn't placed, and can still be mended" {
-  var director = director_after(down.repeat(11) + "c" + enter)
-  expect director.screen.contains("the circle runs off the field")
-  director.press(left + enter)
-  expect director.app.shapes().size == 2
-}
-
-test "a marcher is pinned to the spot that the director picks, until that's lifted" {
-  var director = director_after("np")
-  expect director.screen.contains("Pin F4 to which spot?")
-  director.press(tab + tab + enter)
-  expect director.app.move().courses[3].to == director.app.move().seats[5].at
-  director.press("g")
-  expect director.screen.contains("F4 (pinned)")
-  director.press("P")
-  expect director.app.move().total_travel() == 0.0
-  director.press("P")
-  expect director.screen.contains("isn't pinned")
-}
-
-// Trumpets on one arm of a V and this section on the other. Both arms start at the cursor.
-fn vee(other: band.Letter, pins: List<Pin> = []) -> Show {
-  arms: List<Shape> = [
-    Shape { outline: line(0, 112, -32, 144), parts: [Part { section: 'T', count: 3 }] },
-    Shape { outline: line(0, 112, 32, 144), parts: [Part { section: other, count: 3, pins }] },
-  ]
-  sections = (if other == 'T' { "T" } else { "T{other}" }).char_list().map(letter => band.Section {
-    letter,
-    name: "Some",
-    size: arms.sum(arm => arm.count_for(letter)),
-  })
-
-  Show { sections, sets: [Formation { shapes: arms }] }
-}
-
-test "Tab takes a pin to both arms of a V, though they share their first spot" {
-  var director = Director(vee('T'))
-  director.press("p" + tab.repeat(4))
-  expect director.app.cursor == field.Point { x: 32, y: 144 }
-}
-
-test "a pin stays in its own arm of a V, if it's put where the marcher stands" {
-  var director = Director(vee('T'))
-  director.press("i" + right.repeat(3) + enter + "pp")
-  expect director.app.shapes()[1].parts[0].pins == [Pin { marcher: 4, spot: 0 }]
-}
-
-test "a pin can be lifted, though someone else stands on the same place" {
-  var director = Director(vee('F', [Pin { marcher: 1, spot: 0 }]))
-  director.press("P")
-  expect director.screen.contains("Unpinned F1")
 }
 
 test "the director is told when a pin's spot is taken away" {
@@ -610,18 +509,6 @@ test "README.md's early arrival cures the demo's first collision" {
   expect director.shows("T2 arrives on 14", " ✕ 3 ") and director.troubles() == 3
 }
 
-// A1 and A2 march back in a line, 8 steps in each of two moves of 8 counts.
-fn three_lines() -> Show {
-  parts: List<Part> = [Part { section: 'A', count: 2 }]
-  Show {
-    sections: [band.Section { letter: 'A', name: "Altos", size: 2 }],
-    sets: [20, 28, 36].map(y => Formation {
-      counts: 8,
-      shapes: [Shape { outline: line(-16, 4 * y, 16, 4 * y), parts }],
-    }),
-  }
-}
-
 test "of two matchings that total 10√2 steps, the even one is chosen, and has no trouble" {
   var tied = three_lines().after(:remove_set(2))
   tied.sets[0].shapes[0].outline = line(0, 80, 4, 116)
@@ -732,23 +619,6 @@ test "a set that goes back is edited like any other, and apart from the one that
   director.press(">>N1" + enter + "m" + down + enter + "P")
   expect director.places(3) == [at(-4, 18), at(4, 18)] and director.screen.contains("Unpinned")
   expect director.app.show().sets[..3] == three_lines().sets
-}
-
-test "a pin that's aimed at someone else's is refused, until they're unpinned" {
-  var director = Director(demo.demo_show())
-  director.press("{end}N1" + enter)
-  before = copy director.app.document
-
-  // The cursor ends up midway between F2 and F3, or else right on F3.
-  moves = each(3, 2)
-  director.press("p" + left.repeat(moves) + "p")
-  expect director.shows("F3 is pinned to that spot", "P frees it")
-  expect director.app.document == before
-  director.press("P")
-  expect director.screen.contains("Unpinned F3 in set 5.")
-  director.press(right.repeat(moves) + "p" + left.repeat(moves) + "p")
-  expect director.screen.contains("Pinned F4 in set 5.")
-  expect director.places(4)[2..4] == [at(-2, 28), at(-6, 28)]
 }
 
 test "a key that has nothing to act on says why, and leaves nothing to undo" {
