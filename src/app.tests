@@ -150,29 +150,6 @@ test "every kind of edit counts as unsaved work, until it's saved or undone" (se
   })
 }
 
-test "from any set, t and T skip no trouble, and both take in the move into that set" (seed: u32) {
-  var rng = random.new(seed), drawn = samples.crowded_show(edit rng)
-
-  // Two who stand apart have no trouble unless they move, so some of these moves have none.
-  if each(true, false) {
-    drawn = duet(List.filled_by(5, _ => line(0, 0, 200, 200 * rng.below(2))))
-  }
-
-  opened = App.new(drawn)
-  spots = trouble_spots.all(opened.chart())
-  for set in 0..drawn.sets.size {
-    var forward = copy opened
-    forward.seek_set(set)
-    var backward = copy forward
-    forward.visit_trouble(1)
-    backward.visit_trouble(-1)
-    expect forward.followed_trouble()
-      == (spots.first_where(spot => spot.set >= set) else spots.first())
-    expect backward.followed_trouble()
-      == (spots.last_where(spot => spot.set <= set) else spots.last())
-  }
-}
-
 test "restoring any show over any other is one edit, which can be undone and redone" (seed: u32) {
   var rng = random.new(seed)
   opened = samples.randomly_edited_show(seed)

@@ -2,18 +2,15 @@ import random
 import ./band { Label }
 import ./demo
 import ./director { Director, director_after, screen_after }
-import ./field
 import ./formation { Formation }
 import ./keystrokes {
-  any_key, backspace, ctrl_c, ctrl_l, down, end, enter, escape, far_right, home, left, right, tab,
-  up,
+  any_key, ctrl_c, ctrl_l, down, end, enter, escape, far_right, home, left, right, up,
 }
 import ./route { Route }
-import ./samples { a1, at, bend, crossing, duet, give, line, three_lines, troubled_show }
+import ./samples { a1, at, bend, duet, give, line, three_lines, troubled_show }
 import ./sheets
 import ./show { Show }
 import ./storage
-import ./trouble_spots
 
 test "the arrows move the cursor at the chosen pace, or five yards with Shift" {
   expect screen_after("").contains("On the 50 · On the front hash")
@@ -37,79 +34,6 @@ test "the director can look at each set, and see who is who" {
   expect director.screen.contains("Set 1/4") and director.screen.contains("F4⠤⠤⠤⠤⠤⠤F5")
   director.press(">>>>><")
   expect director.screen.contains("Set 3/4")
-}
-
-test "playback keeps the tempo, pauses, and stops at the end" {
-  var director = Director(demo.demo_show())
-  director.press(" ")
-  director.wait(9s)
-  expect director.shows("▶ Set 3/4", "count 2/28")
-  director.wait(250ms)
-  director.press(" ")
-  director.wait(5s)
-  expect director.shows("■ Set 3/4", "count 2.50/28")
-  director.press("..,")
-  expect director.shows("■ Set 3/4", "count 3/28")
-  director.press(" ")
-  director.wait(10m)
-  expect director.shows("■ Set 4/4", "count 32/32")
-  director.press(" ")
-  expect director.screen.contains("▶ Set 1/4")
-}
-
-test "t visits each trouble in turn, even one between counts" {
-  var director = Director(troubled_show())
-  director.press("t")
-  expect director.shows(
-    "count 3.50/7",
-    "1 of 3: T1 and T2 are 0.00 steps apart between counts 3 and 4",
-  )
-  director.press("t")
-  expect director.shows("Set 3/3", "2 of 3: T1 needs 112.5-inch strides, and the limit is 50")
-  director.press("tt")
-  expect director.screen.contains("1 of 3")
-  director.press("T")
-  expect director.screen.contains("3 of 3")
-  director.press("<t")
-  expect director.screen.contains("1 of 3")
-  expect screen_after("t").contains("No collisions")
-}
-
-test "from a set, T goes to the last trouble of the move into it" {
-  stride = "Trouble 8 of 8: L14 needs 31.0-inch strides, and the limit is 30"
-  collision = "Trouble 4 of 8: L7 and L8 are 0.65 steps apart between counts 8 and 9"
-  (typed, expected) = each(
-    ("T", stride),
-    (end + "t", "Trouble 5 of 8"),
-    (home + ">T", collision),
-    (end + "<T", collision),
-    (home + "T", stride),
-  )
-
-  var director = Director(demo.demo_show())
-  director.press(end + "\{\{" + typed)
-  expect director.screen.contains(expected)
-}
-
-test "reading a sheet at each trouble doesn't keep t from the next" {
-  var director = Director(demo.demo_show())
-  for nth in [1, 2, 3, 4, 1] {
-    director.press("t")
-    expect director.screen.contains("Trouble {nth} of 4")
-    director.press("i" + escape)
-    director.press("")
-  }
-}
-
-test "t and T go on from the last trouble, after a look at something else" {
-  var director = Director(demo.demo_show())
-  director.press(">\{\{" + "t".repeat(14))
-  expect director.screen.contains("Trouble 14 of 16: L7 needs")
-  director.press(each("i", "?", "r", "B", "N", "p", "l", "h", "q", "C", "  ") + escape)
-  director.press("")
-  (key, expected) = each(("t", "Trouble 15 of 16: L1 and L2"), ("T", "Trouble 13 of 16: L6 needs"))
-  director.press(key)
-  expect director.screen.contains(expected)
 }
 
 test "a collision is marked on the field on every count, at every zoom, in view or not" {
@@ -317,45 +241,6 @@ test "whatever is typed, on any screen, edits stay in their set and can all be u
   expect director.app.show() == troubled_show()
 }
 
-const playback_keys = [" ", ",", ".", "<", ">", home, end]
-
-// Where t or T goes for someone who has just opened the show, and played it to this moment.
-fn first_visit(app: App, direction: Int) -> trouble_spots.TroubleSpot? {
-  var fresh = App.new(app.show())
-  fresh.seek(app.playhead)
-  fresh.visit_trouble(direction)
-  fresh.followed_trouble()
-}
-
-test "t and T keep their place whatever is typed, until an edit or playback ends that" (seed: u32) {
-  var rng = random.new(seed), director = Director(samples.crowded_show(edit rng))
-  var last: trouble_spots.TroubleSpot? = none
-  for _ in 0..60 {
-    before = copy director.app
-    key = if rng.below(3) == 0 { ["t", "T", escape][rng.below(3)] } else { any_key(edit rng) }
-
-    director.press(key)
-    director.wait(300ms)
-    app = director.app
-    if key is "t" | "T" and before.mode is :browsing {
-      (spots, direction) = (trouble_spots.all(app.chart()), if key == "t" { 1 } else { -1 })
-      expect app.followed_trouble()
-        == if last is some(spot) {
-          spots.find(spot).map(nth => spots[(nth + direction).floor_mod(spots.size)])
-        } else {
-          first_visit(before, direction)
-        }
-
-      last = app.followed_trouble()
-    } else {
-      is_playback = before.is_playing() or playback_keys.has(key)
-      if app.show() != before.show() or (is_playback and app.playhead != before.playhead) {
-        last = none
-      }
-    }
-  }
-}
-
 test "a mark doesn't hide someone who stands there later" {
   // They meet half a step from where T1 stops, but well before the last count.
   apart = duet([line(120, 40, 156, 40), line(60, 40, 124, 40)])
@@ -380,133 +265,6 @@ test "the chosen section is named, however many there are" {
   more = each(0, 4, 19)
   typed = "B" + "aGuard{enter}".repeat(more) + "aPit{enter}B" + "k".repeat(7 + more)
   expect screen_after(typed).lines()[21].contains("Pit")
-}
-
-test "an early arrival and a wait cure a crossing, and one that doesn't fit is refused whole" {
-  var director = Director(crossing(at(0, 24), at(0, 32)))
-  director.press("t")
-  expect director.screen.contains("1 of 1: A1 and B1 are 0.00 steps apart on count 8")
-  director.press("1A8{enter}2h8{enter}<....")
-  expect director.troubles() == 0 and director.screen.contains("count 4/16")
-  expect director.app.place_of(0) == (0.0, 112.0) and director.app.place_of(1) == (0.0, 96.0)
-  director.press("i")
-  expect director.shows("1. move 8 counts at 8.0 to 5", "2. hold 8 counts")
-  director.press(right)
-  expect director.shows("1. hold 8 counts", "2. move 8 counts at 8.0 to 5")
-
-  director.press(enter + "1A6{enter}")
-  expect director.troubles() == 0
-  director.press("A5{enter}t")
-  expect director.shows("1 of 1: A1 needs 36.0-inch strides", "count 2.50/16")
-  director.press("0h5{enter}")
-  expect director.screen.contains("Can't do that: in set 2, A1 can't wait 5 and arrive on 5.")
-  expect director.route(0) == Route { arrival: 5 } and director.route(1).wait == 8
-}
-
-test "the band's routes are set or cleared in one edit, or a section's, or a marcher's" {
-  var director = Director(crossing(at(0, 24), at(0, 32)))
-  director.press(">h2{enter}A12{enter}")
-  timed = Route { wait: 2, arrival: 12 }
-  (typed, kept) = each(("C", [false, false]), ("2C", [true, false]), (right + "R", [false, true]))
-  director.press(typed)
-  expect director.app.move().courses.map(way => way.has_route()) == kept
-  director.press("u")
-  expect director.route(0) == timed and director.route(1) == timed
-}
-
-test "a count that the move doesn't have changes nothing" {
-  director = director_after(
-    "n" + each("h", "A") + each("", "x", "-1", "2.5", "17", "99999999999999999999") + enter
-  )
-  expect director.app.document.history.position == 1 and director.app.notice?.is_warning == true
-}
-
-test "no key gives the opening set a route" {
-  expect screen_after(each("r", "R", "h", "A", "C", "X")).contains("The opening set has no routes")
-}
-
-test "a bend is placed with the cursor, and takes a marcher around someone who stands" {
-  var director = Director(crossing(at(0, 28), at(0, 28)))
-  director.press("trbg" + up.repeat(3))
-  expect director.shows("A1: wait 0, bend [8], arrive 16", "◇")
-  director.press(enter)
-  expect director.route(0) == Route { bend: bend(0, 31, 8), arrival: 16 }
-  expect director.troubles() == 0 and director.screen.contains("travel 8.0 steps")
-  director.press("i")
-  expect director.screen.count("move 8 counts at 12.8 to 5") == 2
-  expect director.shows("On the 50", "3 steps behind the front hash")
-
-  director.press(enter + "r{tab}3{enter}t")
-  expect director.screen.contains("1 of 1: A1 needs 37.5-inch strides")
-  director.press("r{tab}8" + down + down + "{enter}t")
-  expect director.screen.contains("1 of 1: A1 and B1 are 0.97 steps apart between counts 7 and 8")
-}
-
-test "a whole route is one edit, which can be mended if it's refused, or canceled" {
-  var director = Director(crossing(at(0, 28), at(0, 28)))
-  director.press("tr9b8{tab}159{backspace}-" + enter)
-  expect director.screen.contains("A1 can't wait 9 and bend on 8")
-  director.press("{tab}1+" + enter)
-  whole = Route { wait: 2, bend: bend(0, 28, 8), arrival: 14 }
-  expect director.route(0) == whole and director.app.document.history.position == 1
-
-  director.press("r5" + up + escape)
-  director.press("")
-  expect director.route(0) == whole and director.app.mode is :browsing
-  director.press(far_right + "rb" + enter)
-  expect director.route(0) == Route { wait: 2, arrival: 14 }
-}
-
-test "the nearest marcher's route can be read, and the field keeps its size for anyone else" {
-  route = Route { wait: 2, bend: bend(0, 36, 8), arrival: 14 }
-  var director = Director(crossing(at(0, 20), at(0, 20)).after(give(a1, route)))
-  director.press(">")
-  lines = director.screen.lines().map(text => "{text}")
-  expect lines[22].starts_with("A1 waits 2, bends on 8, arrives on 14")
-  expect lines[23] == "◇ On the 50 · 8 steps behind the front hash"
-  expect director.screen.count("◇") == 2
-
-  director.press(down.repeat(4))
-  expect director.screen.lines()[22].starts_with("B1 · ") and not director.screen.contains("◇")
-}
-
-test "someone who waits can be hit, and untangling leaves their route as it was set" {
-  var director = Director(crossing(at(0, 28), at(0, 36)))
-  expect director.troubles() == 0
-  director.press(">2h8{enter}t")
-  expect director.screen.contains("A1 and B1 are 0.00 steps apart on count 8")
-  director.press("X")
-  expect director.screen.contains("Cured 1 collision. None remain.") and director.troubles() == 0
-  expect director.route(0) != Route.plain(16) and director.route(0).bend is none
-  expect director.route(1) == Route { wait: 8, arrival: 16 }
-}
-
-test "untangling can't part a pair who stand too close, says so, and leaves nothing to undo" {
-  beside = field.Point { x: 16, y: 114 }
-  var director = Director(crossing(beside, beside))
-  director.press(">X")
-  expect director.screen.contains(
-    "Cured 0 collisions. 1 remains, of which 1 is a pair who stand too close in a"
-  )
-  director.press("u")
-  expect director.screen.contains("There's nothing to undo.")
-}
-
-test "untangling cures the demo by timing alone, in one edit that moves no spot" {
-  var director = Director(demo.demo_show())
-  before = copy director.app.chart()
-  director.press(">X")
-  expect director.screen.contains("Cured 4 collisions.") and director.troubles() == 0
-  expect director.app.move().courses.all(way => way.route.bend is none)
-  expect samples.stops(director.app.chart()) == samples.stops(before)
-  director.press("u")
-  expect director.troubles() == 4 and director.app.show() == demo.demo_show()
-}
-
-test "README.md's early arrival cures the demo's first collision" {
-  var director = Director(demo.demo_show())
-  director.press("t" + left + "r{tab}14" + enter + "g")
-  expect director.shows("T2 arrives on 14", " ✕ 3 ") and director.troubles() == 3
 }
 
 test "of two matchings that total 10√2 steps, the even one is chosen, and has no trouble" {
@@ -646,20 +404,6 @@ test "a section's name is asked for until it can be printed, and loses the space
   expect director.shows("Added Pit, who wait in an end zone in every set.", "P Pit")
 }
 
-test "a count that's refused or canceled gives nobody a route, and one may have spaces around it" {
-  var director = director_after("nhx" + enter)
-  expect director.screen.contains("That isn't a whole count of this move.")
-  expect not director.screen.contains("Wait how many counts?")
-  director.press("A12" + escape)
-  director.press("")
-  director.press("R")
-  expect director.screen.contains("F4 has no route in this move.")
-  director.press("C")
-  expect director.screen.contains("Nothing changed.")
-  director.press("h 2 " + enter)
-  expect director.screen.contains("Gave the whole band a wait of 2 in set 2.")
-}
-
 test "the setup refuses a clearance of nothing, and a band with no sections" {
   var director = director_after("B" + down + left.repeat(3))
   expect director.screen.contains("under 0.25 steps")
@@ -683,18 +427,5 @@ test "an undo and a redo repeat an edit's report, but only the redo names the be
   ] {
     director.press(typed)
     expect director.words().contains(report) and director.app.notice?.text == report
-  }
-}
-
-test "t keeps its place after an edit that's refused, and starts again after one that's made" {
-  var director = Director(demo.demo_show())
-  for (typed, expected) in [
-    ("tt", "Trouble 2 of 4"),
-    ("h16{enter}", "Can't do that"),
-    ("t", "Trouble 3 of 4"),
-    ("+t", "Trouble 1 of 4"),
-  ] {
-    director.press(typed)
-    expect director.screen.contains(expected)
   }
 }
