@@ -1,17 +1,90 @@
-import random
-import ./formation { Formation }
-import ./reports { sets_named, take_report }
-import ./samples { duet, line, one_line }
+// What the director is told of an edit's other effects. bends.tests has the bends and routes.
+import ./app { App }
+import ./band { Label, Letter }
+import ./demo
+import ./director { Director, director_after, screen_after }
+import ./field { Point }
+import ./formation { Change, Formation }
+import ./keystrokes { ctrl_l, down, enter, home, right }
+import ./reports { make_edit, sets_named, take_report }
+import ./samples { duet, line, one_line, troubled_show }
 
-// A band edit goes the way that the setup dialog sends it, since its title is what warns of it.
-fn App.make(edit self, change: Edit) {
-  match change {
-    :add_section(name) => @answer(:name_to_add, name)
-    :resize_section(index, size) => @adjust(:section(index), size - @show().sections[index].size)
-    :remove_section(index) => @remove_section(index)
-    else => _ = @commit(change, "Edited", 0)
+test "the director is told when an edit changes who stands where in a later set" {
+  var director = Director(troubled_show())
+  director.press(">D")
+  expect director.screen.contains("Removed set 2. Rematched set 2 (same spots, other marchers).")
+}
+
+test "so they are when an undo or a redo does" {
+  var director = Director(troubled_show())
+  director.press(">Du")
+  expect director.screen.contains("Undone: Removed set 2. Rematched set 3 (same spots")
+  director.press("U")
+  expect director.screen.contains("Redone: Removed set 2. Rematched set 2 (same spots")
+}
+
+test "an undo and a redo repeat an edit's report, but only the redo names the bends that it cost" {
+  var director = Director(demo.demo_show())
+  done = "The block has 9 files. Rematched sets 2-4 (same spots, other marchers)."
+  dropped = "Dropped 1 bend in set 2."
+  for (typed, report) in [
+    (">rb" + enter + home + "f", "{done} {dropped}"),
+    ("u", "Undone: {done}"),
+    ("U", "Redone: {done} {dropped}"),
+    (ctrl_l, "Redone: {done} {dropped}"),
+  ] {
+    director.press(typed)
+    expect director.words().contains(report) and director.app.notice?.text == report
   }
 }
+
+test "a set that's edited to be like the next isn't taken for it" {
+  (near, far) = (line(0, 0, 40, 0), line(0, 40, 40, 40))
+  plain = duet([near, far, far, near])
+  swap: formation.Change = :pin(plain.sets[1].seats()[0], Label { section: 'T', number: 2 })
+  var director = Director(plain.after(:in_set(1, swap)))
+  director.press(">P")
+  expect director.screen.contains("Unpinned T2 in set 2. Rematched sets 3-4 (")
+}
+
+test "a change to the band names the sets where it rematched other sections" {
+  var director = Director(demo.demo_show())
+  for typed in ["B" + down.repeat(4) + each(right, "x"), "u", "U"] {
+    director.press(typed)
+    expect director.words().contains("in every set. Rematched sets 2-4 (same spots")
+  }
+}
+
+test "it names none where they only moved with their spots" {
+  director = director_after(each("", "n") + "B" + down.repeat(4) + right)
+  expect director.screen.contains("Flutes: now 9") and not director.screen.contains("Rematched")
+}
+
+test "the director is told when a pin's spot is taken away" {
+  expect screen_after("npp1l" + enter + "s").contains("Released 1 pin.")
+}
+
+test "a restore names the sets that it rematched, whichever others it changed or added" {
+  opened = duet(List.filled_by(5, set => line(0, 24 * set, 20, 24 * set)))
+  swap: Change = :pin(opened.sets[1].seats()[1], Label { section: 'T', number: 1 })
+  kept = opened.after(:in_set(1, swap)).after(:in_set(4, :reshape(0, line(0, 99, 40, 99))))
+  (work, named) = each(
+    (kept, "3-4"),
+    (kept.after(:copy_set(4)), "3-4"),
+    (kept.after(:copy_set(0)).after(:copy_set(5)), "4-5"),
+    (kept.after(:remove_set(0)).after(:add_section("Guard")), "2-3"),
+  )
+
+  var app = App.new(opened)
+  app.restore(Frozen.of(work))
+  expect take_report(edit app).contains("Rematched sets {named} (")
+  app.undo()
+  expect take_report(edit app).contains("Rematched sets 3-4 (")
+  app.redo()
+  expect take_report(edit app).contains("Rematched sets {named} (")
+}
+
+// The rest is a plain model of what the director has to be told.
 
 // Where the set at this position was before the edit. It's none for the set that was worked on.
 fn earlier_position(change: Edit, set: Size) -> Size? {
@@ -118,7 +191,7 @@ test "after any edit, undo or redo, the director is told of all that it changed 
   var app = App.new(one_line())
   samples.edit_at_random(app.show(), seed, (_, change, edited) => {
     before = copy app
-    app.make(change)
+    make_edit(edit app, change)
     expect app.show() == edited
 
     report = take_report(edit app)
@@ -132,54 +205,4 @@ test "after any edit, undo or redo, the director is told of all that it changed 
     app.redo()
     expect_other_sets_reported(change, before, after, take_report(edit app))
   })
-}
-
-test "every kind of edit counts as unsaved work, until it's saved or undone" (seed: u32) {
-  var app = App.new(one_line())
-  samples.edit_at_random(app.show(), seed, (before, change, edited) => {
-    app.make(change)
-    expect app.has_unsaved_edits() == (edited != before)
-    if edited != before {
-      app.undo()
-      expect not app.has_unsaved_edits()
-      app.redo()
-    }
-
-    app.mark_saved()
-    expect not app.has_unsaved_edits()
-  })
-}
-
-test "restoring any show over any other is one edit, which can be undone and redone" (seed: u32) {
-  var rng = random.new(seed)
-  opened = samples.randomly_edited_show(seed)
-  kept = each(samples.crowded_show(edit rng), opened.after(:copy_set(0)))
-  var app = App.new(opened)
-  app.restore(Frozen.of(kept))
-  expect app.show() == kept and app.chart() == Chart.of(kept) and app.has_unsaved_edits()
-  expect not take_report(edit app).contains("Released")
-  app.undo()
-  expect app.show() == opened and not app.has_unsaved_edits()
-  app.redo()
-  expect app.show() == kept
-}
-
-test "a restore names the sets that it rematched, whichever others it changed or added" {
-  opened = duet(List.filled_by(5, set => line(0, 24 * set, 20, 24 * set)))
-  swap: Change = :pin(opened.sets[1].seats()[1], Label { section: 'T', number: 1 })
-  kept = opened.after(:in_set(1, swap)).after(:in_set(4, :reshape(0, line(0, 99, 40, 99))))
-  (work, named) = each(
-    (kept, "3-4"),
-    (kept.after(:copy_set(4)), "3-4"),
-    (kept.after(:copy_set(0)).after(:copy_set(5)), "4-5"),
-    (kept.after(:remove_set(0)).after(:add_section("Guard")), "2-3"),
-  )
-
-  var app = App.new(opened)
-  app.restore(Frozen.of(work))
-  expect take_report(edit app).contains("Rematched sets {named} (")
-  app.undo()
-  expect take_report(edit app).contains("Rematched sets 3-4 (")
-  app.redo()
-  expect take_report(edit app).contains("Rematched sets {named} (")
 }
