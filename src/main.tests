@@ -1,61 +1,24 @@
-// These tests run the real main on a simulated machine. Time is simulated too.
+// These tests run the real main on a simulated machine, where time is simulated too. They cover
+// starting and quitting. The rest are in saving, keeping, restoring, copies and writing_sheets.
 import random
 import sim
-import extra/tui
 import server/scenarios {
-  HostProcess, becomes_true, main_host, read_file, read_file_bytes, run_command, start_command,
-  wait, write_file,
+  HostProcess, main_host, read_file, read_file_bytes, run_command, start_command, wait, write_file,
 }
 import ./keys
-import ./keystrokes { ctrl_c, end, enter, escape, left, up }
-import ./samples { at, crossing, duet, line }
-
-fn with_machine(scene: fn()) { scenarios.run(main, autostart: false, scene) }
-
-fn screen(app: HostProcess) -> Text {
-  var pane = tui.Pane.new(80, 24, 0)
-  _ = pane.push(app.terminal_output().bytes)
-  pane.frame(0).text()
+import ./keystrokes { ctrl_c, end, escape }
+import ./machine {
+  expect_no_question, is_terminal_restored, kept_shows, kill, leave_new_set, not_text, press,
+  question, quit, save_demo, screen, sets_in, start, start_and_answer,
 }
+import ./samples { duet, line }
 
-// Types the keys, and waits for the screen to show the text.
-fn press(app: HostProcess, keys: Str, expected: Str) {
-  app.type_text(keys)
-  expect becomes_true(5s, () => screen(app).contains(expected))
-}
-
-fn start(arguments: Str) -> HostProcess {
-  app = start_command(arguments, has_terminal: true)
-  press(app, "", "Set 1/")
-  app
-}
-
-const leave_full_screen = "\x1b[?1049l"
-
-fn is_terminal_restored(app: HostProcess) -> Bool {
-  app.terminal_output().contains(leave_full_screen)
-}
-
-fn sets_in(path: Str) -> Int {
-  storage.decode(read_file(path) else panic("it's missing")).sets.size
-}
+pub fn with_machine(scene: fn()) { scenarios.run(main, autostart: false, scene) }
 
 fn recovered_file(app: HostProcess) -> Text {
   (_, some(rest)) =
     (app.stderr() + app.terminal_output()).cut_text("recovered/") else panic("it's named")
   "recovered/{rest.cut_text(".json").0}.json"
-}
-
-test "a show is saved, and reopens as it was" with scenarios {
-  with_machine(() => {
-    first = start("fall.json --demo")
-    press(first, ">+", "fall*")
-    press(first, "w", "Saved.")
-    first.type_text("q")
-    expect first.wait_for_exit(5s) == 0 and is_terminal_restored(first)
-
-    press(start("fall.json"), ">", "count 17/17")
-  })
 }
 
 test "quitting asks about unsaved edits" with scenarios {
@@ -66,107 +29,6 @@ test "quitting asks about unsaved edits" with scenarios {
     app.type_text(answer)
     expect app.wait_for_exit(5s) == 0
     expect (read_file("show.json") is not none) == (answer == "y") and kept_shows().is_empty()
-  })
-}
-
-test "two directors who save one file at once don't overwrite each other unawares" with scenarios {
-  with_machine(() => {
-    (ann, bob) = (start(""), start(""))
-    ann.type_text("nw")
-    bob.type_text("nnw")
-    expect becomes_true(5s, () => [ann, bob].all(app => screen(app).contains("aved")))
-
-    (loser, sets) = if sets_in("show.json") == 2 { (bob, 3) } else { (ann, 2) }
-    expect screen(loser).contains(changed_elsewhere)
-    press(loser, "W", "Saved.")
-    expect sets_in("show.json") == sets
-  })
-}
-
-const changed_elsewhere = "something else has changed the file"
-
-test "W overwrites only the changes that it has warned of" with scenarios {
-  with_machine(() => {
-    write_file("show.json", storage.encode(Show.starter()))
-    (ann, bob) = (start(""), start(""))
-    press(ann, "nnnW", "Saved.")
-    press(bob, "W", changed_elsewhere)
-    expect sets_in("show.json") == 4
-
-    press(ann, "n", "Added set 5")
-    press(ann, "w", "Saved.")
-    press(bob, "g", "? help")
-    press(bob, "W", changed_elsewhere)
-    expect sets_in("show.json") == 5
-
-    press(bob, "W", "Saved.")
-    expect sets_in("show.json") == 1
-  })
-}
-
-// What a director knows of the show's file: the text that they last opened or saved, and any that
-// they've been warned of since.
-type Knowledge { shown: Show, seen: Text, warned_of: Text? = none }
-
-// Presses a key that saves. Someone else's change may only go if W follows a warning of it.
-fn Knowledge.try_saving(edit self, app: HostProcess, key: Str) {
-  (found, own) = (read_file("show.json"), storage.encode(@shown))
-  is_safe = found is none or found == @seen or found == own
-  app.type_text(key)
-  wait(1s)
-  if is_safe or (key == "W" and found == @warned_of) {
-    expect screen(app).contains("Saved.") and read_file("show.json") == own
-    (@seen, @warned_of) = (own, none)
-  } else {
-    expect screen(app).contains(changed_elsewhere) and read_file("show.json") == found
-    @warned_of = found
-  }
-}
-
-test "whoever changes the file and whenever, nobody overwrites that before they're warned of it"
-    with scenarios {
-  var rng = random.new(each(0..4))
-  first = duet([line(0, 0, 20, 0)])
-  var directors = List.filled(2, Knowledge { shown: first, seen: storage.encode(first) })
-  with_machine(() => {
-    write_file("show.json", storage.encode(first))
-    copies = [start(""), start("")]
-    for _ in 0..60 {
-      who = rng.below(2)
-      match rng.below(10) {
-        0 => write_file("show.json", ["notes", "", storage.encode(first)][rng.below(3)])
-        1 => main_host().edit_disk(disk => { _ = disk.files.swap_remove("show.json") })
-        2 | 3 => {
-          copies[who].type_text("n")
-          directors[who].shown = directors[who].shown.after(:copy_set(0))
-        }
-        else => directors[who].try_saving(copies[who], ["w", "W", "W"][rng.below(3)])
-      }
-    }
-  })
-}
-
-test "saving on the way out doesn't overwrite someone else's file either" with scenarios {
-  with_machine(() => {
-    app = start("")
-    press(app, "nw", "Saved.")
-
-    // The program's own last save isn't someone else's.
-    press(app, "n", "show*")
-    press(app, "w", "Saved.")
-    expect sets_in("show.json") == 3
-
-    write_file("show.json", "someone else's")
-    press(app, "nqy", changed_elsewhere)
-    expect app.exit_code() is none and read_file("show.json") == "someone else's"
-  })
-}
-
-test "a save that fails is reported, and the program stays open" with scenarios {
-  with_machine(() => {
-    app = start("missing/show.json")
-    press(app, "nqy", "Not saved")
-    expect app.exit_code() is none and screen(app).contains("show*")
   })
 }
 
@@ -189,21 +51,6 @@ test "unsaved work outlives Ctrl-C in a dialog" with scenarios {
     app.type_text(ctrl_c)
     expect app.wait_for_exit(10s) == 130 and sets_in(recovered_file(app)) == 2
   })
-}
-
-// The shows that are in recovered/, at any depth.
-fn kept_shows() -> List<Show> {
-  main_host().edit_disk(disk => disk.files.filter_map((path, bytes) => {
-    if not path.starts_with("recovered/") or not path.ends_with(".json") { return none }
-    storage.decode(bytes.utf8_lossy()) catch _ { panic("{path} is damaged") }
-  }))
-}
-
-fn save_demo(path: Str) { write_file(path, storage.encode(demo.demo_show())) }
-
-fn kill(app: HostProcess) {
-  app.signal(:kill)
-  expect app.wait_for_exit(5s) is not none
 }
 
 test "unsaved work outlives kill -9" with scenarios {
@@ -257,15 +104,6 @@ test "however it's stopped, just the unsaved work is kept, and only a save write
   })
 }
 
-const question = "Restore unsaved work?"
-
-fn start_and_answer(path: Str, key: Str, expected: Str) -> HostProcess {
-  app = start(path)
-  press(app, "", question)
-  press(app, key, expected)
-  app
-}
-
 test "work that was kept at a hangup is offered when the show is next opened" with scenarios {
   with_machine(() => {
     save_demo("fall.json")
@@ -277,26 +115,6 @@ test "work that was kept at a hangup is offered when the show is next opened" wi
     kill(start_and_answer("fall.json", "r", "fall* ■ Set 1/5"))
     _ = start_and_answer("fall.json", "r", "fall* ■ Set 1/5")
   })
-}
-
-// Presses n, and kills the program once the new set should have been kept.
-fn leave_new_set(path: Str) {
-  app = start(path)
-  if screen(app).contains(question) { press(app, "l", "for a later start") }
-  press(app, "n", "Added set 2")
-  wait(5s)
-  kill(app)
-}
-
-fn quit(app: HostProcess, typed: Str) {
-  app.type_text(typed)
-  expect app.wait_for_exit(5s) == 0
-}
-
-fn expect_no_question(path: Str, header: Str) {
-  app = start(path)
-  expect screen(app).contains(header) and not screen(app).contains(question)
-  quit(app, "q")
 }
 
 test "restoring is one edit, and once it's saved nothing is asked" with scenarios {
@@ -334,26 +152,6 @@ test "work whose restore stands, or is redone, goes at a save or a quit" with sc
     quit(restore_three_sets(), typed)
     expect sets_in("show.json") == sets and kept_shows().is_empty()
     expect_no_question("", "Set 1/{sets}")
-  })
-}
-
-test "routes come back after a save, and after kill -9" with scenarios {
-  with_machine(() => {
-    write_file("fall.json", storage.encode(crossing(at(0, 24), at(0, 32))))
-    first = start("fall.json")
-    press(first, ">1A8{enter}2h8{enter}", "a wait of 8")
-    second = if each(true, false) {
-      quit(first, "wq")
-      start("fall.json")
-    } else {
-      wait(5s)
-      kill(first)
-      start_and_answer("fall.json", "r", "Restored")
-    }
-
-    press(second, ">", "A1 arrives on 8")
-    press(second, up, "B1 waits 8, arrives on 16")
-    press(second, "t", "No collisions")
   })
 }
 
@@ -433,17 +231,6 @@ test "a show that the director or an older version put in recovered/ opens, and 
     save_demo(path)
     expect_no_question("fall.json", "Set 1/1")
     expect_no_question(path, "Set 1/4")
-  })
-}
-
-test "--sheets uses the saved show, and leaves kept work alone" with scenarios {
-  with_machine(() => {
-    save_demo("fall.json")
-    leave_new_set("fall.json")
-    expect run_command("fall.json --sheets")
-      == scenarios.CommandResult { stdout: "Wrote 64 sheets to sheets/fall/.\n" }
-    expect sets_on_sheet("sheets/fall/") == 4
-    _ = start_and_answer("fall.json", "r", "Set 1/5")
   })
 }
 
@@ -704,133 +491,6 @@ test "it says so if there's no terminal" with scenarios {
   with_machine(() => {
     result = run_command("")
     expect result.exit_code == 1 and result.stderr.contains("can't use the terminal")
-  })
-}
-
-test "each marcher gets a sheet, and one who has left doesn't" with scenarios {
-  with_machine(() => {
-    expect run_command("fall.json --sheets").exit_code == 1
-    expect run_command("fall.json --sheets --demo").stdout == "Wrote 64 sheets to sheets/fall/.\n"
-    expect (read_file("sheets/fall/T16.txt") else "").contains("Set 4: move 32 counts")
-
-    fall = App.new(demo.demo_show())
-    for marcher, label in fall.chart().roster {
-      expect read_file("sheets/fall/{label}.txt")
-        == sheets.sheet("fall", fall.show(), fall.chart(), marcher)
-    }
-
-    write_file("sheets/fall/T17.txt", old_sheet)
-    write_file("sheets/fall/notes.txt", "the director's own")
-    press(start("fall.json"), "E", "Wrote 64 sheets")
-    expect read_file("sheets/fall/T17.txt") is none
-      and read_file("sheets/fall/notes.txt") is not none
-  })
-}
-
-test "writing sheets doesn't delete the director's notes, though they're named like one"
-    with scenarios {
-  with_machine(() => {
-    write_file("sheets/fall/V2.txt", "Ideas for the second version")
-    expect run_command("fall.json --sheets --demo").exit_code == 0
-    expect read_file("sheets/fall/V2.txt") == "Ideas for the second version"
-  })
-}
-
-// Writes a show's sheets, and returns the folder that the message names.
-fn write_sheets(path: Str) -> Text {
-  (_, some(folder)) =
-    run_command("{path} --sheets").stdout.cut_text(" to ") else panic("it's named")
-  folder.trim_suffix(".\n")
-}
-
-fn sets_on_sheet(folder: Str) -> Int {
-  (read_file("{folder}T1.txt") else panic("it's missing")).count("\nSet ")
-}
-
-test "this year's sheets don't replace last year's" with scenarios {
-  with_machine(() => {
-    save_demo("2026/fall.json")
-    write_file("2027/fall.json", storage.encode(Show.starter()))
-    (last_year, this_year) = (write_sheets("2026/fall.json"), write_sheets("2027/fall.json"))
-    expect sets_on_sheet(last_year) == 4 and sets_on_sheet(this_year) == 1
-    expect (last_year, this_year) == ("sheets/2026/fall/", "sheets/2027/fall/")
-
-    press(start("./2026/fall.json"), "E", "Wrote 64 sheets to sheets/2026/fall/.")
-  })
-}
-
-// Writes the sheets of a new show, which is told from the others by its tempo.
-fn write_another(edit folders: Map<Text, Text>, path: Str) {
-  var made = duet([line(0, 0, 20, 0)])
-  made.settings.tempo = folders.size + 1
-  write_file(path, storage.encode(made))
-  folders[path] = write_sheets(path)
-}
-
-test "whatever their files are called, no show's sheets change another's" with scenarios {
-  with_machine(() => {
-    var paths = List<Text>(), folders = Map<Text, Text>()
-    for folder in ["", "a/", "a/T1.txt/", "a/b/", "/tmp/", "tmp/", "../"] {
-      for name in ["a.json", "fall", "fall.json", "fall.txt", "fall.txt.json", ".json", "..json"] {
-        paths.push("{folder}{name}")
-      }
-    }
-
-    if each(false, true) { paths.reverse() }
-    for path in paths { write_another(edit folders, path) }
-
-    // A show may also be named after the folder that another was given.
-    for folder in folders.values() {
-      path = "{folder.trim_prefix("sheets/").trim_suffix("/")}.json"
-      if not folders.has(path) { write_another(edit folders, path) }
-    }
-
-    for index, folder in folders.values() {
-      expect (read_file("{folder}T1.txt") else "").contains("The tempo is {index + 1}.")
-    }
-
-    expect folders["fall.txt.json"] == "sheets/fall.txt/"
-    expect write_sheets("./fall.json") == "sheets/fall/"
-  })
-}
-
-const not_text: [u8; 2] = [0xff, 0xfe]
-
-// As it was written before this run, by this version or an earlier one.
-const old_sheet = """
-  T17 (Trumpets), fall
-  Side 1 is on the director's left, and inside is toward the 50.
-  Steps are 8 to 5. The hashes are high school. The tempo is 120.
-
-  Set 1: opening
-    On the 50
-    On the front hash
-
-  """
-
-test "whatever a file is called, writing sheets only replaces or removes one that's a sheet"
-    with scenarios {
-  with_machine(() => {
-    // The name is a marcher's, one that a marcher could have had, or one that none could.
-    name = each("F1.txt", "D8.txt", "T17.txt", "Z999.txt", "T01.txt", "notes.txt")
-    (is_in_band, could_be) = (name is "F1.txt" | "D8.txt", name is not "T01.txt" | "notes.txt")
-    own = each("Ideas".bytes, "F1 (Flutes), fall\nNeeds new shoes".bytes, not_text[..])
-    path = "sheets/fall/{name}"
-
-    write_file(path, own)
-    result = run_command("fall.json --sheets --demo")
-    expect read_file_bytes(path) == own
-
-    // Either all of the sheets are written, or none is and the director is told what's in the way.
-    expect result.exit_code == if is_in_band { 1 } else { 0 }
-    expect result.stderr.contains(name) == is_in_band
-    expect (read_file("sheets/fall/T1.txt") is none) == is_in_band
-
-    // A power cut can leave a sheet empty.
-    write_file(path, each(old_sheet, ""))
-    expect run_command("fall.json --sheets --demo").exit_code == 0
-    expect (read_file(path) is none) == (could_be and not is_in_band)
-    expect (read_file(path) else "").contains("Set 4:") == is_in_band
   })
 }
 
