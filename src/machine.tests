@@ -84,3 +84,12 @@ const leave_full_screen = "\x1b[?1049l"
 pub fn is_terminal_restored(app: HostProcess) -> Bool {
   app.terminal_output().contains(leave_full_screen)
 }
+
+// Kills a run that saved one set and added two, and restores those in another.
+pub fn restore_three_sets() -> HostProcess {
+  crashed = start("")
+  press(crashed, "wnn", "Set 3/3")
+  wait(5s)
+  kill(crashed)
+  start_and_answer("", "r", "Set 1/3")
+}
