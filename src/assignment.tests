@@ -16,7 +16,7 @@ test "there's no answer if two rows can only have the same column" {
   expect solve([only_first, only_first]) is none
 }
 
-test "it costs what the graph library's answer does, and its prices show that" (seed: u32) {
+test "a solution costs what the graph library's answer does, and its prices show that" (seed: u32) {
   var rng = random.new(seed)
   size = rng.below(25)
   range = [2, 10, 1_000_000][rng.below(3)]

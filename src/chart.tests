@@ -1,8 +1,9 @@
 import graph
 import random
 import ./demo
+import ./director { Director }
 import ./route { Route }
-import ./samples { duet, line, one_line }
+import ./samples { at, duet, line, one_line, three_lines }
 
 fn places(chart: Chart, set: Size) -> List<Int> { chart.moves[set].courses.map(way => way.to.x) }
 
@@ -14,6 +15,16 @@ test "the opening set is in number order, and then everyone takes the short way"
   chart = Chart.of(duet([line(0, 0, 20, 0), line(20, 24, 0, 24)]))
   expect places(chart, 0) == [0, 20] and places(chart, 1) == [0, 20]
   expect chart.moves[1].total_travel() == 12.0 and chart.moves[1].troubles.is_empty()
+}
+
+test "of two matchings that total 10√2 steps, the even one is chosen, and has no trouble" {
+  var tied = three_lines().after(:remove_set(2))
+  tied.sets[0].shapes[0].outline = line(0, 80, 4, 116)
+  tied.sets[1].shapes[0].outline = each(line(32, 112, -4, 108), line(-4, 108, 32, 112))
+  var director = Director(tied)
+  director.press(">")
+  expect director.places(1) == [at(-1, 27), at(8, 28)]
+  expect director.screen.contains("travel 14.1 steps") and director.troubles() == 0
 }
 
 test "a pin that makes two paths cross is honored, flagged, and rematches the later sets" {
@@ -241,7 +252,9 @@ test "the demo's moves are the shortest, and just their troubles are flagged" {
   expect_like_model(demo.demo_show(), Chart.of(demo.demo_show()))
 }
 
-test "so they are on a crowded field with routes, which change nobody's spot" (seed: u32) {
+test "on a crowded field, routes change nobody's spot, and just their troubles are flagged" (
+  seed: u32,
+) {
   var rng = random.new(seed)
   plain = samples.crowded_show(edit rng)
   routed = samples.with_routes(edit rng, plain)

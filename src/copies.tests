@@ -54,7 +54,8 @@ test "work that a running copy has left for later is offered to another" with sc
   })
 }
 
-test "so is work whose restore it has undone, until that's redone" with scenarios {
+test "work whose restore a running copy has undone is offered to another, until that's redone"
+    with scenarios {
   with_machine(() => {
     ann = restore_three_sets()
     press(ann, "u", "Undone")

@@ -36,7 +36,9 @@ test "after any edits, the band can go back to any set, and the sets before stay
   for named in 0..=current { expect_goes_back(open, current, named) }
 }
 
-test "so it can on a crowded field with routes" (seed: u32) {
+test "the band can go back on a crowded field with routes, and the sets before stay as they were" (
+  seed: u32,
+) {
   var rng = random.new(seed)
   crowded = samples.crowded_show(edit rng)
   open = Document.new(samples.with_routes(edit rng, crowded))

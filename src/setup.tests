@@ -55,7 +55,7 @@ test "the director can read that a change to the band reached every set, however
   expect director.screen.contains("Undone: Removed Pit, and respaced their shapes in every set.")
 }
 
-test "all of that can be read beside the longest list of sections, with what else it cost" {
+test "all of a band edit's report can be read beside the longest list of sections" {
   var start = demo.demo_show()
   for _ in 0..each(0, 20) { start = start.after(:add_section("Guard")) }
   t1 = Label { section: 'T', number: 1 }

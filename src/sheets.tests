@@ -270,18 +270,18 @@ test "after any edits, every sheet leads to where the screen shows its marcher" 
   expect_sheets_match_screen(samples.randomly_edited_show(seed))
 }
 
-test "so it does on a crowded field, with either hashes" (seed: u32) {
+test "sheets match the screen on a crowded field, with either hashes" (seed: u32) {
   var rng = random.new(seed)
   expect_sheets_match_screen(samples.crowded_show(edit rng))
 }
 
-test "so it does on every count of their routes" (seed: u32) {
+test "sheets match the screen on every count of their marchers' routes" (seed: u32) {
   var rng = random.new(seed)
   plain = samples.crowded_show(edit rng)
   expect_sheets_match_screen(samples.with_routes(edit rng, plain))
 }
 
-test "so it does in the demo, and all around the edge of the field" {
+test "sheets match the screen in the demo, and all around the edge of the field" {
   expect_sheets_match_screen(demo.demo_show())
   expect_sheets_match_screen(duet([
     line(-384, 0, 384, 336),

@@ -15,7 +15,7 @@ test "the director is told when an edit changes who stands where in a later set"
   expect director.screen.contains("Removed set 2. Rematched set 2 (same spots, other marchers).")
 }
 
-test "so they are when an undo or a redo does" {
+test "the director is told when an undo or a redo changes who stands where in a later set" {
   var director = Director(troubled_show())
   director.press(">Du")
   expect director.screen.contains("Undone: Removed set 2. Rematched set 3 (same spots")
@@ -55,7 +55,7 @@ test "a change to the band names the sets where it rematched other sections" {
   }
 }
 
-test "it names none where they only moved with their spots" {
+test "a change to the band names no set where other sections only moved with their spots" {
   director = director_after(each("", "n") + "B" + down.repeat(4) + right)
   expect director.screen.contains("Flutes: now 9") and not director.screen.contains("Rematched")
 }

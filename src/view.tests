@@ -3,7 +3,7 @@ import ./band { Label }
 import ./demo
 import ./director { Director, screen_after }
 import ./keystrokes { down, enter, far_right, left, right, up }
-import ./samples { at, duet, line, three_lines, troubled_show }
+import ./samples { duet, line, troubled_show }
 
 test "the arrows move the cursor at the chosen pace, or five yards with Shift" {
   expect screen_after("").contains("On the 50 · On the front hash")
@@ -77,14 +77,4 @@ test "the chosen section is named, however many there are" {
   more = each(0, 4, 19)
   typed = "B" + "aGuard{enter}".repeat(more) + "aPit{enter}B" + "k".repeat(7 + more)
   expect screen_after(typed).lines()[21].contains("Pit")
-}
-
-test "of two matchings that total 10√2 steps, the even one is chosen, and has no trouble" {
-  var tied = three_lines().after(:remove_set(2))
-  tied.sets[0].shapes[0].outline = line(0, 80, 4, 116)
-  tied.sets[1].shapes[0].outline = each(line(32, 112, -4, 108), line(-4, 108, 32, 112))
-  var director = Director(tied)
-  director.press(">")
-  expect director.places(1) == [at(-1, 27), at(8, 28)]
-  expect director.screen.contains("travel 14.1 steps") and director.troubles() == 0
 }
