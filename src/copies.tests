@@ -9,8 +9,8 @@ import ./machine {
 import ./main { with_machine }
 import ./recovery { Keeper }
 import ./samples { duet, line }
+import ./show { Show }
 import ./show_folder { ShowFolder }
-import ./show
 
 fn keep_sets(take keeper: Keeper, sets: Size) {
   work = Frozen.of(duet(List.filled(sets, line(0, 0, 20, 0))))
@@ -21,7 +21,7 @@ fn keep_sets(take keeper: Keeper, sets: Size) {
 fn keep_or_find() -> u8 {
   var keeper = Keeper.new(ShowFolder.of("show.json"))
   if Env.args().is_empty() {
-    Console.print("{keeper.find(show.Show.starter()) == recovery.Found {}}")
+    Console.print("{keeper.find(Show.starter()) == recovery.Found {}}")
   } else {
     for sets in 1..=4 { keep_sets(keeper, sets) }
     _ = tasks.sleep(1h)
