@@ -29,11 +29,10 @@ fn LockedFiles.release(edit self, name: Str) { _ = @by_name.swap_remove(name) }
 
 // What has become of the work that an earlier run left, if this run found any.
 type Earlier =
-  | let_go         // There was none, or it's been discarded or left for later.
-  | offered(Work)  // The director is being asked about it.
-  // It stays on disk, and stands in for this run's file if that would be the same.
-  | restored(Work)
-  | undone(Work)  // Its restore is undone. Other runs may have it, until a redo takes it back.
+  | let_go          // There was none, or it's been discarded or left for later.
+  | offered(Work)   // The director is being asked about it.
+  | restored(Work)  // It stays on disk until a save or a quit.
+  | undone(Work)    // Its restore is undone. Other runs may have it, until a redo takes it back.
 
 // Whether this run's file holds the latest work. After a failure there's no telling, so it's stale.
 type OwnFile = absent | stale | current
